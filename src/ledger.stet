@@ -1,9 +1,14 @@
 // Keeps the blocks of a file, and what's known about each one as the file is edited.
 
-import ./reports { Block, BlockId, Edit, Problem }
+import ./reports { Answer, Block, BlockId, CheckId, Edit, Problem }
 
 // The number of edits so far.
 pub type Revision = Int
+
+// A check of one block, which reads the file as it was at `revision`.
+pub data Job { check: CheckId, block: BlockId, revision: Revision }
+
+pub data Verdict { job: Job, is_verified: Bool }
 
 pub data Entry {
   block: Block,
@@ -13,6 +18,30 @@ pub data Entry {
   stated_since: Revision,
   // The last revision that added, removed, moved or restated a block above this one.
   scope_since: Revision,
+  // The earlier blocks that this one is known to use. They outlive its verdict, since they're the
+  // best guess at its prerequisites.
+  used: List<BlockId> = [],
+  // This is none while the block needs a check.
+  verdict: Verdict? = none,
+}
+
+fn Entry.make_due(edit self, now: Revision) {
+  @due_since = now
+  @verdict = none
+}
+
+// A block may have failed for want of something that it couldn't use, such as a missing lemma. So
+// a failure doesn't outlast any change to the statements above it.
+fn Entry.change_scope(edit self, now: Revision) {
+  @scope_since = now
+  if @verdict is some(verdict) and not verdict.is_verified { @make_due(now) }
+}
+
+// Allows for the blocks that this one used, and that the edit has restated or taken from above it.
+fn Entry.follow_uses(edit self, above: Map<BlockId, Entry>, now: Revision) {
+  if @used.all(id => above.get(id) is some(other) and other.stated_since < now) { return }
+  @make_due(now)
+  @used.retain(id => above.has(id))
 }
 
 pub type Ledger {
@@ -47,7 +76,11 @@ pub fn Ledger.apply(edit self, change: Edit) fails Problem {
 
     var entry = @entry_for(block, now)
     if @entries.position(block.id) != position { is_scope_changed = true }
-    if is_scope_changed { entry.scope_since = now }
+    if is_scope_changed {
+      entry.change_scope(now)
+      entry.follow_uses(above, now)
+    }
+
     if entry.stated_since == now { is_scope_changed = true }
     above[block.id] = entry
   }
@@ -64,9 +97,51 @@ fn Ledger.entry_for(self, block: Block, now: Revision) -> Entry {
   var entry = copy previous
   if block != previous.block {
     entry.block = block
-    entry.due_since = now
+    entry.make_due(now)
     if not block.has_same_statement(previous.block) { entry.stated_since = now }
   }
 
   entry
+}
+
+// Says whether a job's answer could still be of use.
+pub fn Ledger.wants(self, job: Job) -> Bool {
+  @entries.get(job.block) is some(entry)
+    and entry.verdict is none
+    and entry.due_since <= job.revision
+}
+
+// Takes a job's answer as its block's verdict, unless it's about text that has since changed.
+pub fn Ledger.record(edit self, job: Job, answer: Answer) fails Problem {
+  if not @wants(job) { return }
+  (:verified(reported) | :failed(reported)) = answer else return
+
+  // A recursive definition may list itself.
+  used = reported.filter(id => id != job.block)
+  is_scope_current = @entries[job.block].scope_since <= job.revision
+  if used.first_where(id => not @is_above(id, job.block)) is some(stray) {
+    // No edit explains it, so checking the block again would only get the same answer for ever.
+    if is_scope_current { fail :not_earlier(stray) }
+    return
+  }
+
+  is_verified = answer is :verified(_)
+  is_current = if is_verified {
+    used.all(id => @entries[id].stated_since <= job.revision)
+  } else {
+    is_scope_current
+  }
+
+  edit entry = @entries[job.block]
+  if is_current { entry.verdict = Verdict { job, is_verified } }
+
+  // A failed check may have stopped early, and an outdated one read other text. So they only add
+  // to what's known.
+  entry.used = if is_current and is_verified { used } else { Set.of(entry.used + used).keys() }
+}
+
+fn Ledger.is_above(self, upper: BlockId, lower: BlockId) -> Bool {
+  @entries.position(upper) is some(first)
+    and @entries.position(lower) is some(second)
+    and first < second
 }

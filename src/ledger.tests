@@ -1,4 +1,4 @@
-import ./samples { definition, insertion, removal, replacement, theorem }
+import ./samples { definition, failed, insertion, removal, replacement, theorem, verified }
 
 fn opened(blocks: [Block]) -> Ledger {
   var ledger = Ledger.new()
@@ -8,6 +8,24 @@ fn opened(blocks: [Block]) -> Ledger {
 
 fn Ledger.ids_where(self, is_wanted: fn(Entry) -> Bool) -> List<Int> {
   @entries.values().filter(is_wanted).map(entry => Int(entry.block.id))
+}
+
+fn Ledger.due(self) -> List<Int> { @ids_where(entry => entry.verdict is none) }
+
+fn Ledger.job(self, id: Int) -> Job {
+  Job { check: CheckId(0), block: BlockId(id), revision: @revision }
+}
+
+// Returns a file in which each block is verified, having used the blocks listed beside it.
+fn checked(blocks: [(Block, List<Int>)]) -> Ledger {
+  var ledger = opened(blocks.map(((block, _)) => block))
+  for (block, used) in blocks { ledger.record(ledger.job(Int(block.id)), verified(used)) }
+  expect ledger.due() == []
+  ledger
+}
+
+fn chain_of_theorems() -> Ledger {
+  checked([(theorem(0), []), (theorem(1), [0]), (theorem(2), [1]), (theorem(3), [])])
 }
 
 test "edits insert, remove and move blocks" {
@@ -41,4 +59,79 @@ test "a refused edit changes nothing" {
   expect ledger.apply(Edit { start: 1, end: 0, blocks: [] }) fails :edit_outside_file
   expect ledger.apply(replacement(0, theorem(1))) fails :duplicate_block(BlockId(1))
   expect ledger == before
+}
+
+test "editing a proof rechecks that proof alone" {
+  var ledger = chain_of_theorems()
+  ledger.apply(replacement(0, theorem(0, proof: 1)))
+  expect ledger.due() == [0]
+  ledger.record(ledger.job(0), each(verified(), failed()))
+  expect ledger.due() == []
+}
+
+test "editing a theorem's statement rechecks its users, but not theirs" {
+  var ledger = chain_of_theorems()
+  ledger.apply(replacement(0, theorem(0, statement: 1)))
+  expect ledger.due() == [0, 1]
+}
+
+test "removing a lemma, or moving it below its user, rechecks the user" {
+  var ledger = chain_of_theorems()
+  ledger.apply(each(removal(0), Edit { start: 0, end: 2, blocks: [theorem(1), theorem(0)] }))
+  expect ledger.due() == [1]
+  expect ledger.entries[BlockId(1)].used == []
+}
+
+test "reporting the whole file again rechecks nothing" {
+  var ledger = chain_of_theorems()
+  ledger.apply(Edit { start: 0, end: 4, blocks: [theorem(0), theorem(1), theorem(2), theorem(3)] })
+  expect ledger.due() == []
+}
+
+test "a failure is rechecked when a statement is added above it, and not for a proof" {
+  var ledger = opened([theorem(0), theorem(1)])
+  ledger.record(ledger.job(1), failed())
+  ledger.apply(replacement(0, theorem(0, proof: 1)))
+  ledger.apply(insertion(2, [theorem(2)]))
+  expect ledger.due() == [0, 2]
+  ledger.apply(insertion(0, [theorem(3)]))
+  expect ledger.due() == [3, 0, 1, 2]
+}
+
+test "an answer about outdated text is discarded" {
+  var ledger = opened([theorem(0), theorem(1)])
+  job = ledger.job(1)
+  ledger.apply(
+    each(replacement(1, theorem(1, proof: 1)), replacement(0, theorem(0, statement: 1)), removal(0))
+  )
+  ledger.record(job, each(verified([0]), failed([0])))
+  expect ledger.due().has(1)
+}
+
+test "an answer is discarded if its block was removed and put back" {
+  var ledger = opened([theorem(0)])
+  job = ledger.job(0)
+  ledger.apply(removal(0))
+  ledger.record(job, verified())
+  ledger.apply(insertion(0, [theorem(0)]))
+  ledger.record(job, verified())
+  expect ledger.due() == [0]
+}
+
+test "an answer outlasts edits to what it didn't use" {
+  var ledger = opened([theorem(0), theorem(1), theorem(2)])
+  ledger.record(ledger.job(1), verified())
+  job = ledger.job(2)
+  ledger.apply(Edit { start: 0, end: 2, blocks: [theorem(0, statement: 1), theorem(1, proof: 1)] })
+  ledger.record(job, verified([1]))
+  expect ledger.due() == [0, 1]
+}
+
+test "an answer may use its own block, but not a later or an unknown one" {
+  var ledger = opened([theorem(0), theorem(1)])
+  stray = BlockId(each(1, 9))
+  expect ledger.record(ledger.job(0), :verified([stray])) fails :not_earlier(stray)
+  expect ledger.due() == [0, 1]
+  ledger.record(ledger.job(0), verified([0]))
+  expect ledger.due() == [1]
 }

@@ -3,6 +3,9 @@
 // The server's name for a block. It stays the same while the block is edited or moved.
 pub type BlockId = distinct Int
 
+// Identifies one run of the checker. A scheduler never gives out the same one twice.
+pub type CheckId = distinct Int
+
 // Stands for a piece of text, as a hash of it does. Different texts must have different ones.
 pub type Fingerprint = u64
 
@@ -19,18 +22,30 @@ pub data Block { id: BlockId, names: List<Text>, content: Content }
 // It may include blocks that haven't changed, or even the whole file.
 pub data Edit { start: Size, end: Size, blocks: List<Block> }
 
+// How a check ended.
+pub type Answer =
+  // The block is right, given the statements of these earlier blocks.
+  | verified(List<BlockId>)
+  // The block is wrong, or the checker crashed on it. It had used these earlier blocks by then.
+  | failed(List<BlockId>)
+  // The check was interrupted, so the block still needs one.
+  | stopped
+
 // Why a report was refused. A refused report changes nothing.
 pub type Problem =
   // The edit's range runs backward, or past the end of the file.
   | edit_outside_file
   // The edit would leave two blocks with this id.
   | duplicate_block(BlockId)
+  // The answer says that this block was used, but it didn't come before the one that was checked.
+  | not_earlier(BlockId)
 
 Problem is Shown {
   fn text(self) -> Text {
     match self {
       :edit_outside_file => "the edit's range isn't inside the file"
       :duplicate_block(id) => "two blocks would have the id {Int(id)}"
+      :not_earlier(id) => "block {Int(id)} doesn't come before the block that was checked"
     }
   }
 }

@@ -1,6 +1,6 @@
 // Short ways to write blocks in tests. Each block is named after its id.
 
-import ./reports { Block, BlockId, Edit, Fingerprint }
+import ./reports { Answer, Block, BlockId, Edit, Fingerprint }
 
 pub fn definition(id: Int, text: Fingerprint = 0) -> Block {
   Block { id: BlockId(id), names: ["b{id}"], content: :definition(text) }
@@ -17,3 +17,7 @@ pub fn replacement(at: Size, block: Block) -> Edit {
 }
 
 pub fn removal(at: Size) -> Edit { Edit { start: at, end: at + 1, blocks: [] } }
+
+pub fn verified(used: [Int] = []) -> Answer { :verified(used.map(id => BlockId(id))) }
+
+pub fn failed(used: [Int] = []) -> Answer { :failed(used.map(id => BlockId(id))) }
