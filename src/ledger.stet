@@ -14,13 +14,17 @@ pub data Entry {
   block: Block,
   // A check that began before this revision says nothing about this block.
   due_since: Revision,
-  // A check that began before this revision saw another statement here.
+  // A check that began before this revision saw another statement here, or one that meant
+  // something else because of a definition behind it.
   stated_since: Revision,
   // The last revision that added, removed, moved or restated a block above this one.
   scope_since: Revision,
   // The earlier blocks that this one is known to use. They outlive its verdict, since they're the
   // best guess at its prerequisites.
   used: List<BlockId> = [],
+  // Whether `used` has all that the statement's meaning rests on, as it does once a check of this
+  // statement has passed.
+  is_meaning_known: Bool = false,
   // This is none while the block needs a check.
   verdict: Verdict? = none,
 }
@@ -30,17 +34,33 @@ fn Entry.make_due(edit self, now: Revision) {
   @verdict = none
 }
 
-// A block may have failed for want of something that it couldn't use, such as a missing lemma. So
-// a failure doesn't outlast any change to the statements above it.
+fn Entry.restate(edit self, now: Revision) {
+  @stated_since = now
+  @is_meaning_known = false
+}
+
 fn Entry.change_scope(edit self, now: Revision) {
   @scope_since = now
+
+  // Nothing says yet what this statement mentions, so it may be the one that changed.
+  if not @is_meaning_known { @restate(now) }
+
+  // A block may have failed for want of something that it couldn't use, such as a missing lemma.
   if @verdict is some(verdict) and not verdict.is_verified { @make_due(now) }
 }
 
 // Allows for the blocks that this one used, and that the edit has restated or taken from above it.
-fn Entry.follow_uses(edit self, above: Map<BlockId, Entry>, now: Revision) {
-  if @used.all(id => above.get(id) is some(other) and other.stated_since < now) { return }
+fn Entry.follow_uses(edit self, before: Ledger, above: Map<BlockId, Entry>, now: Revision) {
+  changed = @used.filter(id => not (above.get(id) is some(other) and other.stated_since < now))
+  if changed.is_empty() { return }
   @make_due(now)
+
+  // A lemma only serves a theorem's proof, so that change goes no further. But a definition gives
+  // meaning to the statements that mention it, and takes its own from all that it uses.
+  if @block.is_definition() or changed.any(id => before.entries[id].block.is_definition()) {
+    @restate(now)
+  }
+
   @used.retain(id => above.has(id))
 }
 
@@ -78,7 +98,7 @@ pub fn Ledger.apply(edit self, change: Edit) fails Problem {
     if @entries.position(block.id) != position { is_scope_changed = true }
     if is_scope_changed {
       entry.change_scope(now)
-      entry.follow_uses(above, now)
+      entry.follow_uses(self, above, now)
     }
 
     if entry.stated_since == now { is_scope_changed = true }
@@ -98,7 +118,7 @@ fn Ledger.entry_for(self, block: Block, now: Revision) -> Entry {
   if block != previous.block {
     entry.block = block
     entry.make_due(now)
-    if not block.has_same_statement(previous.block) { entry.stated_since = now }
+    if not block.has_same_statement(previous.block) { entry.restate(now) }
   }
 
   entry
@@ -134,10 +154,14 @@ pub fn Ledger.record(edit self, job: Job, answer: Answer) fails Problem {
 
   edit entry = @entries[job.block]
   if is_current { entry.verdict = Verdict { job, is_verified } }
-
-  // A failed check may have stopped early, and an outdated one read other text. So they only add
-  // to what's known.
-  entry.used = if is_current and is_verified { used } else { Set.of(entry.used + used).keys() }
+  if is_current and is_verified {
+    entry.used = used
+    entry.is_meaning_known = true
+  } else {
+    // A failed check may have stopped early, and an outdated one read other text. So they only add
+    // to what's known.
+    entry.used = Set.of(entry.used + used).keys()
+  }
 }
 
 fn Ledger.is_above(self, upper: BlockId, lower: BlockId) -> Bool {

@@ -45,7 +45,7 @@ test "a changed proof isn't a changed statement" {
 }
 
 test "a new statement, name or kind changes the scope of the blocks below" {
-  var ledger = opened([theorem(0), theorem(1), theorem(2)])
+  var ledger = checked([(theorem(0), []), (theorem(1), []), (theorem(2), [])])
   renamed = Block { ..theorem(1), names: ["other"] }
   ledger.apply(replacement(1, each(theorem(1, statement: 1), definition(1), renamed)))
   expect ledger.ids_where(entry => entry.stated_since == 2) == [1]
@@ -134,4 +134,54 @@ test "an answer may use its own block, but not a later or an unknown one" {
   expect ledger.due() == [0, 1]
   ledger.record(ledger.job(0), verified([0]))
   expect ledger.due() == [1]
+}
+
+// Each block uses only the one before it.
+fn chain_from_definitions() -> Ledger {
+  checked([
+    (definition(0), []),
+    (definition(1), [0]),
+    (theorem(2), [1]),
+    (theorem(3), [2]),
+    (theorem(4), [3]),
+  ])
+}
+
+test "a changed definition reaches through each statement that may mention it" {
+  var ledger = chain_from_definitions()
+  ledger.apply(each(replacement(0, definition(0, 1)), replacement(0, theorem(0)), removal(0)))
+  expect ledger.due().filter(id => id != 0) == [1, 2, 3]
+}
+
+test "a broken proof doesn't hide what its statement rests on" {
+  var ledger = chain_from_definitions()
+  ledger.apply(replacement(2, theorem(2, proof: 1)))
+  ledger.record(ledger.job(2), failed())
+  ledger.apply(replacement(1, definition(1, 1)))
+  expect ledger.due() == [1, 2, 3]
+}
+
+test "a definition changes with the statement of a lemma that it uses" {
+  var ledger = checked([(theorem(0), []), (definition(1), [0]), (theorem(2), [1])])
+  ledger.apply(replacement(0, theorem(0, proof: 1)))
+  expect ledger.due() == [0]
+  ledger.apply(replacement(0, theorem(0, statement: 1)))
+  expect ledger.due() == [0, 1, 2]
+}
+
+test "a statement that has never passed may rest on any definition above it" {
+  var ledger = opened([definition(0), theorem(1), theorem(2)])
+  ledger.record(ledger.job(1), each(:stopped, failed()))
+  ledger.record(ledger.job(2), verified([1]))
+  ledger.apply(replacement(0, definition(0, 1)))
+  expect ledger.due() == [0, 1, 2]
+}
+
+test "an answer is discarded if a definition behind a statement that it used has changed" {
+  var ledger = chain_from_definitions()
+  ledger.apply(insertion(5, [theorem(5)]))
+  job = ledger.job(5)
+  ledger.apply(replacement(0, definition(0, 1)))
+  ledger.record(job, verified([2]))
+  expect ledger.due().has(5)
 }

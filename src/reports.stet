@@ -57,3 +57,5 @@ pub fn Block.has_same_statement(self, other: Block) -> Bool {
     :theorem(statement, _) => other.content is :theorem(theirs, _) and statement == theirs
   }
 }
+
+pub fn Block.is_definition(self) -> Bool { @content is :definition(_) }
