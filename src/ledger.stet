@@ -1,5 +1,6 @@
 // Keeps the blocks of a file, and what's known about each one as the file is edited.
 
+import ./clashes { Clashes }
 import ./reports { Answer, Block, BlockId, CheckId, Edit, Problem }
 
 // The number of edits so far.
@@ -64,6 +65,20 @@ fn Entry.follow_uses(edit self, before: Ledger, above: Map<BlockId, Entry>, now:
   @used.retain(id => above.has(id))
 }
 
+// From here down, a shared name may mean either block. The pass has already gone by the blocks in
+// between, so those keep their verdicts.
+fn Entry.clash_with(
+  edit self,
+  namesakes: [BlockId],
+  edit above: Map<BlockId, Entry>,
+  now: Revision,
+) {
+  if namesakes.is_empty() { return }
+  @make_due(now)
+  @restate(now)
+  for id in namesakes { above[id].stated_since = now }
+}
+
 pub type Ledger {
   pub readonly revision: Revision = 0,
   // These are in the order of the file.
@@ -90,6 +105,7 @@ pub fn Ledger.apply(edit self, change: Edit) fails Problem {
 
   now = @revision + 1
   var above = Map<BlockId, Entry>(), is_scope_changed = false
+  var clashes = Clashes.watching(@names_declared_by(change))
   for position in 0..@size_after(change) {
     block = @block_after(change, position)
     if above.has(block.id) { fail :duplicate_block(block.id) }
@@ -102,11 +118,25 @@ pub fn Ledger.apply(edit self, change: Edit) fails Problem {
     }
 
     if entry.stated_since == now { is_scope_changed = true }
+    if is_scope_changed { entry.clash_with(clashes.namesakes(block), edit above, now) }
+    clashes.meet(block, forgets_namesakes: is_scope_changed)
     above[block.id] = entry
   }
 
   @entries = above
   @revision = now
+}
+
+// Returns the names that an edit declares for the first time, or may declare in another order.
+fn Ledger.names_declared_by(self, change: Edit) -> List<Text> {
+  is_reordered = not change.blocks.filter_map(block => @entries.position(block.id)).is_sorted()
+  var names = List<Text>()
+  for block in change.blocks {
+    is_same = @entries.get(block.id) is some(previous) and previous.block.names == block.names
+    if is_reordered or not is_same { names.extend(block.names) }
+  }
+
+  names
 }
 
 // Returns a block's entry, allowing only for changes to its own text.

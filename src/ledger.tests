@@ -185,3 +185,37 @@ test "an answer is discarded if a definition behind a statement that it used has
   ledger.record(job, verified([2]))
   expect ledger.due().has(5)
 }
+
+fn namesake(id: Int, of: Int) -> Block { Block { ..theorem(id), names: ["b{of}"] } }
+
+test "hiding a name rechecks its users below, and not those above" {
+  var ledger = checked([(theorem(0), []), (theorem(1), [0]), (theorem(2), [0]), (theorem(3), [])])
+  ledger.apply(insertion(2, [namesake(4, of: 0)]))
+  expect ledger.due() == [4, 2]
+}
+
+test "declaring a name again above a block rechecks it and its users" {
+  var ledger = chain_of_theorems()
+  ledger.apply(insertion(0, [namesake(4, of: 1)]))
+  expect ledger.due() == [4, 1, 2]
+}
+
+test "an answer is discarded if a name that it used has since been hidden" {
+  var ledger = opened([theorem(0), theorem(1)])
+  job = ledger.job(1)
+  ledger.apply(insertion(1, [namesake(2, of: 0)]))
+  ledger.record(job, verified([0]))
+  expect ledger.due().has(1)
+}
+
+test "moving a user below a block that hides its lemma rechecks it" {
+  var ledger = checked([(theorem(0), []), (theorem(1), [0]), (namesake(2, of: 0), [])])
+  ledger.apply(Edit { start: 1, end: 3, blocks: [namesake(2, of: 0), theorem(1)] })
+  expect ledger.due().has(1)
+}
+
+test "blocks that already shared a name aren't rechecked for a proof" {
+  var ledger = checked([(theorem(0), []), (namesake(1, of: 0), []), (theorem(2), [1])])
+  ledger.apply(Edit { start: 0, end: 2, blocks: [theorem(0, proof: 1), namesake(1, of: 0)] })
+  expect ledger.due() == [0]
+}
