@@ -22,6 +22,10 @@ pub data Block { id: BlockId, names: List<Text>, content: Content }
 // It may include blocks that haven't changed, or even the whole file.
 pub data Edit { start: Size, end: Size, blocks: List<Block> }
 
+// The blocks at the positions from `start` up to, but not including, `end` are visible. The cursor
+// is in the block at its position, which needn't be visible, or just after the last block.
+pub data View { start: Size, end: Size, cursor: Size }
+
 // How a check ended.
 pub type Answer =
   // The block is right, given the statements of these earlier blocks.
@@ -59,3 +63,7 @@ pub fn Block.has_same_statement(self, other: Block) -> Bool {
 }
 
 pub fn Block.is_definition(self) -> Bool { @content is :definition(_) }
+
+pub fn View.fits(self, block_count: Int) -> Bool {
+  @start <= @end <= block_count and @cursor <= block_count
+}
