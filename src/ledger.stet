@@ -101,7 +101,7 @@ fn Ledger.block_after(self, change: Edit, position: Int) -> read Block {
 
 // A block depends only on those above it, so one pass from the top finds all that an edit affects.
 pub fn Ledger.apply(edit self, change: Edit) fails Problem {
-  if not change.start <= change.end <= @entries.size { fail :edit_outside_file }
+  if not change.fits(@entries.size) { fail :edit_outside_file }
 
   now = @revision + 1
   var above = Map<BlockId, Entry>(), is_scope_changed = false

@@ -39,8 +39,12 @@ pub type Answer =
 pub type Problem =
   // The edit's range runs backward, or past the end of the file.
   | edit_outside_file
+  // The visible range runs backward, or it or the cursor is past the end of the file.
+  | view_outside_file
   // The edit would leave two blocks with this id.
   | duplicate_block(BlockId)
+  // This check was never asked for, or has been answered already.
+  | not_running(CheckId)
   // The answer says that this block was used, but it didn't come before the one that was checked.
   | not_earlier(BlockId)
 
@@ -48,7 +52,9 @@ Problem is Shown {
   fn text(self) -> Text {
     match self {
       :edit_outside_file => "the edit's range isn't inside the file"
+      :view_outside_file => "the view isn't inside the file"
       :duplicate_block(id) => "two blocks would have the id {Int(id)}"
+      :not_running(id) => "check {Int(id)} isn't running"
       :not_earlier(id) => "block {Int(id)} doesn't come before the block that was checked"
     }
   }
@@ -63,6 +69,8 @@ pub fn Block.has_same_statement(self, other: Block) -> Bool {
 }
 
 pub fn Block.is_definition(self) -> Bool { @content is :definition(_) }
+
+pub fn Edit.fits(self, block_count: Int) -> Bool { @start <= @end <= block_count }
 
 pub fn View.fits(self, block_count: Int) -> Bool {
   @start <= @end <= block_count and @cursor <= block_count

@@ -1,0 +1,86 @@
+import ./src/samples { failed, insertion, removal, replacement, theorem, verified }
+
+fn looking_at(position: Size) -> View {
+  View { start: position, end: position + 1, cursor: position }
+}
+
+fn theorems(count: Size) -> Edit { insertion(0, List.filled_by(count, id => theorem(id))) }
+
+fn Instructions.started(self) -> List<Int> { @check.map(check => Int(check.block)) }
+
+fn Instructions.shown(self) -> List<(Int, Status)> {
+  @display.map(display => (Int(display.block), display.status))
+}
+
+test "opening a file starts a check on each worker, from the cursor" {
+  var scheduler = Scheduler.new(2)
+  opened = scheduler.report_edit(theorems(3), looking_at(2))
+  expect opened.started() == [2, 1] and opened.cancel == []
+  expect opened.shown() == [(0, :waiting), (1, :checking), (2, :checking)]
+
+  first = opened.check[0].id
+  next = scheduler.report_answer(first, verified())
+  expect next.started() == [0]
+  expect next.shown() == [(0, :checking), (2, :verified(first))]
+
+  second = opened.check[1].id
+  last = scheduler.report_answer(second, failed())
+  expect last.started() == [] and last.shown() == [(1, :failed(second))]
+}
+
+test "an outdated check is canceled once, and keeps its worker until it ends" {
+  var scheduler = Scheduler.new(1)
+  check = scheduler.report_edit(theorems(1), looking_at(0)).check[0].id
+  typed = scheduler.report_edit(replacement(0, theorem(0, proof: 1)), looking_at(0))
+  expect typed.cancel == [check] and typed.started() == [] and typed.shown() == [(0, :waiting)]
+  again = scheduler.report_edit(replacement(0, theorem(0, proof: 2)), looking_at(0))
+  expect again == Instructions { display: [], cancel: [], check: [] }
+
+  late = scheduler.report_answer(check, each(verified(), failed(), :stopped))
+  expect late.started() == [0] and late.shown() == [(0, :checking)]
+}
+
+test "a user is rechecked for its lemma's statement, and not for its proof" {
+  var scheduler = Scheduler.new(4)
+  opened = scheduler.report_edit(theorems(2), looking_at(0))
+  _ = scheduler.report_answer(opened.check[0].id, verified())
+  _ = scheduler.report_answer(opened.check[1].id, verified([0]))
+
+  proof_edit = scheduler.report_edit(replacement(0, theorem(0, proof: 1)), looking_at(0))
+  expect proof_edit.started() == [0] and proof_edit.shown() == [(0, :checking)]
+  restated = scheduler.report_edit(replacement(0, theorem(0, statement: 1)), looking_at(0))
+  expect restated.started() == [0, 1] and restated.shown() == [(1, :checking)]
+
+  // The user's check is known to read that statement, so another edit to it cancels both.
+  again = scheduler.report_edit(replacement(0, theorem(0, statement: 2)), looking_at(0))
+  expect again.cancel == restated.check.map(check => check.id)
+}
+
+test "a removed block's check is canceled, and it's displayed afresh if it comes back" {
+  var scheduler = Scheduler.new(1)
+  check = scheduler.report_edit(theorems(1), looking_at(0)).check[0].id
+  expect scheduler.report_edit(removal(0), View { start: 0, end: 0, cursor: 0 }).cancel == [check]
+  expect scheduler.status(BlockId(0)) is none
+  expect scheduler.report_edit(theorems(1), looking_at(0)).shown() == [(0, :waiting)]
+}
+
+test "a check that stops unasked is started again" {
+  var scheduler = Scheduler.new(1)
+  check = scheduler.report_edit(theorems(1), looking_at(0)).check[0].id
+  expect scheduler.report_answer(check, :stopped).started() == [0]
+  expect scheduler.report_answer(check, verified()) fails :not_running(check)
+}
+
+test "a refused report changes nothing" {
+  var scheduler = Scheduler.new(1)
+  check = scheduler.report_edit(theorems(2), looking_at(0)).check[0].id
+  before = copy scheduler
+  expect scheduler.report_edit(removal(2), looking_at(0)) fails :edit_outside_file
+  expect scheduler.report_edit(removal(1), looking_at(1)) fails :view_outside_file
+  expect scheduler.report_edit(theorems(1), looking_at(1)) fails :duplicate_block(_)
+  expect scheduler.report_view(View { start: 1, end: 0, cursor: 0 }) fails :view_outside_file
+  expect scheduler.report_view(View { start: 0, end: 1, cursor: 3 }) fails :view_outside_file
+  expect scheduler.report_answer(CheckId(7), :stopped) fails :not_running(_)
+  expect scheduler.report_answer(check, verified([1])) fails :not_earlier(_)
+  expect scheduler == before
+}

@@ -1,0 +1,55 @@
+// Keeps track of the checks that the server's workers are running.
+
+import ./ledger { Job, Ledger, Revision }
+import ./reports { BlockId, CheckId }
+
+pub type WorkerCount = Int where it >= 1
+
+// A canceled run keeps its worker until the server reports that it has ended.
+pub data Run { job: Job, is_canceled: Bool = false }
+
+pub type Workers {
+  pub readonly count: WorkerCount,
+  // The oldest comes first.
+  pub readonly runs: List<Run> = [],
+  next_check: Int = 0,
+}
+
+pub fn Workers.new(count: WorkerCount) -> Workers { Workers { count } }
+
+pub fn Workers.has_room(self) -> Bool { @runs.size < @count }
+
+pub fn Workers.is_checking(self, block: BlockId) -> Bool {
+  @runs.any(run => run.job.block == block and not run.is_canceled)
+}
+
+pub fn Workers.find(self, check: CheckId) -> Size? {
+  @runs.find_where(run => run.job.check == check)
+}
+
+pub fn Workers.start(edit self, block: BlockId, revision: Revision) -> CheckId {
+  require @has_room()
+
+  check = CheckId(@next_check)
+  @next_check += 1
+  @runs.push(Run { job: Job { check, block, revision } })
+  check
+}
+
+pub fn Workers.release(edit self, index: Size) {
+  require index < @runs.size
+
+  _ = @runs.remove(index)
+}
+
+// Cancels the runs whose answers would be discarded, and returns their checks.
+pub fn Workers.cancel_unwanted(edit self, ledger: Ledger) -> List<CheckId> {
+  var canceled = List<CheckId>()
+  for edit run in @runs {
+    if run.is_canceled or ledger.wants(run.job) { continue }
+    run.is_canceled = true
+    canceled.push(run.job.check)
+  }
+
+  canceled
+}
