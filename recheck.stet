@@ -92,10 +92,11 @@ export fn Scheduler.report_answer(edit self, check: CheckId, answer: Answer) -> 
 export fn Scheduler.status(self, block: BlockId) -> Status? { @shown.get(block) }
 
 fn Scheduler.instruct(edit self) -> Instructions {
-  cancel = @workers.cancel_unwanted(@ledger)
+  var cancel = @workers.cancel_unwanted(@ledger)
   agenda = Agenda.new(@ledger, @view)
   var waiting = waiting_positions(@ledger, @workers)
   check = start_checks(edit @workers, @ledger, agenda, edit waiting)
+  cancel.append(@workers.make_way(waiting, @ledger, agenda))
   Instructions { display: update_display(edit @shown, @ledger, @workers), cancel, check }
 }
 

@@ -84,3 +84,40 @@ test "a refused report changes nothing" {
   expect scheduler.report_answer(check, verified([1])) fails :not_earlier(_)
   expect scheduler == before
 }
+
+test "scrolling cancels the newest hidden check, and only as many as it needs" {
+  var scheduler = Scheduler.new(3)
+  opened = scheduler.report_edit(theorems(6), looking_at(0))
+  newest = opened.check[2].id
+  scrolled = scheduler.report_view(looking_at(5))
+  expect scrolled.cancel == [newest] and scrolled.started() == []
+  expect scrolled.shown() == [(2, :waiting)]
+  expect scheduler.report_view(looking_at(4)).cancel == []
+  expect scheduler.report_answer(newest, :stopped).started() == [4]
+}
+
+test "a check that gave way still counts if it finishes" {
+  var scheduler = Scheduler.new(1)
+  check = scheduler.report_edit(theorems(2), looking_at(0)).check[0].id
+  expect scheduler.report_view(looking_at(1)).cancel == [check]
+  expect scheduler.report_answer(check, verified()).shown()
+    == [(0, :verified(check)), (1, :checking)]
+}
+
+test "moving the cursor among visible blocks cancels nothing" {
+  var scheduler = Scheduler.new(1)
+  _ = scheduler.report_edit(theorems(3), View { start: 0, end: 3, cursor: 0 })
+  expect scheduler.report_view(View { start: 0, end: 3, cursor: 2 }).cancel == []
+}
+
+test "a prerequisite displaces other hidden work, and gives way to a visible block" {
+  var scheduler = Scheduler.new(2)
+  opened = scheduler.report_edit(theorems(5), looking_at(4))
+  found = scheduler.report_answer(opened.check[0].id, verified([0, 1]))
+  expect found.started() == [1] and found.cancel == [opened.check[1].id]
+
+  second = scheduler.report_answer(opened.check[1].id, :stopped)
+  expect second.started() == [0]
+  typed = scheduler.report_edit(replacement(4, theorem(4, proof: 1)), looking_at(4))
+  expect typed.cancel == [second.check[0].id]
+}

@@ -1,7 +1,7 @@
 // Puts the blocks of a file in the order that the user needs them.
 
 import ./ledger { Ledger }
-import ./reports { View }
+import ./reports { BlockId, View }
 
 // The most urgent comes first.
 pub type Tier = visible | prerequisite | background
@@ -29,6 +29,10 @@ pub fn Agenda.new(ledger: Ledger, view: View) -> Agenda {
   Agenda { cursor: view.cursor, tiers }
 }
 
+pub fn Agenda.tier_of(self, block: BlockId, ledger: Ledger) -> Tier? {
+  @tiers[try ledger.entries.position(block)]
+}
+
 // A lower rank goes first. Of two blocks as near to the cursor, that's the upper one, since the
 // lower may use it.
 fn Agenda.rank(self, position: Size) -> (Int, Int, Int) {
@@ -38,4 +42,9 @@ fn Agenda.rank(self, position: Size) -> (Int, Int, Int) {
 // Removes and returns the position that should be checked first.
 pub fn Agenda.take_first(self, edit waiting: List<Size>) -> Size? {
   waiting.swap_remove(try waiting.find_min_by(position => @rank(position)))
+}
+
+// Counts the positions whose tier is more urgent than this one.
+pub fn Agenda.count_above(self, tier: Tier, positions: [Size]) -> Size {
+  positions.count(position => Int(@tiers[position]) < Int(tier))
 }

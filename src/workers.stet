@@ -1,5 +1,6 @@
 // Keeps track of the checks that the server's workers are running.
 
+import ./agenda { Agenda, Tier }
 import ./ledger { Job, Ledger, Revision }
 import ./reports { BlockId, CheckId }
 
@@ -49,6 +50,31 @@ pub fn Workers.cancel_unwanted(edit self, ledger: Ledger) -> List<CheckId> {
     if run.is_canceled or ledger.wants(run.job) { continue }
     run.is_canceled = true
     canceled.push(run.job.check)
+  }
+
+  canceled
+}
+
+// Cancels runs until a worker is on its way for each waiting block of a more urgent tier, since one
+// slow proof could otherwise hold up the screen for minutes. Returns their checks.
+pub fn Workers.make_way(
+  edit self,
+  waiting: [Size],
+  ledger: Ledger,
+  agenda: Agenda,
+) -> List<CheckId> {
+  var canceled = List<CheckId>()
+  for tier in [Tier.background, Tier.prerequisite] {
+    more_urgent = agenda.count_above(tier, waiting)
+
+    // The newest runs lose the least work.
+    for index in reverse 0..@runs.size {
+      if @runs.count(run => run.is_canceled) >= more_urgent { break }
+      edit run = @runs[index]
+      if run.is_canceled or agenda.tier_of(run.job.block, ledger) != tier { continue }
+      run.is_canceled = true
+      canceled.push(run.job.check)
+    }
   }
 
   canceled
