@@ -1,0 +1,274 @@
+// Plays random editing sessions, and judges each instruction as a server and its user would.
+
+import random
+import /recheck { Answer, Block, BlockId, CheckId, Edit, Instructions, Scheduler, Status, View }
+import ./toy { Body, Source, Statement }
+
+// A check, with the file as it was when the check began.
+data Task { file: List<Source>, position: Int, is_canceled: Bool = false }
+
+type Session {
+  scheduler: Scheduler,
+  worker_count: Int,
+  rng: random.Rng,
+  file: List<Source> = [],
+  view: View = View { start: 0, end: 0, cursor: 0 },
+  next_id: Int = 0,
+  fingerprints: Map<Text, u64> = Map(),
+  tasks: Map<CheckId, Task> = Map(),
+  running: List<CheckId> = [],
+  screen: Map<BlockId, Status> = Map(),
+  // Each use that any answer has reported, as (user, used).
+  reported: Set<(BlockId, BlockId)> = Set(),
+}
+
+fn Session.fingerprint(edit self, text: Str) -> u64 {
+  unused = u64(@fingerprints.size)
+  @fingerprints.get_or_insert(text, unused)
+}
+
+fn Session.block(edit self, source: Source) -> Block {
+  statement = @fingerprint("{source.statement}")
+  whole = @fingerprint("{source.statement} {source.body}")
+  Block {
+    id: source.id,
+    names: ["n{source.statement.name}"],
+    content: if source.statement.is_definition {
+      :definition(whole)
+    } else {
+      :theorem(statement, whole)
+    },
+  }
+}
+
+// Most of these are declared above, so that most checks pass.
+fn Session.some_names(edit self, position: Int, only_definitions: Bool) -> List<Int> {
+  declared =
+    @file[..position].filter(source => source.statement.is_definition or not only_definitions)
+  var names = List<Int>()
+  for _ in 0..@rng.below(3) {
+    if @rng.below(12) == 0 { names.push(@rng.below(12)) }
+    if @rng.choice(declared) is some(source) { names.push(source.statement.name) }
+  }
+
+  names
+}
+
+fn Session.some_body(edit self, position: Int) -> Body {
+  Body { cites: @some_names(position, only_definitions: false), is_sound: @rng.below(6) > 0 }
+}
+
+fn Session.some_source(edit self, id: BlockId, position: Int) -> Source {
+  statement = Statement {
+    name: @rng.below(12),
+    is_definition: @rng.below(3) == 0,
+    mentions: @some_names(position, only_definitions: true),
+    wording: @rng.below(2),
+  }
+
+  Source { id, statement, body: @some_body(position) }
+}
+
+fn Session.scroll(edit self) {
+  start = @rng.below(@file.size + 1)
+  @view = View {
+    start,
+    end: min(start + @rng.below(4), @file.size),
+    cursor: @rng.below(@file.size + 1),
+  }
+}
+
+// Replaces a range, and sometimes reports the whole file in place of just that range.
+fn Session.splice(edit self, start: Int, end: Int, sources: [Source]) {
+  old_size = @file.size
+  @file = @file[..start] + sources + @file[end..]
+  @screen.retain((id, _) => @file.any(source => source.id == id))
+  if max(@view.end, @view.cursor) > @file.size { @scroll() }
+
+  is_whole = @rng.below(4) == 0
+  var change = if is_whole {
+    Edit { start: 0, end: old_size, blocks: [] }
+  } else {
+    Edit { start, end, blocks: [] }
+  }
+
+  for source in if is_whole { copy @file } else { copy sources } {
+    change.blocks.push(@block(source))
+  }
+
+  @obey(@scheduler.report_edit(change, @view))
+}
+
+fn Session.edit_body(edit self, position: Int) {
+  body = @some_body(position)
+  source = Source { ..@file[position], body }
+  settled = @screen.filter((id, status) => id != source.id and status is :verified(_) | :failed(_))
+  @splice(position, position + 1, [source])
+  if not source.statement.is_definition {
+    expect settled.all((id, status) => @screen[id] == status)
+  }
+}
+
+fn Session.edit_something(edit self) {
+  if @file.is_empty() or (@file.size < 9 and @rng.below(3) == 0) {
+    at = @rng.below(@file.size + 1)
+    @next_id += 1
+    @splice(at, at, [@some_source(BlockId(@next_id), at)])
+    return
+  }
+
+  at = @rng.below(@file.size)
+  match @rng.below(8) {
+    0 => @splice(at, at + 1, [])
+    1 => @splice(at, at + 1, [@some_source(@file[at].id, at)])
+    2 | 3 => {
+      var source = copy @file[at]
+      source.statement.wording = 1 - source.statement.wording
+      @splice(at, at + 1, [source])
+    }
+    4 => {
+      end = min(at + 3, @file.size)
+      var shuffled = copy @file[at..end]
+      @rng.shuffle(edit shuffled)
+      @splice(at, end, shuffled)
+    }
+    else => @edit_body(at)
+  }
+}
+
+// Ends any one of the running checks. A canceled one may have been too far along to stop.
+fn Session.answer_one(edit self) {
+  check = @running.remove(@rng.below(@running.size))
+  task = copy @tasks[check]
+  answer: Answer = if task.is_canceled and @rng.below(2) == 0 {
+    :stopped
+  } else {
+    toy.check(task.file, task.position)
+  }
+
+  if answer is :verified(used) | :failed(used) {
+    for id in used { @reported.add((task.file[task.position].id, id)) }
+  }
+
+  @obey(@scheduler.report_answer(check, answer))
+}
+
+fn Session.obey(edit self, instructions: Instructions) {
+  for display in instructions.display {
+    expect @screen.put(display.block, display.status) != display.status
+  }
+
+  for check in instructions.cancel {
+    expect @running.has(check) and not @tasks[check].is_canceled
+    @tasks[check].is_canceled = true
+  }
+
+  for check in instructions.check {
+    expect not @tasks.has(check.id) and @file[check.position].id == check.block
+    @tasks[check.id] = Task { file: @file, position: check.position }
+    @running.push(check.id)
+  }
+
+  expect @running.size <= @worker_count
+  @expect_true_screen()
+  @expect_priorities(instructions.check.map(check => Int(check.position)))
+}
+
+fn Session.active_blocks(self) -> List<BlockId> {
+  @running
+    .map(check => @tasks[check])
+    .filter(task => not task.is_canceled)
+    .map(task => task.file[task.position].id)
+}
+
+fn Session.expect_true_screen(self) {
+  expect @screen.size == @file.size
+  for position, source in @file {
+    status = @screen[source.id]
+    expect @scheduler.status(source.id) == status
+    expect @active_blocks().count(id => id == source.id) == Int(status == :checking)
+    if status is :verified(check) {
+      task = @tasks[check]
+      expect toy.reading(task.file, task.position) == toy.reading(@file, position)
+      expect toy.check(@file, position) is :verified(_)
+    }
+
+    if status is :failed(check) {
+      task = @tasks[check]
+      expect task.file[task.position] == source and toy.check(@file, position) is :failed(_)
+    }
+  }
+}
+
+fn Session.is_visible(self, position: Int) -> Bool { @view.start <= position < @view.end }
+
+// Returns the positions of the visible blocks and of all that they reach.
+fn Session.reached(self, does_use: fn(Int, BlockId) -> Bool) -> List<Int> {
+  var reached = List<Int>()
+  for position in reverse 0..@file.size {
+    if @is_visible(position) or reached.any(user => does_use(user, @file[position].id)) {
+      reached.push(position)
+    }
+  }
+
+  reached
+}
+
+fn Session.expect_priorities(self, started: [Int]) {
+  waiting = List
+    .filled_by(@file.size, position => position)
+    .filter(position => @screen[@file[position].id] == :waiting)
+  expect waiting.is_empty() or @running.size == @worker_count
+
+  // The scheduler may or may not go by the uses in an answer that's no longer shown.
+  perhaps_needed = @reached((user, id) => @reported.has((@file[user].id, id)))
+  surely_needed = @reached((user, id) => {
+    @screen[@file[user].id] is :verified(_)
+      and toy.check(@file, user) is :verified(used)
+      and used.has(id)
+  })
+
+  for first in started {
+    for later in waiting {
+      is_nearer = (first - @view.cursor).abs() <= (later - @view.cursor).abs()
+      if @is_visible(later) { expect @is_visible(first) and is_nearer }
+      if surely_needed.has(later) { expect perhaps_needed.has(first) }
+      if not perhaps_needed.has(first) { expect is_nearer }
+    }
+  }
+
+  // No visible block is left waiting for hidden work to finish.
+  if waiting.count(position => @is_visible(position)) > @running.size - @active_blocks().size {
+    expect @active_blocks().all(id => @file[@view.start..@view.end].any(source => source.id == id))
+  }
+}
+
+// Lets the workers finish, with no more edits.
+fn Session.settle(edit self) {
+  // An outdated answer, or a check that gives way, costs a block another check.
+  for _ in 0..@worker_count + 3 * @file.size {
+    if not @running.is_empty() { @answer_one() }
+  }
+
+  expect @running.is_empty() and @screen.all((_, status) => status is :verified(_) | :failed(_))
+}
+
+test "every instruction keeps the rules, and the screen settles on the truth" (seed: u32) {
+  set_time_limit(120s)
+  var rng = random.new(u64(seed))
+  worker_count = 1 + rng.below(4)
+  var session = Session { scheduler: Scheduler.new(worker_count), worker_count, rng }
+  for _ in 0..120 {
+    match session.rng.below(12) {
+      0 => session.settle()
+      1 | 2 => {
+        session.scroll()
+        session.obey(session.scheduler.report_view(session.view))
+      }
+      3..=7 if not session.running.is_empty() => session.answer_one()
+      else => session.edit_something()
+    }
+  }
+
+  session.settle()
+}

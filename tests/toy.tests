@@ -1,0 +1,55 @@
+// A toy proof language, and a checker for it that works everything out from the text. It shares
+// nothing with the scheduler.
+
+import /recheck { Answer, BlockId }
+
+// A name means the nearest block above that declares it, except that this one can't be declared
+// twice. So both kinds of language are tried.
+const reserved_name = 0
+
+pub data Statement { name: Int, is_definition: Bool, mentions: List<Int>, wording: Int }
+pub data Body { cites: List<Int>, is_sound: Bool }
+pub data Source { id: BlockId, statement: Statement, body: Body }
+
+fn resolve(file: [Source], position: Int, name: Int) -> Int? {
+  file[..position].find_last_where(source => source.statement.name == name)
+}
+
+// Like a checker with a cache, this reports only what the block itself names. It stops at the first
+// error.
+pub fn check(file: [Source], position: Int) -> Answer {
+  source = file[position]
+  name = source.statement.name
+  if name == reserved_name and resolve(file, position, name) is not none { return :failed([]) }
+
+  var used = List<BlockId>()
+  for index, wanted in source.statement.mentions + source.body.cites {
+    found = file[resolve(file, position, wanted) else return :failed(used)]
+    is_mention = index < source.statement.mentions.size
+    if is_mention and not found.statement.is_definition { return :failed(used) }
+    used.push(found.id)
+  }
+
+  if source.body.is_sound { :verified(used) } else { :failed(used) }
+}
+
+// Spells out what a block states, with each definition behind it unfolded.
+fn meaning(file: [Source], position: Int) -> Text {
+  source = file[position]
+  if source.statement.is_definition { return reading(file, position) }
+
+  definitions = source.statement.mentions
+    .filter_map(name => resolve(file, position, name))
+    .filter(found => file[found].statement.is_definition)
+  "{Int(source.id)} {source.statement} {definitions.map(found => meaning(file, found))}"
+}
+
+// Spells out all that a check of a block relies on.
+pub fn reading(file: [Source], position: Int) -> Text {
+  source = file[position]
+  meanings = (source.statement.mentions + source.body.cites).map(name => {
+    if resolve(file, position, name) is some(found) { meaning(file, found) } else { "missing" }
+  })
+
+  "{Int(source.id)} {source.statement} {source.body} {meanings}"
+}
