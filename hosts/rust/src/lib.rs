@@ -1,0 +1,4 @@
+//! A small editor server that leaves its scheduling to stet_recheck.
+
+pub mod checker;
+pub mod server;

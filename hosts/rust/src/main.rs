@@ -1,0 +1,48 @@
+//! Plays a short editing session, and prints what the user would see.
+
+use std::time::Duration;
+use stet_recheck::{Status, View};
+use toy_editor::server::{Result, Server};
+
+const FILE: [&str; 5] = [
+    "def two = 1 + 1",
+    "def four = two + two",
+    "theorem unrelated 1 + 2 = 3 by compute",
+    "theorem double two + two = 4 by compute",
+    "theorem flipped 4 = two + two by double",
+];
+
+fn main() -> Result<()> {
+    let mut server = Server::new(2, Duration::from_millis(100))?;
+    server.edit(0..0, &FILE, View { start: 3, end: 5, cursor: 4 })?;
+    show("Open the file, scrolled to its end", &mut server)?;
+
+    for (title, line, text) in [
+        ("Break a proof", 3, "theorem double two + two = 4 by sorry"),
+        ("Change its statement", 3, "theorem double two + 1 = 3 by compute"),
+        ("Put that back", 3, FILE[3]),
+        ("Change a definition", 0, "def two = 3"),
+    ] {
+        server.edit(line..line + 1, &[text], View { start: line, end: line + 2, cursor: line })?;
+        show(title, &mut server)?;
+    }
+
+    Ok(())
+}
+
+fn show(title: &str, server: &mut Server) -> Result<()> {
+    server.settle()?;
+    println!("{title}. Checked: {}", std::mem::take(&mut server.started).join(", "));
+    for line in server.file() {
+        let status = match server.status(line) {
+            Status::Waiting => "waiting",
+            Status::Checking => "checking",
+            Status::Verified(_) => "verified",
+            Status::Failed(_) => "FAILED",
+        };
+        println!("  {status:8}  {}", line.text);
+    }
+
+    println!();
+    Ok(())
+}

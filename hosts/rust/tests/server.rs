@@ -1,0 +1,113 @@
+//! Drives the built library through the toy server and its threads.
+
+use std::time::Duration;
+use stet_recheck::{stet, Answer, CheckId, Problem, Scheduler, Status, View};
+use toy_editor::checker;
+use toy_editor::server::{Result, Server};
+
+const FILE: [&str; 4] = [
+    "def two = 1 + 1",
+    "theorem unrelated 1 = 1 by compute",
+    "theorem double two + two = 4 by compute",
+    "theorem flipped 4 = two + two by double",
+];
+
+fn looking_at(line: usize) -> View {
+    View { start: line, end: line + 1, cursor: line }
+}
+
+#[test]
+fn a_visible_block_and_its_prerequisites_go_first() -> Result<()> {
+    let mut server = Server::new(1, Duration::ZERO)?;
+    server.edit(0..0, &FILE, looking_at(3))?;
+    server.settle()?;
+    assert_eq!(server.started, ["flipped", "double", "two", "unrelated"]);
+    Ok(())
+}
+
+#[test]
+fn users_are_rechecked_for_a_statement_and_not_for_a_proof() -> Result<()> {
+    let mut server = Server::new(3, Duration::ZERO)?;
+    server.edit(0..0, &FILE, looking_at(2))?;
+    server.settle()?;
+    server.started.clear();
+
+    server.edit(2..3, &["theorem double two + two = 4 by sorry"], looking_at(2))?;
+    server.settle()?;
+    assert_eq!(server.started, ["double"]);
+    assert!(matches!(server.status(&server.file()[3]), Status::Verified(_)));
+
+    server.edit(2..3, &["theorem double two = 2 by compute"], looking_at(2))?;
+    server.settle()?;
+    assert_eq!(server.started, ["double", "double", "flipped"]);
+    assert!(matches!(server.status(&server.file()[3]), Status::Failed(_)));
+    Ok(())
+}
+
+#[test]
+fn scrolling_interrupts_a_slow_hidden_check() -> Result<()> {
+    let mut server = Server::new(1, Duration::from_secs(60))?;
+    server.edit(0..0, &FILE, looking_at(0))?;
+    server.scroll(looking_at(3))?;
+    server.take_answer()?;
+    assert_eq!(server.started, ["two", "flipped"]);
+    assert_eq!(server.status(&server.file()[0]), &Status::Waiting);
+    Ok(())
+}
+
+#[test]
+fn the_screen_stays_true_while_edits_race_with_the_workers() -> Result<()> {
+    let mut seed = 1u64;
+    let mut below = |limit: usize| {
+        seed = seed.wrapping_mul(6364136223846793005).wrapping_add(1442695040888963407);
+        (seed >> 33) as usize % limit
+    };
+
+    let mut server = Server::new(4, Duration::from_micros(100))?;
+    server.edit(0..0, &["def d0 = 1"; 20], looking_at(0))?;
+    for _ in 0..3000 {
+        let (line, a, b, value) = (below(20), below(4), below(4), below(2));
+        let text = match below(4) {
+            0 => format!("def d{a} = {value}"),
+            1 => format!("def d{a} = d{b} + {value}"),
+            2 => format!("theorem t{a} d{b} = {value} by compute"),
+            _ => format!("theorem t{a} {value} = d{b} by t{}", below(4)),
+        };
+        server.edit(line..line + 1, &[&text], looking_at(line))?;
+        assert_screen_is_true(&server);
+        for _ in 0..below(12) {
+            server.take_answer()?;
+            assert_screen_is_true(&server);
+        }
+    }
+
+    server.settle()?;
+    assert_screen_is_true(&server);
+    for line in server.file() {
+        assert!(matches!(server.status(line), Status::Verified(_) | Status::Failed(_)));
+    }
+    Ok(())
+}
+
+fn assert_screen_is_true(server: &Server) {
+    assert!(server.thread_count() <= 4);
+    for (position, line) in server.file().iter().enumerate() {
+        let is_right = matches!(checker::check(server.file(), position), Answer::Verified(_));
+        match server.status(line) {
+            Status::Verified(_) => assert!(is_right, "{}", line.text),
+            Status::Failed(_) => assert!(!is_right, "{}", line.text),
+            Status::Waiting | Status::Checking => {}
+        }
+    }
+}
+
+#[test]
+fn a_mistake_is_an_error_that_leaves_the_scheduler_usable() -> Result<()> {
+    assert!(Scheduler::new(0).is_err());
+    let mut scheduler = Scheduler::new(1)?;
+    let refused = scheduler.report_answer(CheckId(5), &Answer::Stopped);
+    assert!(matches!(refused, Err(stet::Error::Failed(Problem::NotRunning(CheckId(5))))));
+    assert!(scheduler.report_view(&View { start: 0, end: usize::MAX, cursor: 0 }).is_err());
+    scheduler.report_view(&View { start: 0, end: 0, cursor: 0 })?;
+    Ok(())
+}
