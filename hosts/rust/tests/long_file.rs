@@ -1,0 +1,64 @@
+//! Checks a long file from end to end, and prints how long each kind of report takes.
+
+use std::collections::VecDeque;
+use std::time::Instant;
+use stet_recheck::{Answer, Block, BlockId, Content, Edit, Scheduler, Status, View};
+use toy_editor::server::Result;
+
+const SIZE: usize = 10_000;
+
+/// The cursor is at the end, where nearly all of the file is a prerequisite.
+const VIEW: View = View { start: SIZE - 20, end: SIZE, cursor: SIZE - 1 };
+
+fn theorem(position: usize, statement: u64, proof: u64) -> Block {
+    let names = vec![format!("lemma_{position}")];
+    Block { id: BlockId(position as i64), names, content: Content::Theorem { statement, proof } }
+}
+
+/// Each theorem uses those 1, 2, 4, ... 512 places above it.
+fn uses(position: usize) -> Vec<BlockId> {
+    (0..10)
+        .filter_map(|power| position.checked_sub(1 << power))
+        .map(|used| BlockId(used as i64))
+        .collect()
+}
+
+/// Reports an edit, answers checks until none is left, and returns how many there were.
+fn checks_after(title: &str, scheduler: &mut Scheduler, edit: Edit) -> Result<u32> {
+    let began = Instant::now();
+    let mut running = VecDeque::from(scheduler.report_edit(&edit, &VIEW)?.check);
+    let edit_time = began.elapsed();
+
+    let mut count = 0;
+    while let Some(check) = running.pop_front() {
+        running.extend(
+            scheduler.report_answer(check.id, &Answer::Verified(uses(check.position)))?.check,
+        );
+        assert!(running.len() <= 8);
+        count += 1;
+    }
+
+    let answer_time = (began.elapsed() - edit_time) / count;
+    println!(
+        "{title}: {edit_time:.1?} for the edit, and {answer_time:.1?} for each of {count} answers"
+    );
+    Ok(count)
+}
+
+#[test]
+fn an_edit_to_a_long_file_rechecks_only_what_it_affects() -> Result<()> {
+    let mut scheduler = Scheduler::new(8)?;
+    let blocks = (0..SIZE).map(|position| theorem(position, 0, 0)).collect();
+    assert_eq!(
+        checks_after("open", &mut scheduler, Edit { start: 0, end: 0, blocks })?,
+        SIZE as u32
+    );
+
+    let first_becomes = |block| Edit { start: 0, end: 1, blocks: vec![block] };
+    assert_eq!(checks_after("proof", &mut scheduler, first_becomes(theorem(0, 0, 1)))?, 1);
+    assert_eq!(checks_after("statement", &mut scheduler, first_becomes(theorem(0, 1, 1)))?, 11);
+    for id in 0..SIZE as i64 {
+        assert!(matches!(scheduler.status(BlockId(id))?, Some(Status::Verified(_))));
+    }
+    Ok(())
+}
