@@ -3,22 +3,10 @@
 // The server keeps the text, the checker and its worker threads. It reports edits, the visible
 // region and answers to a Scheduler, and carries out the Instructions that each report returns.
 
-pub module
-
 import ./src/agenda { Agenda }
 import ./src/ledger { Entry, Ledger }
-import ./src/reports
-import ./src/workers { Workers }
-
-pub type Answer = reports.Answer
-pub type Block = reports.Block
-pub type BlockId = reports.BlockId
-pub type CheckId = reports.CheckId
-pub type Content = reports.Content
-pub type Edit = reports.Edit
-pub type Problem = reports.Problem
-pub type View = reports.View
-pub type WorkerCount = workers.WorkerCount
+import ./src/reports { Answer, BlockId, CheckId, Edit, Problem, View }
+import ./src/workers { WorkerCount, Workers }
 
 // What to show beside a block. A verdict names its check, so the server can show its messages.
 pub type Status = waiting | checking | verified(CheckId) | failed(CheckId)

@@ -12,6 +12,11 @@ fn Instructions.shown(self) -> List<(Int, Status)> {
   @display.map(display => (Int(display.block), display.status))
 }
 
+// A Scheduler has no `==`, since some of its fields are only for proofs.
+fn Scheduler.state(self) -> (Int, List<Entry>, List<workers.Run>, View, Map<BlockId, Status>) {
+  (@ledger.revision, @ledger.entries.values(), @workers.runs, @view, @shown)
+}
+
 test "opening a file starts a check on each worker, from the cursor" {
   var scheduler = Scheduler.new(2)
   opened = scheduler.report_edit(theorems(3), looking_at(2))
@@ -82,7 +87,7 @@ test "a refused report changes nothing" {
   expect scheduler.report_view(View { start: 0, end: 1, cursor: 3 }) fails :view_outside_file
   expect scheduler.report_answer(CheckId(7), :stopped) fails :not_running(_)
   expect scheduler.report_answer(check, verified([1])) fails :not_earlier(_)
-  expect scheduler == before
+  expect scheduler.state() == before.state()
 }
 
 test "scrolling cancels the newest hidden check, and only as many as it needs" {

@@ -1,5 +1,7 @@
 // Keeps the blocks of a file, and what's known about each one as the file is edited.
 
+part ledger_terms
+
 import ./clashes { Clashes }
 import ./reports { Answer, Block, BlockId, CheckId, Edit, Problem }
 
@@ -73,17 +75,43 @@ fn Entry.clash_with(
   edit above: Map<BlockId, Entry>,
   now: Revision,
 ) {
+  claim differ_only_in_dates(old above, above, now)
+
   if namesakes.is_empty() { return }
   @make_due(now)
   @restate(now)
-  for id in namesakes { above[id].stated_since = now }
+  for id in namesakes {
+    invariant differ_only_in_dates(old above, above, now)
+
+    above[id].stated_since = now
+  }
 }
 
 pub type Ledger {
   pub readonly revision: Revision = 0,
   // These are in the order of the file.
   pub readonly entries: Map<BlockId, Entry> = Map(),
+  // The file as it was at each revision.
+  history: ProofOnly<List<Map<BlockId, Entry>>> = proof_only([Map()]),
 }
+  claim @revision >= 0 and @history.size == @revision + 1
+  claim every id, entry in @entries { entry.block.id == id and entry.is_dated_by(@revision) }
+  claim uses_are_above(@entries)
+  // An entry's dates are true of the history.
+  claim every _, entry in @entries {
+    every revision in entry.due_since..=@revision { @had_text(revision, entry.block) }
+  }
+  claim every _, entry in @entries {
+    every revision in entry.stated_since..=@revision { @had_statement(revision, entry.block) }
+  }
+  // A verified block's check saw the statements that it used as they are now.
+  claim every _, entry in @entries {
+    if entry.verdict is some(verdict) and verdict.is_verified {
+      every used in entry.used {
+        @entries.get(used) is some(other) and @had_statement(verdict.job.revision, other.block)
+      }
+    }
+  }
 
 pub fn Ledger.new() -> Ledger { Ledger {} }
 
@@ -93,6 +121,9 @@ pub fn Ledger.size_after(self, change: Edit) -> Int {
 }
 
 fn Ledger.block_after(self, change: Edit, position: Int) -> read Block {
+  require change.fits(@entries.size), 0 <= position < @size_after(change)
+  claim result == @spliced(change, position)
+
   offset = position - change.start
   if offset < 0 { return @entries.value_at(position).block }
   if offset < change.blocks.size { return change.blocks[offset] }
@@ -101,12 +132,37 @@ fn Ledger.block_after(self, change: Edit, position: Int) -> read Block {
 
 // A block depends only on those above it, so one pass from the top finds all that an edit affects.
 pub fn Ledger.apply(edit self, change: Edit) fails Problem {
+  claim if fails { identical(self, old self) }
+  claim if succeeds { @is_after_edit(old self, change) }
+  claim @has_no_new_verdict(old self)
+
   if not change.fits(@entries.size) { fail :edit_outside_file }
 
   now = @revision + 1
   var above = Map<BlockId, Entry>(), is_scope_changed = false
   var clashes = Clashes.watching(@names_declared_by(change))
   for position in 0..@size_after(change) {
+    invariant above.size == position
+    invariant every at in 0..position { above.value_at(at).block == @spliced(change, at) }
+    invariant every id, entry in above {
+      entry.block.id == id and entry.follows_from(@entries, now)
+    }
+
+    invariant uses_are_above(above)
+    invariant every _, entry in above {
+      if entry.verdict is not none {
+        every used in entry.used { is_statement_kept(used, @entries, above) }
+      }
+    }
+
+    invariant if not is_scope_changed {
+      every id, _ in @entries {
+        if @entries.position(id) is some(at) and at < position {
+          is_statement_kept(id, @entries, above)
+        }
+      }
+    }
+
     block = @block_after(change, position)
     if above.has(block.id) { fail :duplicate_block(block.id) }
 
@@ -123,6 +179,7 @@ pub fn Ledger.apply(edit self, change: Edit) fails Problem {
     above[block.id] = entry
   }
 
+  @history = proof_only(@history + [above])
   @entries = above
   @revision = now
 }
@@ -163,6 +220,10 @@ pub fn Ledger.wants(self, job: Job) -> Bool {
 
 // Takes a job's answer as its block's verdict, unless it's about text that has since changed.
 pub fn Ledger.record(edit self, job: Job, answer: Answer) fails Problem {
+  require job.revision <= @revision
+  claim if fails { identical(self, old self) }
+  claim @is_after_answer(old self, job, answer)
+
   if not @wants(job) { return }
   (:verified(reported) | :failed(reported)) = answer else return
 

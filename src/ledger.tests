@@ -58,7 +58,7 @@ test "a refused edit changes nothing" {
   expect ledger.apply(removal(2)) fails :edit_outside_file
   expect ledger.apply(Edit { start: 1, end: 0, blocks: [] }) fails :edit_outside_file
   expect ledger.apply(replacement(0, theorem(1))) fails :duplicate_block(BlockId(1))
-  expect ledger == before
+  expect ledger.revision == before.revision and ledger.entries.values() == before.entries.values()
 }
 
 test "editing a proof rechecks that proof alone" {

@@ -60,8 +60,20 @@ Problem is Shown {
   }
 }
 
+// What a block's users can see of it.
+pub spec data Statement { names: List<Text>, is_definition: Bool, text: Fingerprint }
+
+pub spec fn Block.statement(self) -> Statement {
+  match @content {
+    :definition(text) => Statement { names: @names, is_definition: true, text }
+    :theorem(text, _) => Statement { names: @names, is_definition: false, text }
+  }
+}
+
 // Says whether two versions of a block look the same to its users.
 pub fn Block.has_same_statement(self, other: Block) -> Bool {
+  claim result == (@statement() == other.statement())
+
   @names == other.names and match @content {
     :definition(_) => @content == other.content
     :theorem(statement, _) => other.content is :theorem(theirs, _) and statement == theirs

@@ -1,7 +1,8 @@
 // Plays random editing sessions, and judges each instruction as a server and its user would.
 
 import random
-import /recheck { Answer, Block, BlockId, CheckId, Edit, Instructions, Scheduler, Status, View }
+import /recheck { Instructions, Scheduler, Status }
+import /src/reports { Answer, Block, BlockId, CheckId, Edit, View }
 import ./toy { Body, Source, Statement }
 
 // A check, with the file as it was when the check began.

@@ -1,7 +1,7 @@
 // A toy proof language, and a checker for it that works everything out from the text. It shares
 // nothing with the scheduler.
 
-import /recheck { Answer, BlockId }
+import /src/reports { Answer, BlockId }
 
 // A name means the nearest block above that declares it, except that this one can't be declared
 // twice. So both kinds of language are tried.

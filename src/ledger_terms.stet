@@ -1,0 +1,114 @@
+// The terms that the ledger's claims are stated in.
+
+part of ledger
+
+spec fn differ_only_in_dates(
+  before: Map<BlockId, Entry>,
+  after: Map<BlockId, Entry>,
+  now: Revision,
+) -> Bool {
+  after.size == before.size
+    and (every id: BlockId { after.position(id) == before.position(id) })
+    and every id, entry in after {
+      before.get(id) is some(was) and (entry == was or entry == Entry { ..was, stated_since: now })
+    }
+}
+
+spec fn Entry.is_dated_by(self, latest: Revision) -> Bool {
+  0 <= @due_since <= latest
+    and 0 <= @stated_since <= latest
+    and if @verdict is some(verdict) {
+      verdict.job.block == @block.id and @due_since <= verdict.job.revision <= latest
+    }
+}
+
+pub spec fn uses_are_above(entries: Map<BlockId, Entry>) -> Bool {
+  every id, entry in entries {
+    every used in entry.used {
+      entries.position(used) is some(upper)
+        and entries.position(id) is some(lower)
+        and upper < lower
+    }
+  }
+}
+
+pub spec fn Ledger.had_text(self, revision: Revision, block: Block) -> Bool {
+  @history.get(revision) is some(file) and file.get(block.id) is some(then) and then.block == block
+}
+
+pub spec fn Ledger.had_statement(self, revision: Revision, block: Block) -> Bool {
+  @history.get(revision) is some(file)
+    and file.get(block.id) is some(then)
+    and then.block.statement() == block.statement()
+}
+
+// The block that an edit leaves at a position.
+pub spec fn Ledger.spliced(self, change: Edit, position: Int) -> Block? {
+  blocks = @entries.entry_list().map(pair => pair.value.block)
+  if not change.start <= change.end <= blocks.size { return none }
+  (blocks[..change.start] + change.blocks + blocks[change.end..]).get(position)
+}
+
+// The file is the one that the edit describes, and it's the history's next revision.
+pub spec fn Ledger.is_after_edit(self, before: Ledger, change: Edit) -> Bool {
+  @revision == before.revision + 1
+    and identical(@history, before.history + [@entries])
+    and @entries.size == before.entries.size - (change.end - change.start) + change.blocks.size
+    and every at in 0..@entries.size { @entries.value_at(at).block == before.spliced(change, at) }
+}
+
+// Each verdict is one that its block already had, with the same uses.
+pub spec fn Ledger.has_no_new_verdict(self, before: Ledger) -> Bool {
+  every id, entry in @entries {
+    entry.verdict is none
+      or (before.entries.get(id) is some(was)
+        and was.verdict == entry.verdict
+        and was.used == entry.used)
+  }
+}
+
+// The file is the same, and the only verdict that can be new is the one that the job answered.
+pub spec fn Ledger.is_after_answer(self, before: Ledger, job: Job, answer: Answer) -> Bool {
+  @revision == before.revision
+    and identical(@history, before.history)
+    and @entries.size == before.entries.size
+    and (every id: BlockId { @entries.position(id) == before.entries.position(id) })
+    and every id, entry in @entries {
+      before.entries.get(id) is some(was)
+        and was.block == entry.block
+        and (entry == was or (was.verdict is none and entry.is_answered_by(job, answer)))
+    }
+}
+
+pub spec fn Entry.is_answered_by(self, job: Job, answer: Answer) -> Bool {
+  verdict = @verdict else return true
+  verdict.job == job and match answer {
+    :verified(used) => verdict.is_verified and every id in used { id == @block.id or @used.has(id) }
+    :failed(_) => not verdict.is_verified
+    :stopped => false
+  }
+}
+
+// An entry only keeps a date from before an edit if what that date stands for is unchanged.
+spec fn Entry.follows_from(self, before: Map<BlockId, Entry>, now: Revision) -> Bool {
+  keeps_text = before.get(@block.id) is some(previous)
+    and previous.block == @block
+    and previous.due_since == @due_since
+    and previous.verdict == @verdict
+    and previous.used == @used
+  keeps_statement = before.get(@block.id) is some(previous)
+    and previous.block.statement() == @block.statement()
+    and previous.stated_since == @stated_since
+  (keeps_text or (@due_since == now and @verdict is none))
+    and (keeps_statement or @stated_since == now)
+}
+
+spec fn is_statement_kept(
+  id: BlockId,
+  before: Map<BlockId, Entry>,
+  after: Map<BlockId, Entry>,
+) -> Bool {
+  before.get(id) is some(was)
+    and after.get(id) is some(is_now)
+    and was.block.statement() == is_now.block.statement()
+}
