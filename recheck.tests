@@ -1,3 +1,4 @@
+import ./src/ledger { Entry }
 import ./src/samples { failed, insertion, removal, replacement, theorem, verified }
 
 fn looking_at(position: Size) -> View {

@@ -1,7 +1,8 @@
 // Plays random editing sessions, and judges each instruction as a server and its user would.
 
 import random
-import /recheck { Instructions, Scheduler, Status }
+import /recheck { Scheduler }
+import /src/instructions { Instructions, Status }
 import /src/reports { Answer, Block, BlockId, CheckId, Edit, View }
 import ./toy { Body, Source, Statement }
 
