@@ -3,7 +3,9 @@
 // The server keeps the text, the checker and its worker threads. It reports edits, the visible
 // region and answers to a Scheduler, and carries out the Instructions that each report returns.
 
-import ./src/instructions { Instructions, Status, instruct }
+import ./src/instructions {
+  Instructions, Status, are_displayed, are_started, instruct, is_up_to_date,
+}
 import ./src/ledger { Ledger }
 import ./src/reports { Answer, BlockId, CheckId, Edit, Problem, View }
 import ./src/workers { WorkerCount, Workers }
@@ -16,9 +18,17 @@ pub type Scheduler {
   // What the server was last told to display for each block.
   shown: Map<BlockId, Status>,
 }
+  claim @view.fits(@ledger.entries.size)
+  claim is_up_to_date(@shown, @ledger, @workers)
+  claim every job in @workers.started { job.revision <= @ledger.revision }
+  claim every _, entry in @ledger.entries {
+    if entry.verdict is some(verdict) { @workers.has_started(verdict.job) }
+  }
 
 // Starts with an empty file. To open one, report an edit that inserts all of its blocks.
 export fn Scheduler.new(worker_count: WorkerCount) -> Scheduler {
+  claim result.workers.count == worker_count and result.workers.runs.is_empty()
+
   Scheduler {
     ledger: Ledger.new(),
     workers: Workers.new(worker_count),
@@ -29,6 +39,11 @@ export fn Scheduler.new(worker_count: WorkerCount) -> Scheduler {
 
 // Reports an edit, and the view of the file as it is after that edit.
 export fn Scheduler.report_edit(edit self, change: Edit, view: View) -> Instructions fails Problem {
+  claim if fails { identical(self, old self) }
+  claim if succeeds { @ledger.is_after_edit(old @ledger, change) and @view == view }
+  claim @ledger.has_no_new_verdict(old @ledger)
+  claim if succeeds { @has_instructed(old self, result, ended: 0) }
+
   if not change.fits(@ledger.entries.size) { fail :edit_outside_file }
   if not view.fits(@ledger.size_after(change)) { fail :view_outside_file }
 
@@ -40,6 +55,13 @@ export fn Scheduler.report_edit(edit self, change: Edit, view: View) -> Instruct
 
 // Reports that the user has scrolled, or moved the cursor.
 export fn Scheduler.report_view(edit self, view: View) -> Instructions fails Problem {
+  claim fails == not view.fits(@ledger.entries.size)
+  claim if fails { identical(self, old self) }
+  claim identical(@ledger, old @ledger)
+  claim if succeeds {
+    @view == view and @has_instructed(old self, result, ended: 0)
+  }
+
   if not view.fits(@ledger.entries.size) { fail :view_outside_file }
 
   @view = view
@@ -50,6 +72,21 @@ export fn Scheduler.report_view(edit self, view: View) -> Instructions fails Pro
 // discarded. If the report is refused, the check still counts as running.
 export fn Scheduler.report_answer(edit self, check: CheckId, answer: Answer) -> Instructions
     fails Problem {
+  claim if fails { identical(self, old self) }
+  claim if succeeds {
+    any run in old @workers.runs {
+      run.job.check == check and @ledger.is_after_answer(old @ledger, run.job, answer)
+    }
+  }
+
+  claim if succeeds {
+    every run in @workers.runs { run.job.check != check }
+  }
+
+  claim if succeeds {
+    @view == old @view and @has_instructed(old self, result, ended: 1)
+  }
+
   index = @workers.find(check) else fail :not_running(check)
 
   @ledger.record(@workers.runs[index].job, answer)
@@ -58,4 +95,37 @@ export fn Scheduler.report_answer(edit self, check: CheckId, answer: Answer) -> 
 }
 
 // Returns what's shown for a block, or none if it isn't in the file.
-export fn Scheduler.status(self, block: BlockId) -> Status? { @shown.get(block) }
+export fn Scheduler.status(self, block: BlockId) -> Status? {
+  claim (result is not none) == @ledger.entries.has(block)
+
+  // A block is verified only by a check of that block, which saw its current text and the current
+  // statement of each block that it used.
+  claim if result is some(:verified(check)) {
+    @workers.started.get(Int(check)) is some(job)
+      and job.block == block
+      and @ledger.entries.get(block) is some(entry)
+      and @ledger.had_text(job.revision, entry.block)
+      and every used in entry.used {
+        @ledger.entries.get(used) is some(other)
+          and @ledger.had_statement(job.revision, other.block)
+      }
+  }
+
+  // Nor is a failure shown for text that has since changed.
+  claim if result is some(:failed(check)) {
+    @workers.started.get(Int(check)) is some(job)
+      and job.block == block
+      and @ledger.entries.get(block) is some(entry)
+      and @ledger.had_text(job.revision, entry.block)
+  }
+
+  @shown.get(block)
+}
+
+// A server that follows the instructions runs the checks that the scheduler counts, and displays
+// what `status` returns.
+spec fn Scheduler.has_instructed(self, before: Scheduler, told: Instructions, ended: Int) -> Bool {
+  @workers.runs.size == before.workers.runs.size - ended + told.check.size
+    and are_started(told.check, @ledger, before.workers, @workers)
+    and are_displayed(told.display, before.shown, @shown)
+}

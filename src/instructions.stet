@@ -1,7 +1,7 @@
 // Works out what the server should do next.
 
 import ./agenda { Agenda }
-import ./ledger { Entry, Ledger }
+import ./ledger { Entry, Job, Ledger }
 import ./reports { BlockId, CheckId, View }
 import ./workers { Workers }
 
@@ -24,12 +24,58 @@ pub data Instructions {
   check: List<Check>,
 }
 
+// The workers have gained just these checks, each of which reads the file as it is now.
+pub spec fn are_started(checks: [Check], ledger: Ledger, before: Workers, after: Workers) -> Bool {
+  after.count == before.count
+    and after.started.size == before.started.size + checks.size
+    and before.started.is_prefix_of(after.started)
+    and every index, check in checks {
+      after.started[before.started.size + index]
+          == Job { check: check.id, block: check.block, revision: ledger.revision }
+        and ledger.entries.position(check.block) == check.position
+    }
+}
+
+// Each run is one that was already under way, or else has a new id.
+spec fn has_no_revived_run(before: Workers, after: Workers) -> Bool {
+  every index, run in after.runs {
+    if index < before.runs.size {
+      run.job == before.runs[index].job
+    } else {
+      Int(run.job.check) >= before.started.size
+    }
+  }
+}
+
+// A server that displayed `before`, and makes these changes, displays `after`.
+pub spec fn are_displayed(
+  changes: [Display],
+  before: Map<BlockId, Status>,
+  after: Map<BlockId, Status>,
+) -> Bool {
+  (every change in changes { after.get(change.block) == change.status })
+    and every block, status in after {
+      before.get(block) == status or changes.has(Display { block, status })
+    }
+}
+
+pub spec fn is_up_to_date(shown: Map<BlockId, Status>, ledger: Ledger, workers: Workers) -> Bool {
+  (every block, entry in ledger.entries { shown.get(block) == status_of(entry, workers) })
+    and every block, _ in shown { ledger.entries.has(block) }
+}
+
 pub fn instruct(
   ledger: Ledger,
   view: View,
   edit workers: Workers,
   edit shown: Map<BlockId, Status>,
 ) -> Instructions {
+  proved require every block, _ in shown { ledger.entries.has(block) }
+  claim are_started(result.check, ledger, old workers, workers)
+  claim workers.runs.size == old workers.runs.size + result.check.size
+  claim has_no_revived_run(old workers, workers)
+  claim are_displayed(result.display, old shown, shown) and is_up_to_date(shown, ledger, workers)
+
   var cancel = workers.cancel_unwanted(ledger)
   agenda = Agenda.new(ledger, view)
   var waiting = waiting_positions(ledger, workers)
@@ -61,8 +107,16 @@ fn start_checks(
   agenda: Agenda,
   edit waiting: List<Size>,
 ) -> List<Check> {
+  claim are_started(result, ledger, old workers, workers)
+  claim workers.runs.size == old workers.runs.size + result.size
+  claim has_no_revived_run(old workers, workers)
+
   var checks = List<Check>()
   while workers.has_room() {
+    invariant are_started(checks, ledger, old workers, workers)
+    invariant workers.runs.size == old workers.runs.size + checks.size
+    invariant has_no_revived_run(old workers, workers)
+
     position = agenda.take_first(edit waiting) else break
     block = ledger.entries.key_at(position)
     checks.push(Check { id: workers.start(block, ledger.revision), block, position })
@@ -76,8 +130,18 @@ fn update_display(
   ledger: Ledger,
   workers: Workers,
 ) -> List<Display> {
+  proved require every block, _ in shown { ledger.entries.has(block) }
+  claim are_displayed(result, old shown, shown) and is_up_to_date(shown, ledger, workers)
+
   var changes = List<Display>()
   for block, entry in ledger.entries {
+    invariant are_displayed(changes, old shown, shown)
+    invariant every id, _ in shown { ledger.entries.has(id) }
+    invariant every change in changes { not _rest.has(change.block) }
+    invariant every id, done in ledger.entries {
+      _rest.has(id) or shown.get(id) == status_of(done, workers)
+    }
+
     status = status_of(entry, workers)
     if shown.get(block) == status { continue }
     shown[block] = status

@@ -14,6 +14,25 @@ pub type Workers {
   // The oldest comes first.
   pub readonly runs: List<Run> = [],
   next_check: Int = 0,
+  // Each job that has been started, at the number of its check.
+  pub readonly started: ProofOnly<List<Job>> = proof_only([]),
+}
+  // Running checks never outnumber the workers.
+  claim @runs.size <= @count
+  // No id is given out twice, so an answer frees just the worker that it came from.
+  claim @started.size == @next_check and every number, job in @started { Int(job.check) == number }
+  claim every run in @runs { @has_started(run.job) }
+  claim every later in 0..@runs.size {
+    every earlier in 0..later { @runs[earlier].job.check != @runs[later].job.check }
+  }
+
+pub spec fn Workers.has_started(self, job: Job) -> Bool { @started.get(Int(job.check)) == job }
+
+pub spec fn Workers.has_same_jobs(self, before: Workers) -> Bool {
+  @count == before.count
+    and @started == before.started
+    and @runs.size == before.runs.size
+    and every index, run in @runs { run.job == before.runs[index].job }
 }
 
 pub fn Workers.new(count: WorkerCount) -> Workers { Workers { count } }
@@ -33,7 +52,9 @@ pub fn Workers.start(edit self, block: BlockId, revision: Revision) -> CheckId {
 
   check = CheckId(@next_check)
   @next_check += 1
-  @runs.push(Run { job: Job { check, block, revision } })
+  job = Job { check, block, revision }
+  @runs.push(Run { job })
+  @started = proof_only(@started + [job])
   check
 }
 
@@ -45,6 +66,8 @@ pub fn Workers.release(edit self, index: Size) {
 
 // Cancels the runs whose answers would be discarded, and returns their checks.
 pub fn Workers.cancel_unwanted(edit self, ledger: Ledger) -> List<CheckId> {
+  claim @has_same_jobs(old self)
+
   var canceled = List<CheckId>()
   for edit run in @runs {
     if run.is_canceled or ledger.wants(run.job) { continue }
@@ -63,6 +86,8 @@ pub fn Workers.make_way(
   ledger: Ledger,
   agenda: Agenda,
 ) -> List<CheckId> {
+  claim @has_same_jobs(old self)
+
   var canceled = List<CheckId>()
   for tier in [Tier.background, Tier.prerequisite] {
     more_urgent = agenda.count_above(tier, waiting)
