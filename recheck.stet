@@ -44,6 +44,18 @@ export fn Scheduler.report_edit(edit self, change: Edit, view: View) -> Instruct
   claim @ledger.has_no_new_verdict(old @ledger)
   claim if succeeds { @has_instructed(old self, result, ended: 0) }
 
+  // Editing only the bodies of proofs leaves every other verdict on display, and doesn't recheck
+  // it.
+  claim if (old @ledger).is_proof_edit(change) and view.fits(old @ledger.entries.size) {
+    succeeds and every id, entry in @ledger.entries {
+      (old @ledger.entries).get(id) is some(was)
+        and if was.block == entry.block and was.verdict is not none {
+          @shown.get(id) == (old @shown).get(id)
+            and every check in result.check { check.block != id }
+        }
+    }
+  }
+
   if not change.fits(@ledger.entries.size) { fail :edit_outside_file }
   if not view.fits(@ledger.size_after(change)) { fail :view_outside_file }
 

@@ -24,7 +24,8 @@ pub data Instructions {
   check: List<Check>,
 }
 
-// The workers have gained just these checks, each of which reads the file as it is now.
+// The workers have gained just these checks, each of which reads the file as it is now, and is of a
+// block that has no verdict.
 pub spec fn are_started(checks: [Check], ledger: Ledger, before: Workers, after: Workers) -> Bool {
   after.count == before.count
     and after.started.size == before.started.size + checks.size
@@ -33,6 +34,8 @@ pub spec fn are_started(checks: [Check], ledger: Ledger, before: Workers, after:
       after.started[before.started.size + index]
           == Job { check: check.id, block: check.block, revision: ledger.revision }
         and ledger.entries.position(check.block) == check.position
+        and ledger.entries.get(check.block) is some(entry)
+        and entry.verdict is none
     }
 }
 
@@ -44,6 +47,12 @@ spec fn has_no_revived_run(before: Workers, after: Workers) -> Bool {
     } else {
       Int(run.job.check) >= before.started.size
     }
+  }
+}
+
+spec fn have_no_verdict(positions: [Size], ledger: Ledger) -> Bool {
+  every position in positions {
+    position < ledger.entries.size and ledger.entries.value_at(position).verdict is none
   }
 }
 
@@ -93,6 +102,8 @@ fn status_of(entry: Entry, workers: Workers) -> Status {
 }
 
 fn waiting_positions(ledger: Ledger, workers: Workers) -> List<Size> {
+  claim have_no_verdict(result, ledger)
+
   var waiting = List<Size>()
   for position in 0..ledger.entries.size {
     if status_of(ledger.entries.value_at(position), workers) == :waiting { waiting.push(position) }
@@ -107,12 +118,14 @@ fn start_checks(
   agenda: Agenda,
   edit waiting: List<Size>,
 ) -> List<Check> {
+  proved require have_no_verdict(waiting, ledger)
   claim are_started(result, ledger, old workers, workers)
   claim workers.runs.size == old workers.runs.size + result.size
   claim has_no_revived_run(old workers, workers)
 
   var checks = List<Check>()
   while workers.has_room() {
+    invariant have_no_verdict(waiting, ledger)
     invariant are_started(checks, ledger, old workers, workers)
     invariant workers.runs.size == old workers.runs.size + checks.size
     invariant has_no_revived_run(old workers, workers)

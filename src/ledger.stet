@@ -135,6 +135,7 @@ pub fn Ledger.apply(edit self, change: Edit) fails Problem {
   claim if fails { identical(self, old self) }
   claim if succeeds { @is_after_edit(old self, change) }
   claim @has_no_new_verdict(old self)
+  claim if (old self).is_proof_edit(change) { succeeds and spares_unedited(old @entries, @entries) }
 
   if not change.fits(@entries.size) { fail :edit_outside_file }
 
@@ -146,6 +147,10 @@ pub fn Ledger.apply(edit self, change: Edit) fails Problem {
     invariant every at in 0..position { above.value_at(at).block == @spliced(change, at) }
     invariant every id, entry in above {
       entry.block.id == id and entry.follows_from(@entries, now)
+    }
+
+    invariant if @is_proof_edit(change) {
+      not is_scope_changed and spares_unedited(@entries, above)
     }
 
     invariant uses_are_above(above)

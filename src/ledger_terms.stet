@@ -57,6 +57,23 @@ pub spec fn Ledger.is_after_edit(self, before: Ledger, change: Edit) -> Bool {
     and every at in 0..@entries.size { @entries.value_at(at).block == before.spliced(change, at) }
 }
 
+// The edit leaves the same blocks in the same order, with the same statements.
+pub spec fn Ledger.is_proof_edit(self, change: Edit) -> Bool {
+  change.start + change.blocks.size == change.end
+    and change.end <= @entries.size
+    and every offset, block in change.blocks {
+      was = @entries.value_at(change.start + offset).block
+      block.id == was.id and block.statement() == was.statement()
+    }
+}
+
+// Each block whose own text is the same is just as it was.
+pub spec fn spares_unedited(before: Map<BlockId, Entry>, after: Map<BlockId, Entry>) -> Bool {
+  every id, entry in after {
+    before.get(id) is some(was) and (entry.block != was.block or entry == was)
+  }
+}
+
 // Each verdict is one that its block already had, with the same uses.
 pub spec fn Ledger.has_no_new_verdict(self, before: Ledger) -> Bool {
   every id, entry in @entries {
