@@ -56,6 +56,22 @@ spec fn have_no_verdict(positions: [Size], ledger: Ledger) -> Bool {
   }
 }
 
+// The block has no verdict, and no check is under way that's meant to give it one.
+spec fn needs_check(position: Int, ledger: Ledger, workers: Workers) -> Bool {
+  entry = ledger.entries.value_at(position)
+  entry.verdict is none and every run in workers.runs {
+    run.job.block != entry.block.id or run.is_canceled or not ledger.wants(run.job)
+  }
+}
+
+// A block is left waiting only if every worker is busy, and it isn't more urgent than any that
+// starts.
+spec fn has_its_turn(position: Int, checks: [Check], agenda: Agenda, workers: Workers) -> Bool {
+  (any check in checks { check.position == position })
+    or (workers.runs.size == workers.count
+      and every check in checks { not agenda.is_more_urgent(position, check.position) })
+}
+
 // A server that displayed `before`, and makes these changes, displays `after`.
 pub spec fn are_displayed(
   changes: [Display],
@@ -83,6 +99,14 @@ pub fn instruct(
   claim are_started(result.check, ledger, old workers, workers)
   claim workers.runs.size == old workers.runs.size + result.check.size
   claim has_no_revived_run(old workers, workers)
+
+  // Visible blocks go first, and then their prerequisites, each from the cursor outward.
+  claim every position in 0..ledger.entries.size {
+    if needs_check(position, ledger, old workers) {
+      has_its_turn(position, result.check, Agenda.new(ledger, view), workers)
+    }
+  }
+
   claim are_displayed(result.display, old shown, shown) and is_up_to_date(shown, ledger, workers)
 
   var cancel = workers.cancel_unwanted(ledger)
@@ -103,6 +127,9 @@ fn status_of(entry: Entry, workers: Workers) -> Status {
 
 fn waiting_positions(ledger: Ledger, workers: Workers) -> List<Size> {
   claim have_no_verdict(result, ledger)
+  claim every position in 0..ledger.entries.size {
+    if status_of(ledger.entries.value_at(position), workers) == :waiting { result.has(position) }
+  }
 
   var waiting = List<Size>()
   for position in 0..ledger.entries.size {
@@ -118,7 +145,8 @@ fn start_checks(
   agenda: Agenda,
   edit waiting: List<Size>,
 ) -> List<Check> {
-  proved require have_no_verdict(waiting, ledger)
+  proved require have_no_verdict(waiting, ledger) and agenda.tiers.size == ledger.entries.size
+  claim every position in old waiting { has_its_turn(position, result, agenda, workers) }
   claim are_started(result, ledger, old workers, workers)
   claim workers.runs.size == old workers.runs.size + result.size
   claim has_no_revived_run(old workers, workers)
@@ -126,6 +154,14 @@ fn start_checks(
   var checks = List<Check>()
   while workers.has_room() {
     invariant have_no_verdict(waiting, ledger)
+    invariant every position in old waiting {
+      waiting.has(position) or any check in checks { check.position == position }
+    }
+
+    invariant every position in waiting {
+      every check in checks { not agenda.is_more_urgent(position, check.position) }
+    }
+
     invariant are_started(checks, ledger, old workers, workers)
     invariant workers.runs.size == old workers.runs.size + checks.size
     invariant has_no_revived_run(old workers, workers)

@@ -67,6 +67,9 @@ pub fn Workers.release(edit self, index: Size) {
 // Cancels the runs whose answers would be discarded, and returns their checks.
 pub fn Workers.cancel_unwanted(edit self, ledger: Ledger) -> List<CheckId> {
   claim @has_same_jobs(old self)
+  claim every index, run in old @runs {
+    @runs[index].is_canceled == (run.is_canceled or not ledger.wants(run.job))
+  }
 
   var canceled = List<CheckId>()
   for edit run in @runs {
