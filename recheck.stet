@@ -3,6 +3,9 @@
 // The server keeps the text, the checker and its worker threads. It reports edits, the visible
 // region and answers to a Scheduler, and carries out the Instructions that each report returns.
 
+// A panic would cost the server its scheduler, so each index and lookup has to be proved.
+must only panic explicitly
+
 import ./src/instructions {
   Instructions, Status, are_displayed, are_started, instruct, is_up_to_date,
 }
@@ -116,6 +119,9 @@ export fn Scheduler.status(self, block: BlockId) -> Status? {
     @workers.started.get(Int(check)) is some(job)
       and job.block == block
       and @ledger.entries.get(block) is some(entry)
+      and entry.verdict is some(verdict)
+      and verdict.is_verified
+      and verdict.job == job
       and @ledger.had_text(job.revision, entry.block)
       and every used in entry.used {
         @ledger.entries.get(used) is some(other)

@@ -78,13 +78,15 @@ pub fn Agenda.new(ledger: Ledger, view: View) -> Agenda {
 }
 
 pub fn Agenda.tier_of(self, block: BlockId, ledger: Ledger) -> Tier? {
+  proved require @tiers.size == ledger.entries.size
+
   @tiers[try ledger.entries.position(block)]
 }
 
 // A lower rank goes first. Of two blocks as near to the cursor, that's the upper one, since the
 // lower may use it.
-fn Agenda.rank(self, position: Size) -> (Int, Int, Int) {
-  (Int(@tiers[position]), (position - @cursor).abs(), position)
+fn Agenda.rank(self, position: Size, tier: Tier) -> (Int, Int, Int) {
+  (Int(tier), (position - @cursor).abs(), position)
 }
 
 // Removes and returns the position that should be checked first.
@@ -98,10 +100,12 @@ pub fn Agenda.take_first(self, edit waiting: List<Size>) -> Size? {
       and every position in old waiting { not @is_more_urgent(position, first) }
   }
 
-  waiting.swap_remove(try waiting.find_min_by(position => @rank(position)))
+  waiting.swap_remove(try waiting.find_min_by(position => @rank(position, @tiers[position])))
 }
 
 // Counts the positions whose tier is more urgent than this one.
 pub fn Agenda.count_above(self, tier: Tier, positions: [Size]) -> Size {
+  proved require every position in positions { position < @tiers.size }
+
   positions.count(position => Int(@tiers[position]) < Int(tier))
 }

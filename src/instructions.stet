@@ -95,6 +95,7 @@ pub fn instruct(
   edit workers: Workers,
   edit shown: Map<BlockId, Status>,
 ) -> Instructions {
+  require view.fits(ledger.entries.size)
   proved require every block, _ in shown { ledger.entries.has(block) }
   claim are_started(result.check, ledger, old workers, workers)
   claim workers.runs.size == old workers.runs.size + result.check.size
@@ -146,6 +147,7 @@ fn start_checks(
   edit waiting: List<Size>,
 ) -> List<Check> {
   proved require have_no_verdict(waiting, ledger) and agenda.tiers.size == ledger.entries.size
+  claim have_no_verdict(waiting, ledger)
   claim every position in old waiting { has_its_turn(position, result, agenda, workers) }
   claim are_started(result, ledger, old workers, workers)
   claim workers.runs.size == old workers.runs.size + result.size

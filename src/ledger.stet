@@ -6,7 +6,7 @@ import ./clashes { Clashes }
 import ./reports { Answer, Block, BlockId, CheckId, Edit, Problem }
 
 // The number of edits so far.
-pub type Revision = Int
+pub type Revision = Size
 
 // A check of one block, which reads the file as it was at `revision`.
 pub data Job { check: CheckId, block: BlockId, revision: Revision }
@@ -60,9 +60,7 @@ fn Entry.follow_uses(edit self, before: Ledger, above: Map<BlockId, Entry>, now:
 
   // A lemma only serves a theorem's proof, so that change goes no further. But a definition gives
   // meaning to the statements that mention it, and takes its own from all that it uses.
-  if @block.is_definition() or changed.any(id => before.entries[id].block.is_definition()) {
-    @restate(now)
-  }
+  if @block.is_definition() or changed.any(id => before.is_definition(id)) { @restate(now) }
 
   @used.retain(id => above.has(id))
 }
@@ -83,7 +81,8 @@ fn Entry.clash_with(
   for id in namesakes {
     invariant differ_only_in_dates(old above, above, now)
 
-    above[id].stated_since = now
+    edit namesake = above.get(id) else panic("a namesake has been met, so it's above")
+    namesake.stated_since = now
   }
 }
 
@@ -94,7 +93,7 @@ pub type Ledger {
   // The file as it was at each revision.
   history: ProofOnly<List<Map<BlockId, Entry>>> = proof_only([Map()]),
 }
-  claim @revision >= 0 and @history.size == @revision + 1
+  claim @history.size == @revision + 1
   claim every id, entry in @entries { entry.block.id == id and entry.is_dated_by(@revision) }
   claim uses_are_above(@entries)
   // An entry's dates are true of the history.
@@ -139,7 +138,7 @@ pub fn Ledger.apply(edit self, change: Edit) fails Problem {
 
   if not change.fits(@entries.size) { fail :edit_outside_file }
 
-  now = @revision + 1
+  now = Revision.of(@revision + 1) else panic("no file gets 2^56 edits")
   var above = Map<BlockId, Entry>(), is_scope_changed = false
   var clashes = Clashes.watching(@names_declared_by(change))
   for position in 0..@size_after(change) {
@@ -178,10 +177,25 @@ pub fn Ledger.apply(edit self, change: Edit) fails Problem {
       entry.follow_uses(self, above, now)
     }
 
+    // A verdict only survives if the statements that it used do. Stating this keeps the proof
+    // quick.
+    prove entry.follows_from(@entries, now) and entry.block == block
+    prove every used in entry.used { above.has(used) }
+    prove if entry.verdict is not none {
+      every used in entry.used { is_statement_kept(used, @entries, above) }
+    }
+
+    spec unclashed = above
+
     if entry.stated_since == now { is_scope_changed = true }
     if is_scope_changed { entry.clash_with(clashes.namesakes(block), edit above, now) }
     clashes.meet(block, forgets_namesakes: is_scope_changed)
     above[block.id] = entry
+
+    // Neither a clash nor the new entry changes a statement above it.
+    prove every id: BlockId {
+      if is_statement_kept(id, @entries, unclashed) { is_statement_kept(id, @entries, above) }
+    }
   }
 
   @history = proof_only(@history + [above])
@@ -218,6 +232,10 @@ fn Ledger.entry_for(self, block: Block, now: Revision) -> Entry {
 
 // Says whether a job's answer could still be of use.
 pub fn Ledger.wants(self, job: Job) -> Bool {
+  claim if result and job.revision <= @revision {
+    @had_text(job.revision, @entries[job.block].block)
+  }
+
   @entries.get(job.block) is some(entry)
     and entry.verdict is none
     and entry.due_since <= job.revision
@@ -228,6 +246,11 @@ pub fn Ledger.record(edit self, job: Job, answer: Answer) fails Problem {
   require job.revision <= @revision
   claim if fails { identical(self, old self) }
   claim @is_after_answer(old self, job, answer)
+
+  // An answer isn't discarded if there has been no edit since its check began.
+  claim if succeeds and job.revision == @revision and answer is not :stopped {
+    if @entries.get(job.block) is some(entry) { entry.verdict is not none }
+  }
 
   if not @wants(job) { return }
   (:verified(reported) | :failed(reported)) = answer else return
@@ -264,4 +287,9 @@ fn Ledger.is_above(self, upper: BlockId, lower: BlockId) -> Bool {
   @entries.position(upper) is some(first)
     and @entries.position(lower) is some(second)
     and first < second
+}
+
+fn Ledger.is_definition(self, used: BlockId) -> Bool {
+  entry = @entries.get(used) else panic("a block's uses are in the file")
+  entry.block.is_definition()
 }

@@ -15,8 +15,9 @@ spec fn differ_only_in_dates(
 }
 
 spec fn Entry.is_dated_by(self, latest: Revision) -> Bool {
-  0 <= @due_since <= latest
-    and 0 <= @stated_since <= latest
+  @due_since <= latest
+    and @stated_since <= latest
+    and @scope_since <= latest
     and if @verdict is some(verdict) {
       verdict.job.block == @block.id and @due_since <= verdict.job.revision <= latest
     }
@@ -116,7 +117,8 @@ spec fn Entry.follows_from(self, before: Map<BlockId, Entry>, now: Revision) -> 
   keeps_statement = before.get(@block.id) is some(previous)
     and previous.block.statement() == @block.statement()
     and previous.stated_since == @stated_since
-  (keeps_text or (@due_since == now and @verdict is none))
+  @scope_since <= now
+    and (keeps_text or (@due_since == now and @verdict is none))
     and (keeps_statement or @stated_since == now)
 }
 

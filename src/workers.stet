@@ -89,6 +89,8 @@ pub fn Workers.make_way(
   ledger: Ledger,
   agenda: Agenda,
 ) -> List<CheckId> {
+  proved require agenda.tiers.size == ledger.entries.size
+  proved require every position in waiting { position < agenda.tiers.size }
   claim @has_same_jobs(old self)
 
   var canceled = List<CheckId>()
