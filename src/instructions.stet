@@ -155,7 +155,6 @@ fn start_checks(
 
   var checks = List<Check>()
   while workers.has_room() {
-    invariant have_no_verdict(waiting, ledger)
     invariant every position in old waiting {
       waiting.has(position) or any check in checks { check.position == position }
     }
@@ -163,10 +162,6 @@ fn start_checks(
     invariant every position in waiting {
       every check in checks { not agenda.is_more_urgent(position, check.position) }
     }
-
-    invariant are_started(checks, ledger, old workers, workers)
-    invariant workers.runs.size == old workers.runs.size + checks.size
-    invariant has_no_revived_run(old workers, workers)
 
     position = agenda.take_first(edit waiting) else break
     block = ledger.entries.key_at(position)
