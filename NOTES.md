@@ -11,6 +11,9 @@
   as new.
 - **Can a theorem's statement take its meaning from another theorem?** Here only from definitions.
   If it can, the checker has to list that other theorem among the uses of each check that reads it.
+- **May typing in a proof interrupt a hidden user's unfinished check?** Here it may, if no other
+  worker is free, because visible blocks go first. That check starts again later. A user that
+  already has its answer is never rechecked for a proof.
 
 ## Rules that must always hold
 1. A block is shown as verified only for its current text and the current statements it used.
@@ -19,3 +22,23 @@
 4. Running checks never outnumber the workers. A canceled check counts until it has stopped.
 5. Once I stop typing, every block gets an answer about the file as it now is.
 6. A report that's refused changes nothing.
+
+## Other rules that a user would notice
+- All of a definition's text counts as its statement. A block's names and kind are part of its
+  statement too.
+- Changing a theorem's statement rechecks its users, and goes no further through a theorem that has
+  passed. Changing a definition also rechecks the users of each block that used it.
+- Until a block's statement has passed a check, any change to the statements above it rechecks its
+  users, since nothing says yet what it rests on.
+- A failed block is rechecked when any statement above it is added, removed, moved or changed.
+- Declaring a name that another block has rechecks the lower of the two, and the users of either
+  from there down.
+- A block that's moved within one edit keeps its verified status if all that it used is still above
+  it, and unaffected. One that's removed and later put back is new.
+- Undoing an edit is another edit. Earlier answers aren't brought back.
+- Prerequisites are learned from answers, so a block that has never been checked has none.
+- Of two blocks as near to the cursor, the upper goes first.
+- When no worker is free, background checks give way to visible blocks and prerequisites, and
+  prerequisites give way to visible blocks. The newest is canceled first. A visible block's check
+  never gives way.
+- A canceled check's answer still counts if it's about the current text.

@@ -1,4 +1,88 @@
 # recheck
 
-Decides which definitions and proofs an editor should recheck after each edit. It's a Stet library
-that a Rust editor server calls.
+Decides which definitions and proofs an editor should recheck after each edit. It starts near the
+cursor, and discards answers about outdated text. It's a Stet library that a Rust editor server
+calls. The server keeps the text, the checker and the worker threads.
+
+## Try it
+
+    stet release recheck.stet --lib rust -o dist/rust
+    cargo run --manifest-path hosts/rust/Cargo.toml
+
+That builds the crate, and plays a short session in a toy editor with real threads. Start your own
+server from hosts/rust/src/server.rs. `test/hosts.sh` runs the Rust tests.
+
+## Call it
+
+Add `stet_recheck = { path = "dist/rust" }` to your dependencies. Make one `Scheduler` for each file.
+
+```rust
+use stet_recheck::{Answer, Block, BlockId, Content, Edit, Scheduler, Status, View};
+
+fn theorem(id: i64, name: &str, statement: u64, proof: u64) -> Block {
+    Block { id: BlockId(id), names: vec![name.into()], content: Content::Theorem { statement, proof } }
+}
+
+fn main() -> Result<(), Box<dyn std::error::Error>> {
+    let mut scheduler = Scheduler::new(2)?; // two workers
+    let view = View { start: 0, end: 2, cursor: 0 };
+
+    // Opening a file is an edit that inserts its blocks. The numbers stand for hashes of their text.
+    let blocks = vec![theorem(1, "lemma", 10, 11), theorem(2, "user", 20, 21)];
+    let opened = scheduler.report_edit(&Edit { start: 0, end: 0, blocks }, &view)?;
+    scheduler.report_answer(opened.check[0].id, &Answer::Verified(vec![]))?;
+    scheduler.report_answer(opened.check[1].id, &Answer::Verified(vec![BlockId(1)]))?;
+
+    // A new proof of the lemma rechecks the lemma alone.
+    let blocks = vec![theorem(1, "lemma", 10, 12)];
+    let typed = scheduler.report_edit(&Edit { start: 0, end: 1, blocks }, &view)?;
+    assert!(typed.check.len() == 1 && typed.check[0].block == BlockId(1));
+    assert!(matches!(scheduler.status(BlockId(2))?, Some(Status::Verified(_))));
+    Ok(())
+}
+```
+
+| Call | When |
+|-|-|
+| `report_edit(edit, view)` | A range of blocks was replaced. The view is of the file after the edit. |
+| `report_view(view)` | The user scrolled, or moved the cursor. |
+| `report_answer(check, answer)` | A check ended: `Verified(used)`, `Failed(used)` or `Stopped`. |
+
+Each returns `Instructions`, which list the statuses to `display`, the checks to `cancel` and the
+blocks to `check`. The server has to:
+- Carry out each report's instructions before it makes the next report.
+- Give each check the text as it was when the check was asked for.
+- Answer each check once, even a canceled one, whose worker is busy until then. Report a crash as
+  `Failed`, since a `Stopped` check is started again. If an answer is refused, send a corrected one.
+- List in `used` the earlier blocks whose statements the check read. It needn't list the definitions
+  behind those.
+- Give different texts different fingerprints, and keep a block's id while it's edited.
+
+Each report takes time in proportion to the file's blocks and their uses. With 10,000 blocks that
+each use 10 others, an edit takes about 5 ms and an answer about 1 ms.
+
+## What's proved
+
+These hold for any series of reports, taking fingerprints for text and the checker at its word.
+- A block is shown as verified only by a check that saw its current text, and the current statement
+  of each block that the answer listed. A failure is shown only for the block's current text.
+- An edit that changes only the bodies of proofs leaves every other block's verdict on display, and
+  starts no check of a block that has one.
+- No check starts ahead of a more urgent block that needs one. Visible blocks come first, then their
+  known prerequisites, then the rest, each from the cursor outward.
+- Running checks, counting canceled ones that haven't ended, never outnumber the workers.
+- A refused report changes nothing.
+- An answer isn't discarded if there has been no edit since its check began.
+
+## What's only tested
+
+Random sessions against a toy checker, and examples, test that:
+- A changed definition reaches the users of each statement that rests on it.
+- A clash of names rechecks the blocks that it affects, and a failure is rechecked when a statement
+  above it changes.
+- Changing a statement spares the blocks that it can't affect.
+- The right checks are canceled, and hidden work gives way to visible blocks.
+- Valid reports are accepted, and every block gets an answer once the edits stop.
+
+The Rust caller is only tested too. Three lookups of stored ids and two counters are checked at run
+time. If one failed, the call would return an error and the scheduler would be closed.
