@@ -6,8 +6,9 @@
 // A panic would cost the server its scheduler, so each index and lookup has to be proved.
 must only panic explicitly
 
+import ./src/agenda { Agenda }
 import ./src/instructions {
-  Instructions, Status, are_displayed, are_started, instruct, is_up_to_date,
+  Instructions, Status, are_displayed, are_most_urgent, are_started, instruct, is_up_to_date,
 }
 import ./src/ledger { Ledger }
 import ./src/reports { Answer, BlockId, CheckId, Edit, Problem, View }
@@ -45,10 +46,9 @@ export fn Scheduler.report_edit(edit self, change: Edit, view: View) -> Instruct
   claim if fails { identical(self, old self) }
   claim if succeeds { @ledger.is_after_edit(old @ledger, change) and @view == view }
   claim @ledger.has_no_new_verdict(old @ledger)
-  claim if succeeds { @has_instructed(old self, result, ended: 0) }
+  claim if succeeds { @has_instructed(old self, result, ended: none) }
 
-  // Editing only the bodies of proofs leaves every other verdict on display, and doesn't recheck
-  // it.
+  // Editing only the bodies of proofs leaves each other verdict on display, with no new check.
   claim if (old @ledger).is_proof_edit(change) and view.fits(old @ledger.entries.size) {
     succeeds and every id, entry in @ledger.entries {
       (old @ledger.entries).get(id) is some(was)
@@ -74,7 +74,7 @@ export fn Scheduler.report_view(edit self, view: View) -> Instructions fails Pro
   claim if fails { identical(self, old self) }
   claim identical(@ledger, old @ledger)
   claim if succeeds {
-    @view == view and @has_instructed(old self, result, ended: 0)
+    @view == view and @has_instructed(old self, result, ended: none)
   }
 
   if not view.fits(@ledger.entries.size) { fail :view_outside_file }
@@ -99,7 +99,18 @@ export fn Scheduler.report_answer(edit self, check: CheckId, answer: Answer) -> 
   }
 
   claim if succeeds {
-    @view == old @view and @has_instructed(old self, result, ended: 1)
+    @view == old @view and @has_instructed(old self, result, ended: check)
+  }
+
+  // An answer isn't discarded if there has been no edit since its check began.
+  claim if succeeds and answer is not :stopped {
+    every run in old @workers.runs {
+      if run.job.check == check
+          and run.job.revision == @ledger.revision
+          and @ledger.entries.has(run.job.block) {
+        @shown.get(run.job.block) is some(:verified(_) | :failed(_))
+      }
+    }
   }
 
   index = @workers.find(check) else fail :not_running(check)
@@ -140,10 +151,23 @@ export fn Scheduler.status(self, block: BlockId) -> Status? {
   @shown.get(block)
 }
 
-// A server that follows the instructions runs the checks that the scheduler counts, and displays
-// what `status` returns.
-spec fn Scheduler.has_instructed(self, before: Scheduler, told: Instructions, ended: Int) -> Bool {
-  @workers.runs.size == before.workers.runs.size - ended + told.check.size
+// A server that follows the instructions runs the checks that the scheduler counts, starts the most
+// urgent ones, and displays what `status` returns.
+spec fn Scheduler.has_instructed(
+  self,
+  before: Scheduler,
+  told: Instructions,
+  ended: CheckId?,
+) -> Bool {
+  @workers.runs.size == before.workers.runs.size - Int(ended is not none) + told.check.size
     and are_started(told.check, @ledger, before.workers, @workers)
+    and are_most_urgent(
+      told.check,
+      @ledger,
+      Agenda.new(@ledger, @view),
+      before.workers,
+      @workers,
+      ended,
+    )
     and are_displayed(told.display, before.shown, @shown)
 }

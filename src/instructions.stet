@@ -57,10 +57,29 @@ spec fn have_no_verdict(positions: [Size], ledger: Ledger) -> Bool {
 }
 
 // The block has no verdict, and no check is under way that's meant to give it one.
-spec fn needs_check(position: Int, ledger: Ledger, workers: Workers) -> Bool {
+spec fn needs_check(position: Int, ledger: Ledger, workers: Workers, ended: CheckId?) -> Bool {
   entry = ledger.entries.value_at(position)
   entry.verdict is none and every run in workers.runs {
-    run.job.block != entry.block.id or run.is_canceled or not ledger.wants(run.job)
+    run.job.block != entry.block.id
+      or run.job.check == ended
+      or run.is_canceled
+      or not ledger.wants(run.job)
+  }
+}
+
+// Visible blocks go first, and then their prerequisites, each from the cursor outward.
+pub spec fn are_most_urgent(
+  checks: [Check],
+  ledger: Ledger,
+  agenda: Agenda,
+  before: Workers,
+  after: Workers,
+  ended: CheckId?,
+) -> Bool {
+  every position in 0..ledger.entries.size {
+    if needs_check(position, ledger, before, ended) {
+      has_its_turn(position, checks, agenda, after)
+    }
   }
 }
 
@@ -100,14 +119,7 @@ pub fn instruct(
   claim are_started(result.check, ledger, old workers, workers)
   claim workers.runs.size == old workers.runs.size + result.check.size
   claim has_no_revived_run(old workers, workers)
-
-  // Visible blocks go first, and then their prerequisites, each from the cursor outward.
-  claim every position in 0..ledger.entries.size {
-    if needs_check(position, ledger, old workers) {
-      has_its_turn(position, result.check, Agenda.new(ledger, view), workers)
-    }
-  }
-
+  claim are_most_urgent(result.check, ledger, Agenda.new(ledger, view), old workers, workers, none)
   claim are_displayed(result.display, old shown, shown) and is_up_to_date(shown, ledger, workers)
 
   var cancel = workers.cancel_unwanted(ledger)
