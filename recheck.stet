@@ -8,11 +8,12 @@ must only panic explicitly
 
 import ./src/agenda { Agenda }
 import ./src/instructions {
-  Instructions, Status, are_displayed, are_most_urgent, are_started, instruct, is_up_to_date,
+  Instructions, Status, are_displayed, are_most_urgent, are_started, has_no_outdated_run, instruct,
+  is_up_to_date,
 }
 import ./src/ledger { Ledger }
 import ./src/reports { Answer, BlockId, CheckId, Edit, Problem, View }
-import ./src/workers { WorkerCount, Workers }
+import ./src/workers { Run, WorkerCount, Workers, are_canceled }
 
 // Schedules the checks of one file.
 pub type Scheduler {
@@ -24,6 +25,7 @@ pub type Scheduler {
 }
   claim @view.fits(@ledger.entries.size)
   claim is_up_to_date(@shown, @ledger, @workers)
+  claim has_no_outdated_run(@workers, @ledger)
   claim every job in @workers.started { job.revision <= @ledger.revision }
   claim every _, entry in @ledger.entries {
     if entry.verdict is some(verdict) { @workers.has_started(verdict.job) }
@@ -46,7 +48,7 @@ export fn Scheduler.report_edit(edit self, change: Edit, view: View) -> Instruct
   claim if fails { identical(self, old self) }
   claim if succeeds { @ledger.is_after_edit(old @ledger, change) and @view == view }
   claim @ledger.has_no_new_verdict(old @ledger)
-  claim if succeeds { @has_instructed(old self, result, ended: none) }
+  claim if succeeds { @has_instructed(old self, result, old @workers.runs) }
 
   // Editing only the bodies of proofs leaves each other verdict on display, with no new check.
   claim if (old @ledger).is_proof_edit(change) and view.fits(old @ledger.entries.size) {
@@ -74,7 +76,7 @@ export fn Scheduler.report_view(edit self, view: View) -> Instructions fails Pro
   claim if fails { identical(self, old self) }
   claim identical(@ledger, old @ledger)
   claim if succeeds {
-    @view == view and @has_instructed(old self, result, ended: none)
+    @view == view and @has_instructed(old self, result, old @workers.runs)
   }
 
   if not view.fits(@ledger.entries.size) { fail :view_outside_file }
@@ -99,7 +101,9 @@ export fn Scheduler.report_answer(edit self, check: CheckId, answer: Answer) -> 
   }
 
   claim if succeeds {
-    @view == old @view and @has_instructed(old self, result, ended: check)
+    @view == old @view
+      and (old @workers).find(check) is some(ended)
+      and @has_instructed(old self, result, (old @workers.runs).without(ended))
   }
 
   // An answer isn't discarded if there has been no edit since its check began.
@@ -152,22 +156,16 @@ export fn Scheduler.status(self, block: BlockId) -> Status? {
 }
 
 // A server that follows the instructions runs the checks that the scheduler counts, starts the most
-// urgent ones, and displays what `status` returns.
+// urgent ones, and displays what `status` returns. `running` has the checks that hadn't ended.
 spec fn Scheduler.has_instructed(
   self,
   before: Scheduler,
   told: Instructions,
-  ended: CheckId?,
+  running: [Run],
 ) -> Bool {
-  @workers.runs.size == before.workers.runs.size - Int(ended is not none) + told.check.size
+  @workers.runs.size == running.size + told.check.size
     and are_started(told.check, @ledger, before.workers, @workers)
-    and are_most_urgent(
-      told.check,
-      @ledger,
-      Agenda.new(@ledger, @view),
-      before.workers,
-      @workers,
-      ended,
-    )
+    and are_most_urgent(told.check, @ledger, Agenda.new(@ledger, @view), running, @workers)
+    and are_canceled(told.cancel, running, @workers.runs)
     and are_displayed(told.display, before.shown, @shown)
 }

@@ -3,7 +3,7 @@
 import ./agenda { Agenda }
 import ./ledger { Entry, Job, Ledger }
 import ./reports { BlockId, CheckId, View }
-import ./workers { Workers }
+import ./workers { Run, Workers, are_canceled }
 
 // What to show beside a block. A verdict names its check, so the server can show its messages.
 pub type Status = waiting | checking | verified(CheckId) | failed(CheckId)
@@ -50,6 +50,11 @@ spec fn has_no_revived_run(before: Workers, after: Workers) -> Bool {
   }
 }
 
+// Each check that hasn't been canceled is one whose answer could still be of use.
+pub spec fn has_no_outdated_run(workers: Workers, ledger: Ledger) -> Bool {
+  every run in workers.runs { run.is_canceled or ledger.wants(run.job) }
+}
+
 spec fn have_no_verdict(positions: [Size], ledger: Ledger) -> Bool {
   every position in positions {
     position < ledger.entries.size and ledger.entries.value_at(position).verdict is none
@@ -57,13 +62,10 @@ spec fn have_no_verdict(positions: [Size], ledger: Ledger) -> Bool {
 }
 
 // The block has no verdict, and no check is under way that's meant to give it one.
-spec fn needs_check(position: Int, ledger: Ledger, workers: Workers, ended: CheckId?) -> Bool {
+spec fn needs_check(position: Int, ledger: Ledger, running: [Run]) -> Bool {
   entry = ledger.entries.value_at(position)
-  entry.verdict is none and every run in workers.runs {
-    run.job.block != entry.block.id
-      or run.job.check == ended
-      or run.is_canceled
-      or not ledger.wants(run.job)
+  entry.verdict is none and every run in running {
+    run.job.block != entry.block.id or run.is_canceled or not ledger.wants(run.job)
   }
 }
 
@@ -72,14 +74,11 @@ pub spec fn are_most_urgent(
   checks: [Check],
   ledger: Ledger,
   agenda: Agenda,
-  before: Workers,
+  running: [Run],
   after: Workers,
-  ended: CheckId?,
 ) -> Bool {
   every position in 0..ledger.entries.size {
-    if needs_check(position, ledger, before, ended) {
-      has_its_turn(position, checks, agenda, after)
-    }
+    if needs_check(position, ledger, running) { has_its_turn(position, checks, agenda, after) }
   }
 }
 
@@ -119,7 +118,9 @@ pub fn instruct(
   claim are_started(result.check, ledger, old workers, workers)
   claim workers.runs.size == old workers.runs.size + result.check.size
   claim has_no_revived_run(old workers, workers)
-  claim are_most_urgent(result.check, ledger, Agenda.new(ledger, view), old workers, workers, none)
+  claim are_most_urgent(result.check, ledger, Agenda.new(ledger, view), old workers.runs, workers)
+  claim are_canceled(result.cancel, old workers.runs, workers.runs)
+  claim has_no_outdated_run(workers, ledger)
   claim are_displayed(result.display, old shown, shown) and is_up_to_date(shown, ledger, workers)
 
   var cancel = workers.cancel_unwanted(ledger)
@@ -160,6 +161,17 @@ fn start_checks(
 ) -> List<Check> {
   proved require have_no_verdict(waiting, ledger) and agenda.tiers.size == ledger.entries.size
   claim have_no_verdict(waiting, ledger)
+  claim every index, run in workers.runs {
+    if (old workers.runs).get(index) is some(was) {
+      run == was
+    } else {
+      not run.is_canceled
+        and ledger.wants(run.job)
+        and agenda.tier_of(run.job.block, ledger) is some(tier)
+        and every position in waiting { Int(tier) <= Int(agenda.tiers[position]) }
+    }
+  }
+
   claim every position in old waiting { has_its_turn(position, result, agenda, workers) }
   claim are_started(result, ledger, old workers, workers)
   claim workers.runs.size == old workers.runs.size + result.size

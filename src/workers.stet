@@ -35,6 +35,24 @@ pub spec fn Workers.has_same_jobs(self, before: Workers) -> Bool {
     and every index, run in @runs { run.job == before.runs[index].job }
 }
 
+// The list names each check that has been canceled since `before`, once, and no other.
+pub spec fn are_canceled(checks: [CheckId], before: [Run], after: [Run]) -> Bool {
+  before.size <= after.size
+    and (every later in 0..checks.size {
+      every earlier in 0..later { checks[earlier] != checks[later] }
+    })
+    and (every check in checks {
+      any run in before { run.job.check == check and not run.is_canceled }
+    })
+    and every index, run in after {
+      if before.get(index) is some(was) {
+        run.job == was.job and run.is_canceled == (was.is_canceled or checks.has(run.job.check))
+      } else {
+        not run.is_canceled
+      }
+    }
+}
+
 pub fn Workers.new(count: WorkerCount) -> Workers { Workers { count } }
 
 pub fn Workers.has_room(self) -> Bool { @runs.size < @count }
@@ -66,7 +84,7 @@ pub fn Workers.release(edit self, index: Size) {
 
 // Cancels the runs whose answers would be discarded, and returns their checks.
 pub fn Workers.cancel_unwanted(edit self, ledger: Ledger) -> List<CheckId> {
-  claim @has_same_jobs(old self)
+  claim @has_same_jobs(old self) and are_canceled(result, old @runs, @runs)
   claim every index, run in old @runs {
     @runs[index].is_canceled == (run.is_canceled or not ledger.wants(run.job))
   }
@@ -91,7 +109,15 @@ pub fn Workers.make_way(
 ) -> List<CheckId> {
   proved require agenda.tiers.size == ledger.entries.size
   proved require every position in waiting { position < agenda.tiers.size }
-  claim @has_same_jobs(old self)
+  claim @has_same_jobs(old self) and are_canceled(result, old @runs, @runs)
+
+  // A check only gives way to a block of a more urgent tier.
+  claim every index, run in @runs {
+    if run.is_canceled and not (old @runs)[index].is_canceled {
+      agenda.tier_of(run.job.block, ledger) is some(tier)
+        and any position in waiting { Int(agenda.tiers[position]) < Int(tier) }
+    }
+  }
 
   var canceled = List<CheckId>()
   for tier in [Tier.background, Tier.prerequisite] {
