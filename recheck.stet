@@ -8,8 +8,8 @@ must only panic explicitly
 
 import ./src/agenda { Agenda }
 import ./src/instructions {
-  Instructions, Status, are_displayed, are_most_urgent, are_started, has_no_outdated_run, instruct,
-  is_up_to_date,
+  Instructions, Status, are_displayed, are_most_urgent, are_started, gives_way_as_needed,
+  has_no_outdated_run, instruct, is_up_to_date,
 }
 import ./src/ledger { Ledger }
 import ./src/reports { Answer, BlockId, CheckId, Edit, Problem, View }
@@ -166,6 +166,7 @@ spec fn Scheduler.has_instructed(
   @workers.runs.size == running.size + told.check.size
     and are_started(told.check, @ledger, before.workers, @workers)
     and are_most_urgent(told.check, @ledger, Agenda.new(@ledger, @view), running, @workers)
+    and gives_way_as_needed(told.check, @ledger, Agenda.new(@ledger, @view), running, @workers)
     and are_canceled(told.cancel, running, @workers.runs)
     and are_displayed(told.display, before.shown, @shown)
 }

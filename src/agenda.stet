@@ -46,6 +46,10 @@ pub spec fn Agenda.is_more_urgent(self, one: Int, other: Int) -> Bool {
   }
 }
 
+pub spec fn Agenda.is_above(self, tier: Tier, position: Int) -> Bool {
+  @tiers.get(position) is some(its) and Int(its) < Int(tier)
+}
+
 // The prerequisites are what the visible blocks are known to use, what those use, and so on.
 pub fn Agenda.new(ledger: Ledger, view: View) -> Agenda {
   require view.fits(ledger.entries.size)
@@ -95,6 +99,12 @@ pub fn Agenda.take_first(self, edit waiting: List<Size>) -> Size? {
   claim (result is none) == (old waiting).is_empty()
   claim every position in old waiting { position == result or waiting.has(position) }
   claim every position in waiting { (old waiting).has(position) }
+  claim every tier: Tier {
+    (old waiting).count(position => @is_above(tier, position))
+      == waiting.count(position => @is_above(tier, position))
+        + Int(result is some(first) and @is_above(tier, first))
+  }
+
   claim if result is some(first) {
     (old waiting).has(first)
       and every position in old waiting { not @is_more_urgent(position, first) }
@@ -106,6 +116,7 @@ pub fn Agenda.take_first(self, edit waiting: List<Size>) -> Size? {
 // Counts the positions whose tier is more urgent than this one.
 pub fn Agenda.count_above(self, tier: Tier, positions: [Size]) -> Size {
   proved require every position in positions { position < @tiers.size }
+  claim result == positions.count(position => @is_above(tier, position))
 
   positions.count(position => Int(@tiers[position]) < Int(tier))
 }

@@ -1,6 +1,6 @@
 // Works out what the server should do next.
 
-import ./agenda { Agenda }
+import ./agenda { Agenda, Tier }
 import ./ledger { Entry, Job, Ledger }
 import ./reports { BlockId, CheckId, View }
 import ./workers { Run, Workers, are_canceled }
@@ -90,6 +90,37 @@ spec fn has_its_turn(position: Int, checks: [Check], agenda: Agenda, workers: Wo
       and every check in checks { not agenda.is_more_urgent(position, check.position) })
 }
 
+// A useful check is canceled if, and only if, blocks of a more urgent tier need its worker. They're
+// served by the checks that start, and by the workers whose checks are canceled.
+pub spec fn gives_way_as_needed(
+  checks: [Check],
+  ledger: Ledger,
+  agenda: Agenda,
+  running: [Run],
+  after: Workers,
+) -> Bool {
+  served = checks.size + after.canceled_count()
+  every index, run in running {
+    if not run.is_canceled and ledger.wants(run.job) {
+      agenda.tier_of(run.job.block, ledger) is some(tier)
+        and after.runs.get(index) is some(now)
+        and {
+          more_urgent =
+            needing_checks(ledger, running).count(position => agenda.is_above(tier, position))
+          if now.is_canceled {
+            after.runs.size == after.count and served <= more_urgent
+          } else {
+            more_urgent <= served
+          }
+        }
+    }
+  }
+}
+
+spec fn needing_checks(ledger: Ledger, running: [Run]) -> [Int] {
+  range_list(0, ledger.entries.size).filter(position => needs_check(position, ledger, running))
+}
+
 // A server that displayed `before`, and makes these changes, displays `after`.
 pub spec fn are_displayed(
   changes: [Display],
@@ -121,12 +152,36 @@ pub fn instruct(
   claim are_most_urgent(result.check, ledger, Agenda.new(ledger, view), old workers.runs, workers)
   claim are_canceled(result.cancel, old workers.runs, workers.runs)
   claim has_no_outdated_run(workers, ledger)
+  claim gives_way_as_needed(
+    result.check,
+    ledger,
+    Agenda.new(ledger, view),
+    old workers.runs,
+    workers,
+  )
   claim are_displayed(result.display, old shown, shown) and is_up_to_date(shown, ledger, workers)
 
   var cancel = workers.cancel_unwanted(ledger)
   agenda = Agenda.new(ledger, view)
   var waiting = waiting_positions(ledger, workers)
+
+  // A run that was just canceled as outdated wasn't going to give its block a verdict.
+  prove waiting == needing_checks(ledger, old workers.runs) by {
+    filter_same(
+      range_list(0, ledger.entries.size),
+      position => needs_check(position, ledger, workers.runs),
+      position => needs_check(position, ledger, old workers.runs),
+    )
+  }
+
   check = start_checks(edit workers, ledger, agenda, edit waiting)
+
+  // A check that has just started never has to give way.
+  prove every index in old workers.runs.size..workers.runs.size {
+    agenda.tier_of(workers.runs[index].job.block, ledger) is some(tier)
+      and waiting.count(position => agenda.is_above(tier, position)) == 0
+  }
+
   cancel.append(workers.make_way(waiting, ledger, agenda))
   Instructions { display: update_display(edit shown, ledger, workers), cancel, check }
 }
@@ -140,7 +195,9 @@ fn status_of(entry: Entry, workers: Workers) -> Status {
 }
 
 fn waiting_positions(ledger: Ledger, workers: Workers) -> List<Size> {
+  proved require has_no_outdated_run(workers, ledger)
   claim have_no_verdict(result, ledger)
+  claim result == needing_checks(ledger, workers.runs)
   claim every position in 0..ledger.entries.size {
     if status_of(ledger.entries.value_at(position), workers) == :waiting { result.has(position) }
   }
@@ -161,6 +218,13 @@ fn start_checks(
 ) -> List<Check> {
   proved require have_no_verdict(waiting, ledger) and agenda.tiers.size == ledger.entries.size
   claim have_no_verdict(waiting, ledger)
+  claim waiting.is_empty() or not workers.has_room()
+  claim every tier: Tier {
+    left = waiting.count(position => agenda.is_above(tier, position))
+    at_first = (old waiting).count(position => agenda.is_above(tier, position))
+    if left == 0 { at_first <= result.size } else { at_first == left + result.size }
+  }
+
   claim every index, run in workers.runs {
     if (old workers.runs).get(index) is some(was) {
       run == was

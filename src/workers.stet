@@ -53,6 +53,8 @@ pub spec fn are_canceled(checks: [CheckId], before: [Run], after: [Run]) -> Bool
     }
 }
 
+pub spec fn Workers.canceled_count(self) -> Int { @runs.count(run => run.is_canceled) }
+
 pub fn Workers.new(count: WorkerCount) -> Workers { Workers { count } }
 
 pub fn Workers.has_room(self) -> Bool { @runs.size < @count }
@@ -111,26 +113,49 @@ pub fn Workers.make_way(
   proved require every position in waiting { position < agenda.tiers.size }
   claim @has_same_jobs(old self) and are_canceled(result, old @runs, @runs)
 
-  // A check only gives way to a block of a more urgent tier.
   claim every index, run in @runs {
-    if run.is_canceled and not (old @runs)[index].is_canceled {
-      agenda.tier_of(run.job.block, ledger) is some(tier)
-        and any position in waiting { Int(agenda.tiers[position]) < Int(tier) }
+    if not (old @runs)[index].is_canceled and agenda.tier_of(run.job.block, ledger) is some(tier) {
+      more_urgent = waiting.count(position => agenda.is_above(tier, position))
+      if run.is_canceled {
+        0 < @canceled_count() <= more_urgent
+      } else {
+        more_urgent <= @canceled_count()
+      }
+    }
+  }
+
+  background = @cancel_newest(:background, agenda.count_above(:background, waiting), ledger, agenda)
+  background
+    + @cancel_newest(:prerequisite, agenda.count_above(:prerequisite, waiting), ledger, agenda)
+}
+
+// Cancels runs of one tier until `needed` workers are on their way. The newest lose the least work.
+fn Workers.cancel_newest(
+  edit self,
+  tier: Tier,
+  needed: Size,
+  ledger: Ledger,
+  agenda: Agenda,
+) -> List<CheckId> {
+  proved require agenda.tiers.size == ledger.entries.size
+  claim @has_same_jobs(old self) and are_canceled(result, old @runs, @runs)
+  claim @canceled_count() == (old self).canceled_count() + result.size
+  claim result.is_empty() or @canceled_count() <= needed
+  claim every index, run in @runs {
+    if agenda.tier_of(run.job.block, ledger) == tier {
+      run.is_canceled or needed <= @canceled_count()
+    } else {
+      run == (old @runs)[index]
     }
   }
 
   var canceled = List<CheckId>()
-  for tier in [Tier.background, Tier.prerequisite] {
-    more_urgent = agenda.count_above(tier, waiting)
-
-    // The newest runs lose the least work.
-    for index in reverse 0..@runs.size {
-      if @runs.count(run => run.is_canceled) >= more_urgent { break }
-      edit run = @runs[index]
-      if run.is_canceled or agenda.tier_of(run.job.block, ledger) != tier { continue }
-      run.is_canceled = true
-      canceled.push(run.job.check)
-    }
+  for index in reverse 0..@runs.size {
+    if @runs.count(run => run.is_canceled) >= needed { break }
+    edit run = @runs[index]
+    if run.is_canceled or agenda.tier_of(run.job.block, ledger) != tier { continue }
+    run.is_canceled = true
+    canceled.push(run.job.check)
   }
 
   canceled
