@@ -6,10 +6,10 @@
 // A panic would cost the server its scheduler, so each index and lookup has to be proved.
 must only panic explicitly
 
-import ./src/agenda { Agenda }
+import ./src/agenda { Agenda, is_visible }
 import ./src/instructions {
-  Instructions, Status, are_displayed, are_most_urgent, are_started, gives_way_as_needed,
-  has_no_outdated_run, instruct, is_up_to_date,
+  Instructions, Status, are_displayed, are_most_urgent, are_needed, are_started,
+  gives_way_as_needed, has_no_outdated_run, instruct, is_up_to_date,
 }
 import ./src/ledger { Ledger }
 import ./src/reports { Answer, BlockId, CheckId, Edit, Problem, View }
@@ -26,6 +26,10 @@ pub type Scheduler {
   claim @view.fits(@ledger.entries.size)
   claim is_up_to_date(@shown, @ledger, @workers)
   claim has_no_outdated_run(@workers, @ledger)
+  // The workers never all fall idle while a block has no answer.
+  claim if @workers.runs.is_empty() {
+    every _, status in @shown { status is :verified(_) | :failed(_) }
+  }
   claim every job in @workers.started { job.revision <= @ledger.revision }
   claim every _, entry in @ledger.entries {
     if entry.verdict is some(verdict) { @workers.has_started(verdict.job) }
@@ -58,6 +62,22 @@ export fn Scheduler.report_edit(edit self, change: Edit, view: View) -> Instruct
           @shown.get(id) == (old @shown).get(id)
             and every check in result.check { check.block != id }
         }
+    }
+  }
+
+  // Nor does it outdate or repeat another block's check. That's only canceled if it has to give
+  // way, which a visible block's never does.
+  claim if succeeds and (old @ledger).is_proof_edit(change) {
+    every run in old @workers.runs {
+      if not run.is_canceled and (old @ledger).has_same_text(@ledger, run.job.block) {
+        @ledger.wants(run.job)
+          and (every check in result.check { check.block != run.job.block })
+          and if result.cancel.has(run.job.check) {
+            @workers.runs.size == @workers.count
+              and @ledger.entries.position(run.job.block) is some(position)
+              and not is_visible(view, position)
+          }
+      }
     }
   }
 
@@ -165,6 +185,7 @@ spec fn Scheduler.has_instructed(
 ) -> Bool {
   @workers.runs.size == running.size + told.check.size
     and are_started(told.check, @ledger, before.workers, @workers)
+    and are_needed(told.check, @ledger, running)
     and are_most_urgent(told.check, @ledger, Agenda.new(@ledger, @view), running, @workers)
     and gives_way_as_needed(told.check, @ledger, Agenda.new(@ledger, @view), running, @workers)
     and are_canceled(told.cancel, running, @workers.runs)

@@ -99,6 +99,10 @@ pub fn Agenda.take_first(self, edit waiting: List<Size>) -> Size? {
   claim (result is none) == (old waiting).is_empty()
   claim every position in old waiting { position == result or waiting.has(position) }
   claim every position in waiting { (old waiting).has(position) }
+  claim if (old waiting).all_distinct(position => position) {
+    waiting.all_distinct(position => position) and every position in waiting { position != result }
+  }
+
   claim every tier: Tier {
     (old waiting).count(position => @is_above(tier, position))
       == waiting.count(position => @is_above(tier, position))

@@ -69,6 +69,15 @@ spec fn needs_check(position: Int, ledger: Ledger, running: [Run]) -> Bool {
   }
 }
 
+// Each check is of a different block, and one that needs it.
+pub spec fn are_needed(checks: [Check], ledger: Ledger, running: [Run]) -> Bool {
+  every later, check in checks {
+    check.position < ledger.entries.size
+      and needs_check(check.position, ledger, running)
+      and every earlier in 0..later { checks[earlier].position != check.position }
+  }
+}
+
 // Visible blocks go first, and then their prerequisites, each from the cursor outward.
 pub spec fn are_most_urgent(
   checks: [Check],
@@ -151,7 +160,11 @@ pub fn instruct(
   claim has_no_revived_run(old workers, workers)
   claim are_most_urgent(result.check, ledger, Agenda.new(ledger, view), old workers.runs, workers)
   claim are_canceled(result.cancel, old workers.runs, workers.runs)
-  claim has_no_outdated_run(workers, ledger)
+  claim has_no_outdated_run(workers, ledger) and are_needed(result.check, ledger, old workers.runs)
+  claim if workers.runs.is_empty() {
+    every _, entry in ledger.entries { entry.verdict is not none }
+  }
+
   claim gives_way_as_needed(
     result.check,
     ledger,
@@ -197,7 +210,7 @@ fn status_of(entry: Entry, workers: Workers) -> Status {
 fn waiting_positions(ledger: Ledger, workers: Workers) -> List<Size> {
   proved require has_no_outdated_run(workers, ledger)
   claim have_no_verdict(result, ledger)
-  claim result == needing_checks(ledger, workers.runs)
+  claim result == needing_checks(ledger, workers.runs) and result.all_distinct(position => position)
   claim every position in 0..ledger.entries.size {
     if status_of(ledger.entries.value_at(position), workers) == :waiting { result.has(position) }
   }
@@ -217,7 +230,13 @@ fn start_checks(
   edit waiting: List<Size>,
 ) -> List<Check> {
   proved require have_no_verdict(waiting, ledger) and agenda.tiers.size == ledger.entries.size
+  proved require waiting.all_distinct(position => position)
   claim have_no_verdict(waiting, ledger)
+  claim every later, check in result {
+    (old waiting).has(check.position)
+      and every earlier in 0..later { result[earlier].position != check.position }
+  }
+
   claim waiting.is_empty() or not workers.has_room()
   claim every tier: Tier {
     left = waiting.count(position => agenda.is_above(tier, position))
@@ -249,6 +268,14 @@ fn start_checks(
 
     invariant every position in waiting {
       every check in checks { not agenda.is_more_urgent(position, check.position) }
+    }
+
+    invariant waiting.all_distinct(position => position)
+    invariant every position in waiting { (old waiting).has(position) }
+    invariant every later, check in checks {
+      (old waiting).has(check.position)
+        and not waiting.has(check.position)
+        and every earlier in 0..later { checks[earlier].position != check.position }
     }
 
     position = agenda.take_first(edit waiting) else break

@@ -68,6 +68,12 @@ pub spec fn Ledger.is_proof_edit(self, change: Edit) -> Bool {
     }
 }
 
+pub spec fn Ledger.has_same_text(self, other: Ledger, id: BlockId) -> Bool {
+  @entries.get(id) is some(mine)
+    and other.entries.get(id) is some(theirs)
+    and mine.block == theirs.block
+}
+
 // Each block whose own text is the same is just as it was.
 pub spec fn spares_unedited(before: Map<BlockId, Entry>, after: Map<BlockId, Entry>) -> Bool {
   every id, entry in after {
