@@ -1,6 +1,6 @@
 // Keeps the blocks of a file, and what's known about each one as the file is edited.
 
-part ledger_terms
+part ledger_pass, ledger_proofs, ledger_terms
 
 import ./clashes { Clashes }
 import ./reports { Answer, Block, BlockId, CheckId, Edit, Problem }
@@ -52,49 +52,22 @@ fn Entry.change_scope(edit self, now: Revision) {
   if @verdict is some(verdict) and not verdict.is_verified { @make_due(now) }
 }
 
-// Allows for the blocks that this one used, and that the edit has restated or taken from above it.
-fn Entry.follow_uses(edit self, before: Ledger, above: Map<BlockId, Entry>, now: Revision) {
-  changed = @used.filter(id => not (above.get(id) is some(other) and other.stated_since < now))
-  if changed.is_empty() { return }
-  @make_due(now)
-
-  // A lemma only serves a theorem's proof, so that change goes no further. But a definition gives
-  // meaning to the statements that mention it, and takes its own from all that it uses.
-  if @block.is_definition() or changed.any(id => before.is_definition(id)) { @restate(now) }
-
-  @used.retain(id => above.has(id))
-}
-
-// From here down, a shared name may mean either block. The pass has already gone by the blocks in
-// between, so those keep their verdicts.
-fn Entry.clash_with(
-  edit self,
-  namesakes: [BlockId],
-  edit above: Map<BlockId, Entry>,
-  now: Revision,
-) {
-  claim differ_only_in_dates(old above, above, now)
-
-  if namesakes.is_empty() { return }
-  @make_due(now)
-  @restate(now)
-  for id in namesakes {
-    invariant differ_only_in_dates(old above, above, now)
-
-    edit namesake = above.get(id) else panic("a namesake has been met, so it's above")
-    namesake.stated_since = now
-  }
-}
+// The blocks of a file, in order.
+pub type File = Map<BlockId, Entry>
 
 pub type Ledger {
   pub readonly revision: Revision = 0,
   // These are in the order of the file.
-  pub readonly entries: Map<BlockId, Entry> = Map(),
+  pub readonly entries: File = Map(),
+  // For a block whose name was declared again below it, a check that began before this revision may
+  // have taken that name to mean another block than it does now.
+  hidden_since: Map<BlockId, Revision> = Map(),
   // The file as it was at each revision.
-  history: ProofOnly<List<Map<BlockId, Entry>>> = proof_only([Map()]),
+  history: ProofOnly<List<File>> = proof_only([Map()]),
 }
   claim @history.size == @revision + 1
   claim every id, entry in @entries { entry.block.id == id and entry.is_dated_by(@revision) }
+  claim every _, revision in @hidden_since { revision <= @revision }
   claim uses_are_above(@entries)
   // An entry's dates are true of the history.
   claim every _, entry in @entries {
@@ -129,7 +102,7 @@ fn Ledger.block_after(self, change: Edit, position: Int) -> read Block {
   @entries.value_at(change.end + (offset - change.blocks.size)).block
 }
 
-// A block depends only on those above it, so one pass from the top finds all that an edit affects.
+// Makes an edit, and drops each verdict that it may have made untrue.
 pub fn Ledger.apply(edit self, change: Edit) fails Problem {
   claim if fails { identical(self, old self) }
   claim if succeeds { @is_after_edit(old self, change) }
@@ -138,69 +111,27 @@ pub fn Ledger.apply(edit self, change: Edit) fails Problem {
 
   if not change.fits(@entries.size) { fail :edit_outside_file }
 
-  now = Revision.of(@revision + 1) else panic("no file gets 2^56 edits")
-  var above = Map<BlockId, Entry>(), is_scope_changed = false
-  var clashes = Clashes.watching(@names_declared_by(change))
-  for position in 0..@size_after(change) {
-    invariant above.size == position
-    invariant every at in 0..position { above.value_at(at).block == @spliced(change, at) }
-    invariant every id, entry in above {
-      entry.block.id == id and entry.follows_from(@entries, now)
-    }
-
-    invariant if @is_proof_edit(change) {
-      not is_scope_changed and spares_unedited(@entries, above)
-    }
-
-    invariant uses_are_above(above)
-    invariant every _, entry in above {
-      if entry.verdict is not none {
-        every used in entry.used { is_statement_kept(used, @entries, above) }
-      }
-    }
-
-    invariant if not is_scope_changed {
-      every id, _ in @entries {
-        if @entries.position(id) is some(at) and at < position {
-          is_statement_kept(id, @entries, above)
-        }
-      }
-    }
-
-    block = @block_after(change, position)
-    if above.has(block.id) { fail :duplicate_block(block.id) }
-
-    var entry = @entry_for(block, now)
-    if @entries.position(block.id) != position { is_scope_changed = true }
-    if is_scope_changed {
-      entry.change_scope(now)
-      entry.follow_uses(self, above, now)
-    }
-
-    // A verdict only survives if the statements that it used do. Stating this keeps the proof
-    // quick.
-    prove entry.follows_from(@entries, now) and entry.block == block
-    prove every used in entry.used { above.has(used) }
-    prove if entry.verdict is not none {
-      every used in entry.used { is_statement_kept(used, @entries, above) }
-    }
-
-    spec unclashed = above
-
-    if entry.stated_since == now { is_scope_changed = true }
-    if is_scope_changed { entry.clash_with(clashes.namesakes(block), edit above, now) }
-    clashes.meet(block, forgets_namesakes: is_scope_changed)
-    above[block.id] = entry
-
-    // Neither a clash nor the new entry changes a statement above it.
-    prove every id: BlockId {
-      if is_statement_kept(id, @entries, unclashed) { is_statement_kept(id, @entries, above) }
-    }
+  pass = @pass_down(change)
+  prove if @is_proof_edit(change) { spares_unedited(@entries, pass.above) } by {
+    proof_edit_keeps_outline(self, change, pass.above)
+    same_outline_spares_all(@entries, pass)
   }
 
-  @history = proof_only(@history + [above])
-  @entries = above
-  @revision = now
+  @advance(pass)
+}
+
+// Makes the file that a pass has left the next revision.
+fn Ledger.advance(edit self, take pass: Pass) {
+  proved require pass.now == @revision + 1 and pass.follows_from(@entries)
+  claim @revision == pass.now and identical(@entries, pass.above)
+  claim identical(@history, old @history + [pass.above])
+  claim @has_no_new_verdict(old self)
+
+  @hidden_since.retain((id, _) => pass.above.has(id))
+  for id in pass.clashes.hidden { @hidden_since[id] = pass.now }
+  @history = proof_only(@history + [pass.above])
+  @revision = pass.now
+  @entries = pass.above
 }
 
 // Returns the names that an edit declares for the first time, or may declare in another order.
@@ -213,21 +144,6 @@ fn Ledger.names_declared_by(self, change: Edit) -> List<Text> {
   }
 
   names
-}
-
-// Returns a block's entry, allowing only for changes to its own text.
-fn Ledger.entry_for(self, block: Block, now: Revision) -> Entry {
-  previous = @entries.get(block.id)
-    else return Entry { block, due_since: now, stated_since: now, scope_since: now }
-
-  var entry = copy previous
-  if block != previous.block {
-    entry.block = block
-    entry.make_due(now)
-    if not block.has_same_statement(previous.block) { entry.restate(now) }
-  }
-
-  entry
 }
 
 // Says whether a job's answer could still be of use.
@@ -266,7 +182,7 @@ pub fn Ledger.record(edit self, job: Job, answer: Answer) fails Problem {
 
   is_verified = answer is :verified(_)
   is_current = if is_verified {
-    used.all(id => @entries[id].stated_since <= job.revision)
+    used.all(id => @usable_since(id) <= job.revision)
   } else {
     is_scope_current
   }
@@ -283,13 +199,15 @@ pub fn Ledger.record(edit self, job: Job, answer: Answer) fails Problem {
   }
 }
 
+// A check that began before this revision can't be trusted if it used the block.
+fn Ledger.usable_since(self, id: BlockId) -> Revision {
+  require @entries.has(id)
+
+  max(@entries[id].stated_since, @hidden_since.get(id) else 0)
+}
+
 fn Ledger.is_above(self, upper: BlockId, lower: BlockId) -> Bool {
   @entries.position(upper) is some(first)
     and @entries.position(lower) is some(second)
     and first < second
-}
-
-fn Ledger.is_definition(self, used: BlockId) -> Bool {
-  entry = @entries.get(used) else panic("a block's uses are in the file")
-  entry.block.is_definition()
 }

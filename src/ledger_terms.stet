@@ -2,18 +2,6 @@
 
 part of ledger
 
-spec fn differ_only_in_dates(
-  before: Map<BlockId, Entry>,
-  after: Map<BlockId, Entry>,
-  now: Revision,
-) -> Bool {
-  after.size == before.size
-    and (every id: BlockId { after.position(id) == before.position(id) })
-    and every id, entry in after {
-      before.get(id) is some(was) and (entry == was or entry == Entry { ..was, stated_since: now })
-    }
-}
-
 spec fn Entry.is_dated_by(self, latest: Revision) -> Bool {
   @due_since <= latest
     and @stated_since <= latest
@@ -23,7 +11,7 @@ spec fn Entry.is_dated_by(self, latest: Revision) -> Bool {
     }
 }
 
-pub spec fn uses_are_above(entries: Map<BlockId, Entry>) -> Bool {
+pub spec fn uses_are_above(entries: File) -> Bool {
   every id, entry in entries {
     every used in entry.used {
       entries.position(used) is some(upper)
@@ -50,12 +38,27 @@ pub spec fn Ledger.spliced(self, change: Edit, position: Int) -> Block? {
   (blocks[..change.start] + change.blocks + blocks[change.end..]).get(position)
 }
 
+// The file has the blocks that the edit leaves.
+pub spec fn Ledger.is_spliced(self, change: Edit, file: File) -> Bool {
+  file.size == @entries.size - (change.end - change.start) + change.blocks.size
+    and every at in 0..file.size { file.value_at(at).block == @spliced(change, at) }
+}
+
 // The file is the one that the edit describes, and it's the history's next revision.
 pub spec fn Ledger.is_after_edit(self, before: Ledger, change: Edit) -> Bool {
   @revision == before.revision + 1
     and identical(@history, before.history + [@entries])
-    and @entries.size == before.entries.size - (change.end - change.start) + change.blocks.size
-    and every at in 0..@entries.size { @entries.value_at(at).block == before.spliced(change, at) }
+    and before.is_spliced(change, @entries)
+}
+
+// The file has a block at this position with the same id and the same statement.
+pub spec fn has_same_place(file: File, block: Block, at: Int) -> Bool {
+  file.position(block.id) == at and file.value_at(at).block.statement() == block.statement()
+}
+
+// Two files begin with the same `count` statements, whatever their proofs.
+pub spec fn has_same_outline(one: File, other: File, count: Int) -> Bool {
+  count <= other.size and every at in 0..count { has_same_place(one, other.value_at(at).block, at) }
 }
 
 // The edit leaves the same blocks in the same order, with the same statements.
@@ -75,7 +78,7 @@ pub spec fn Ledger.has_same_text(self, other: Ledger, id: BlockId) -> Bool {
 }
 
 // Each block whose own text is the same is just as it was.
-pub spec fn spares_unedited(before: Map<BlockId, Entry>, after: Map<BlockId, Entry>) -> Bool {
+pub spec fn spares_unedited(before: File, after: File) -> Bool {
   every id, entry in after {
     before.get(id) is some(was) and (entry.block != was.block or entry == was)
   }
@@ -111,29 +114,4 @@ pub spec fn Entry.is_answered_by(self, job: Job, answer: Answer) -> Bool {
     :failed(_) => not verdict.is_verified
     :stopped => false
   }
-}
-
-// An entry only keeps a date from before an edit if what that date stands for is unchanged.
-spec fn Entry.follows_from(self, before: Map<BlockId, Entry>, now: Revision) -> Bool {
-  keeps_text = before.get(@block.id) is some(previous)
-    and previous.block == @block
-    and previous.due_since == @due_since
-    and previous.verdict == @verdict
-    and previous.used == @used
-  keeps_statement = before.get(@block.id) is some(previous)
-    and previous.block.statement() == @block.statement()
-    and previous.stated_since == @stated_since
-  @scope_since <= now
-    and (keeps_text or (@due_since == now and @verdict is none))
-    and (keeps_statement or @stated_since == now)
-}
-
-spec fn is_statement_kept(
-  id: BlockId,
-  before: Map<BlockId, Entry>,
-  after: Map<BlockId, Entry>,
-) -> Bool {
-  before.get(id) is some(was)
-    and after.get(id) is some(is_now)
-    and was.block.statement() == is_now.block.statement()
 }
