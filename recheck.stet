@@ -11,7 +11,7 @@ import ./src/instructions {
   Instructions, Status, are_displayed, are_most_urgent, are_needed, are_started,
   gives_way_as_needed, has_no_outdated_run, instruct, is_up_to_date,
 }
-import ./src/ledger { Ledger }
+import ./src/ledger { Ledger, keeps_uses }
 import ./src/reports { Answer, BlockId, CheckId, Edit, Problem, View }
 import ./src/workers { Run, WorkerCount, Workers, are_canceled }
 
@@ -50,8 +50,9 @@ export fn Scheduler.new(worker_count: WorkerCount) -> Scheduler {
 // Reports an edit, and the view of the file as it is after that edit.
 export fn Scheduler.report_edit(edit self, change: Edit, view: View) -> Instructions fails Problem {
   claim if fails { identical(self, old self) }
+  claim succeeds == ((old @ledger).allows(change) and view.fits((old @ledger).size_after(change)))
   claim if succeeds { @ledger.is_after_edit(old @ledger, change) and @view == view }
-  claim @ledger.has_no_new_verdict(old @ledger)
+  claim @ledger.has_no_new_verdict(old @ledger) and keeps_uses(old @ledger.entries, @ledger.entries)
   claim if succeeds { @has_instructed(old self, result, old @workers.runs) }
 
   // Editing only the bodies of proofs leaves each other verdict on display, with no new check.
@@ -124,6 +125,13 @@ export fn Scheduler.report_answer(edit self, check: CheckId, answer: Answer) -> 
     @view == old @view
       and (old @workers).find(check) is some(ended)
       and @has_instructed(old self, result, (old @workers.runs).without(ended))
+  }
+
+  // Prerequisites are learned from each check that's still of use, whether it passes or fails.
+  claim every run in old @workers.runs {
+    if succeeds and run.job.check == check and (old @ledger).wants(run.job) {
+      @ledger.has_learned(old @ledger, run.job.block, answer)
+    }
   }
 
   // An answer isn't discarded if there has been no edit since its check began.

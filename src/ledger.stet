@@ -105,7 +105,11 @@ fn Ledger.block_after(self, change: Edit, position: Int) -> read Block {
 // Makes an edit, and drops each verdict that it may have made untrue.
 pub fn Ledger.apply(edit self, change: Edit) fails Problem {
   claim if fails { identical(self, old self) }
-  claim if succeeds { @is_after_edit(old self, change) }
+  claim succeeds == (old self).allows(change)
+  claim if succeeds {
+    @is_after_edit(old self, change) and keeps_uses(old @entries, @entries)
+  }
+
   claim @has_no_new_verdict(old self)
   claim if (old self).is_proof_edit(change) { succeeds and spares_unedited(old @entries, @entries) }
 
@@ -125,7 +129,7 @@ fn Ledger.advance(edit self, take pass: Pass) {
   proved require pass.now == @revision + 1 and pass.follows_from(@entries)
   claim @revision == pass.now and identical(@entries, pass.above)
   claim identical(@history, old @history + [pass.above])
-  claim @has_no_new_verdict(old self)
+  claim @has_no_new_verdict(old self) and keeps_uses(old @entries, @entries)
 
   @hidden_since.retain((id, _) => pass.above.has(id))
   for id in pass.clashes.hidden { @hidden_since[id] = pass.now }
@@ -162,6 +166,7 @@ pub fn Ledger.record(edit self, job: Job, answer: Answer) fails Problem {
   require job.revision <= @revision
   claim if fails { identical(self, old self) }
   claim @is_after_answer(old self, job, answer)
+  claim if succeeds and (old self).wants(job) { @has_learned(old self, job.block, answer) }
 
   // An answer isn't discarded if there has been no edit since its check began.
   claim if succeeds and job.revision == @revision and answer is not :stopped {

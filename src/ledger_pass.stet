@@ -14,7 +14,7 @@ type Pass {
 // A block depends only on those above it, so one pass from the top finds all that an edit affects.
 fn Ledger.pass_down(self, change: Edit) -> Pass fails Problem {
   require change.fits(@entries.size)
-  claim if @is_proof_edit(change) { succeeds }
+  claim succeeds == @allows(change)
   claim if succeeds {
     result.now == @revision + 1
       and result.follows_from(@entries)

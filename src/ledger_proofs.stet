@@ -11,7 +11,8 @@ spec fn Entry.is_in_place(self, now: Revision) -> Bool {
 spec fn Entry.follows_from(self, before: File, now: Revision) -> Bool {
   is_due = @due_since == now and @verdict is none
   is_restated = @stated_since == now and not @is_meaning_known
-  was = before.get(@block.id) else return is_due and is_restated and @scope_since == now
+  was = before.get(@block.id)
+    else return is_due and is_restated and @scope_since == now and @used.is_empty()
   keeps_scope = @scope_since == was.scope_since
   keeps_text = @block == was.block
     and @due_since == was.due_since
@@ -32,6 +33,12 @@ spec fn Entry.fits_at(self, at: Int, before: File, after: File, now: Revision) -
       after.position(used) is some(upper)
         and upper < at
         and if @due_since < now { after.value_at(upper).stated_since < now }
+    })
+    and (if before.get(@block.id) is some(was) {
+      every used: BlockId {
+        @used.has(used)
+          == (was.used.has(used) and after.position(used) is some(upper) and upper < at)
+      }
     })
     and if has_same_outline(before, after, at) and has_same_place(before, @block, at) {
       @is_in_place(now) and (@block != before.value_at(at).block or self == before.value_at(at))

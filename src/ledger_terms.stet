@@ -38,6 +38,14 @@ pub spec fn Ledger.spliced(self, change: Edit, position: Int) -> Block? {
   (blocks[..change.start] + change.blocks + blocks[change.end..]).get(position)
 }
 
+// The edit's range is inside the file, and it leaves no two blocks with one id.
+pub spec fn Ledger.allows(self, change: Edit) -> Bool {
+  size = @entries.size - (change.end - change.start) + change.blocks.size
+  change.start <= change.end <= @entries.size and every lower in 0..size {
+    every upper in 0..lower { @spliced(change, upper)?.id != @spliced(change, lower)?.id }
+  }
+}
+
 // The file has the blocks that the edit leaves.
 pub spec fn Ledger.is_spliced(self, change: Edit, file: File) -> Bool {
   file.size == @entries.size - (change.end - change.start) + change.blocks.size
@@ -84,6 +92,42 @@ pub spec fn spares_unedited(before: File, after: File) -> Bool {
   }
 }
 
+pub spec fn comes_before(file: File, upper: BlockId, lower: BlockId) -> Bool {
+  file.position(upper) is some(first) and file.position(lower) is some(second) and first < second
+}
+
+// However a block has been edited, it's known to use just what it did before, if that's still
+// above.
+pub spec fn keeps_uses(before: File, after: File) -> Bool {
+  every id, entry in after {
+    every used: BlockId {
+      entry.used.has(used)
+        == (before.get(id) is some(was) and was.used.has(used) and comes_before(after, used, id))
+    }
+  }
+}
+
+// The block is known to use all that the answer listed, even if it failed. A check that passes
+// replaces what was known, and any other adds to it.
+pub spec fn Ledger.has_learned(self, before: Ledger, block: BlockId, answer: Answer) -> Bool {
+  @entries.get(block) is some(entry) and before.entries.get(block) is some(was) and {
+    listed = answer.listed()
+    is_verified = entry.verdict is some(verdict) and verdict.is_verified
+    if lists_only_earlier(@entries, block, answer) {
+      every used: BlockId {
+        entry.used.has(used)
+          == ((used != block and listed.has(used)) or (not is_verified and was.used.has(used)))
+      }
+    } else {
+      entry == was
+    }
+  }
+}
+
+pub spec fn lists_only_earlier(file: File, block: BlockId, answer: Answer) -> Bool {
+  every used in answer.listed() { used == block or comes_before(file, used, block) }
+}
+
 // Each verdict is one that its block already had, with the same uses.
 pub spec fn Ledger.has_no_new_verdict(self, before: Ledger) -> Bool {
   every id, entry in @entries {
@@ -103,7 +147,8 @@ pub spec fn Ledger.is_after_answer(self, before: Ledger, job: Job, answer: Answe
     and every id, entry in @entries {
       before.entries.get(id) is some(was)
         and was.block == entry.block
-        and (entry == was or (was.verdict is none and entry.is_answered_by(job, answer)))
+        and (entry == was
+          or (id == job.block and before.wants(job) and entry.is_answered_by(job, answer)))
     }
 }
 

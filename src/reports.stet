@@ -35,6 +35,13 @@ pub type Answer =
   // The check was interrupted, so the block still needs one.
   | stopped
 
+pub spec fn Answer.listed(self) -> [BlockId] {
+  match self {
+    :verified(used) | :failed(used) => used
+    :stopped => []
+  }
+}
+
 // Why a report was refused. A refused report changes nothing.
 pub type Problem =
   // The edit's range runs backward, or past the end of the file.
