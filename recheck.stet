@@ -127,6 +127,11 @@ export fn Scheduler.report_answer(edit self, check: CheckId, answer: Answer) -> 
       and @has_instructed(old self, result, (old @workers.runs).without(ended))
   }
 
+  // An answer to a running check is accepted, unless it lists a block that the check couldn't read.
+  claim every run in old @workers.runs {
+    if run.job.check == check and (old @ledger).is_possible(run.job, answer) { succeeds }
+  }
+
   // Prerequisites are learned from each check that's still of use, whether it passes or fails.
   claim every run in old @workers.runs {
     if succeeds and run.job.check == check and (old @ledger).wants(run.job) {
@@ -172,12 +177,13 @@ export fn Scheduler.status(self, block: BlockId) -> Status? {
       }
   }
 
-  // Nor is a failure shown for text that has since changed.
+  // Nor is a failure shown if the block's text, or any statement above it, has since changed.
   claim if result is some(:failed(check)) {
     @workers.started.get(Int(check)) is some(job)
       and job.block == block
       and @ledger.entries.get(block) is some(entry)
       and @ledger.had_text(job.revision, entry.block)
+      and @ledger.had_scope(job.revision, block)
   }
 
   @shown.get(block)

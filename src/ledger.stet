@@ -76,6 +76,15 @@ pub type Ledger {
   claim every _, entry in @entries {
     every revision in entry.stated_since..=@revision { @had_statement(revision, entry.block) }
   }
+  claim every id, entry in @entries {
+    every revision in entry.scope_since..=@revision { @had_scope(revision, id) }
+  }
+  // A failed block's check saw all the statements above it as they are now.
+  claim every _, entry in @entries {
+    if entry.verdict is some(verdict) and not verdict.is_verified {
+      entry.scope_since <= verdict.job.revision
+    }
+  }
   // A verified block's check saw the statements that it used as they are now.
   claim every _, entry in @entries {
     if entry.verdict is some(verdict) and verdict.is_verified {
@@ -131,6 +140,7 @@ fn Ledger.advance(edit self, take pass: Pass) {
   claim identical(@history, old @history + [pass.above])
   claim @has_no_new_verdict(old self) and keeps_uses(old @entries, @entries)
 
+  proof scopes_follow(self, pass)
   @hidden_since.retain((id, _) => pass.above.has(id))
   for id in pass.clashes.hidden { @hidden_since[id] = pass.now }
   @history = proof_only(@history + [pass.above])
@@ -165,6 +175,7 @@ pub fn Ledger.wants(self, job: Job) -> Bool {
 pub fn Ledger.record(edit self, job: Job, answer: Answer) fails Problem {
   require job.revision <= @revision
   claim if fails { identical(self, old self) }
+  claim if (old self).is_possible(job, answer) { succeeds }
   claim @is_after_answer(old self, job, answer)
   claim if succeeds and (old self).wants(job) { @has_learned(old self, job.block, answer) }
 

@@ -18,6 +18,7 @@ spec fn Entry.follows_from(self, before: File, now: Revision) -> Bool {
     and @due_since == was.due_since
     and @verdict == was.verdict
     and @used == was.used
+    and (keeps_scope or not (@verdict is some(verdict) and not verdict.is_verified))
   keeps_statement =
     @block.statement() == was.block.statement() and @stated_since == was.stated_since
   (keeps_scope or @scope_since == now)
@@ -28,7 +29,10 @@ spec fn Entry.follows_from(self, before: File, now: Revision) -> Bool {
 // The entry allows for what the edit did to the blocks above its position.
 spec fn Entry.fits_at(self, at: Int, before: File, after: File, now: Revision) -> Bool {
   0 <= at <= after.size
-    and (if @scope_since < now { before.position(@block.id) == at })
+    and (if @scope_since < now {
+      before.position(@block.id) == at
+        and every upper in 0..at { after.value_at(upper).is_in_place(now) }
+    })
     and (every used in @used {
       after.position(used) is some(upper)
         and upper < at
@@ -62,4 +66,17 @@ proof fn same_outline_spares_all(before: File, pass: Pass) {
   claim spares_unedited(before, pass.above)
 
   prove every at in 0..pass.above.size { has_same_outline(before, pass.above, at) }
+}
+
+proof fn scopes_follow(before: Ledger, pass: Pass) {
+  require pass.now == before.revision + 1, pass.follows_from(before.entries)
+  claim every id, entry in pass.above {
+    every revision in entry.scope_since..pass.now {
+      has_same_scope(before.history[revision], pass.above, id)
+    }
+  }
+
+  prove every id, entry in pass.above {
+    if entry.scope_since < pass.now { has_same_scope(before.entries, pass.above, id) }
+  }
 }

@@ -31,6 +31,20 @@ pub spec fn Ledger.had_statement(self, revision: Revision, block: Block) -> Bool
     and then.block.statement() == block.statement()
 }
 
+// The same statements were above the block then, in the same order.
+pub spec fn Ledger.had_scope(self, revision: Revision, id: BlockId) -> Bool {
+  @history.get(revision) is some(file) and has_same_scope(file, @entries, id)
+}
+
+pub spec fn has_same_scope(one: File, other: File, id: BlockId) -> Bool {
+  other.position(id) is some(at) and one.position(id) == at and has_same_outline(one, other, at)
+}
+
+// The answer lists only blocks that came earlier in the file that its check was given.
+pub spec fn Ledger.is_possible(self, job: Job, answer: Answer) -> Bool {
+  @history.get(job.revision) is some(file) and lists_only_earlier(file, job.block, answer)
+}
+
 // The block that an edit leaves at a position.
 pub spec fn Ledger.spliced(self, change: Edit, position: Int) -> Block? {
   blocks = @entries.entry_list().map(pair => pair.value.block)
