@@ -139,12 +139,10 @@ export fn Scheduler.report_answer(edit self, check: CheckId, answer: Answer) -> 
     }
   }
 
-  // An answer isn't discarded if there has been no edit since its check began.
+  // An answer isn't discarded if only the proofs of other blocks were edited during its check.
   claim if succeeds and answer is not :stopped {
     every run in old @workers.runs {
-      if run.job.check == check
-          and run.job.revision == @ledger.revision
-          and @ledger.entries.has(run.job.block) {
+      if run.job.check == check and (old @ledger).is_undisturbed(run.job) {
         @shown.get(run.job.block) is some(:verified(_) | :failed(_))
       }
     }

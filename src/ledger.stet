@@ -76,9 +76,8 @@ pub type Ledger {
   claim every _, entry in @entries {
     every revision in entry.stated_since..=@revision { @had_statement(revision, entry.block) }
   }
-  claim every id, entry in @entries {
-    every revision in entry.scope_since..=@revision { @had_scope(revision, id) }
-  }
+  claim scopes_are_dated(@history, @entries)
+  claim dates_mark_changes(@history, @entries, @hidden_since)
   // A failed block's check saw all the statements above it as they are now.
   claim every _, entry in @entries {
     if entry.verdict is some(verdict) and not verdict.is_verified {
@@ -140,9 +139,9 @@ fn Ledger.advance(edit self, take pass: Pass) {
   claim identical(@history, old @history + [pass.above])
   claim @has_no_new_verdict(old self) and keeps_uses(old @entries, @entries)
 
-  proof scopes_follow(self, pass)
-  @hidden_since.retain((id, _) => pass.above.has(id))
-  for id in pass.clashes.hidden { @hidden_since[id] = pass.now }
+  pass.note_hidden(edit @hidden_since)
+  proof edit_keeps_scopes(old self, pass)
+  proof edit_marks_changes(old self, pass, @hidden_since)
   @history = proof_only(@history + [pass.above])
   @revision = pass.now
   @entries = pass.above
@@ -179,17 +178,19 @@ pub fn Ledger.record(edit self, job: Job, answer: Answer) fails Problem {
   claim @is_after_answer(old self, job, answer)
   claim if succeeds and (old self).wants(job) { @has_learned(old self, job.block, answer) }
 
-  // An answer isn't discarded if there has been no edit since its check began.
-  claim if succeeds and job.revision == @revision and answer is not :stopped {
+  // An answer isn't discarded for edits to the proofs of other blocks.
+  claim if succeeds and (old self).is_undisturbed(job) and answer is not :stopped {
     if @entries.get(job.block) is some(entry) { entry.verdict is not none }
   }
 
+  proof undisturbed_is_current(self, job)
   if not @wants(job) { return }
   (:verified(reported) | :failed(reported)) = answer else return
 
   // A recursive definition may list itself.
   used = reported.filter(id => id != job.block)
   is_scope_current = @entries[job.block].scope_since <= job.revision
+  proof possible_is_earlier(self, job, answer)
   if used.first_where(id => not @is_above(id, job.block)) is some(stray) {
     // No edit explains it, so checking the block again would only get the same answer for ever.
     if is_scope_current { fail :not_earlier(stray) }
@@ -203,6 +204,37 @@ pub fn Ledger.record(edit self, job: Job, answer: Answer) fails Problem {
     is_scope_current
   }
 
+  @conclude(job, used, is_verified, is_current)
+}
+
+// Gives a block the verdict of a check if that's current, and notes what the check used.
+fn Ledger.conclude(
+  edit self,
+  job: Job,
+  take used: List<BlockId>,
+  is_verified: Bool,
+  is_current: Bool,
+) {
+  require @wants(job)
+  proved require job.revision <= @revision
+  proved require every id in used { comes_before(@entries, id, job.block) }
+  proved require if is_current {
+    if is_verified {
+      every id in used { @usable_since(id) <= job.revision }
+    } else {
+      @entries[job.block].scope_since <= job.revision
+    }
+  }
+
+  claim @revision == old @revision and identical(@history, old @history)
+  claim differ_only_in_answer(old @entries, @entries, job.block)
+  claim @entries[job.block].verdict == if is_current { Verdict { job, is_verified } } else { none }
+  claim every id: BlockId {
+    @entries[job.block].used.has(id)
+      == (used.has(id)
+        or (not (is_current and is_verified) and (old @entries)[job.block].used.has(id)))
+  }
+
   edit entry = @entries[job.block]
   if is_current { entry.verdict = Verdict { job, is_verified } }
   if is_current and is_verified {
@@ -213,6 +245,8 @@ pub fn Ledger.record(edit self, job: Job, answer: Answer) fails Problem {
     // to what's known.
     entry.used = Set.of(entry.used + used).keys()
   }
+
+  proof answer_keeps_dates(old self, @entries, job.block)
 }
 
 // A check that began before this revision can't be trusted if it used the block.

@@ -63,6 +63,21 @@ fn Pass.add(edit self, before: Ledger, block: Block) {
   @above[block.id] = entry
 }
 
+fn Pass.note_hidden(self, edit hidden_since: Map<BlockId, Revision>) {
+  claim @is_noted_in(old hidden_since, hidden_since)
+
+  hidden_since.retain((id, _) => @above.has(id))
+  spec kept = hidden_since
+  for hidden in @clashes.hidden {
+    invariant every id: BlockId {
+      is_done = @clashes.hidden.has(id) and not _rest.has(id)
+      hidden_since.get(id) == if is_done { @now } else { kept.get(id) }
+    }
+
+    hidden_since[hidden] = @now
+  }
+}
+
 // Returns a block's entry, allowing only for changes to its own text.
 fn Ledger.entry_for(self, block: Block, now: Revision) -> Entry {
   previous = @entries.get(block.id)

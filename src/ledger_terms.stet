@@ -83,6 +83,23 @@ pub spec fn has_same_outline(one: File, other: File, count: Int) -> Bool {
   count <= other.size and every at in 0..count { has_same_place(one, other.value_at(at).block, at) }
 }
 
+pub spec fn differ_only_in_proofs(one: File, other: File) -> Bool {
+  one.size == other.size and has_same_outline(one, other, other.size)
+}
+
+// Each edit since the job began has changed only the proofs of other blocks.
+pub spec fn Ledger.is_undisturbed(self, job: Job) -> Bool {
+  @entries.get(job.block) is some(entry) and every revision in job.revision..@revision {
+    @had_text(revision, entry.block) and not changes_outline(@history, revision + 1)
+  }
+}
+
+// The edit that made this revision changed more than proofs.
+pub spec fn changes_outline(history: [File], revision: Int) -> Bool {
+  0 < revision < history.size
+    and not differ_only_in_proofs(history[revision - 1], history[revision])
+}
+
 // The edit leaves the same blocks in the same order, with the same statements.
 pub spec fn Ledger.is_proof_edit(self, change: Edit) -> Bool {
   change.start + change.blocks.size == change.end
