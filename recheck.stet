@@ -175,6 +175,11 @@ export fn Scheduler.status(self, block: BlockId) -> Status? {
       }
   }
 
+  // Nor has a name of that block, or of one that it used, been declared again since then.
+  claim if result is some(:verified(check)) {
+    @workers.started.get(Int(check)) is some(job) and @ledger.had_names(job.revision, block)
+  }
+
   // Nor is a failure shown if the block's text, or any statement above it, has since changed.
   claim if result is some(:failed(check)) {
     @workers.started.get(Int(check)) is some(job)

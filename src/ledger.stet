@@ -1,8 +1,8 @@
 // Keeps the blocks of a file, and what's known about each one as the file is edited.
 
-part ledger_pass, ledger_proofs, ledger_terms
+part ledger_names, ledger_pass, ledger_proofs, ledger_terms
 
-import ./clashes { Clashes }
+import ./clashes { Clashes, share_any_of }
 import ./reports { Answer, Block, BlockId, CheckId, Edit, Problem }
 
 // The number of edits so far.
@@ -77,6 +77,8 @@ pub type Ledger {
     every revision in entry.stated_since..=@revision { @had_statement(revision, entry.block) }
   }
   claim scopes_are_dated(@history, @entries)
+  claim names_are_dated(@history, @entries, @hidden_since)
+  claim verified_uses_are_current(@history, @entries)
   claim dates_mark_changes(@history, @entries, @hidden_since)
   // A failed block's check saw all the statements above it as they are now.
   claim every _, entry in @entries {
@@ -129,12 +131,14 @@ pub fn Ledger.apply(edit self, change: Edit) fails Problem {
     same_outline_spares_all(@entries, pass)
   }
 
+  proof pass_keeps_names(self, change, pass)
   @advance(pass)
 }
 
 // Makes the file that a pass has left the next revision.
 fn Ledger.advance(edit self, take pass: Pass) {
   proved require pass.now == @revision + 1 and pass.follows_from(@entries)
+  proved require pass.keeps_names(@entries)
   claim @revision == pass.now and identical(@entries, pass.above)
   claim identical(@history, old @history + [pass.above])
   claim @has_no_new_verdict(old self) and keeps_uses(old @entries, @entries)
@@ -142,6 +146,8 @@ fn Ledger.advance(edit self, take pass: Pass) {
   pass.note_hidden(edit @hidden_since)
   proof edit_keeps_scopes(old self, pass)
   proof edit_marks_changes(old self, pass, @hidden_since)
+  proof edit_keeps_names(old self, pass, @hidden_since)
+  proof edit_keeps_verified_uses(old self, pass)
   @history = proof_only(@history + [pass.above])
   @revision = pass.now
   @entries = pass.above
@@ -149,7 +155,10 @@ fn Ledger.advance(edit self, take pass: Pass) {
 
 // Returns the names that an edit declares for the first time, or may declare in another order.
 fn Ledger.names_declared_by(self, change: Edit) -> List<Text> {
+  claim @are_declared_by(change, result)
+
   is_reordered = not change.blocks.filter_map(block => @entries.position(block.id)).is_sorted()
+  proof sorted_is_in_order(@entries, change.blocks)
   var names = List<Text>()
   for block in change.blocks {
     is_same = @entries.get(block.id) is some(previous) and previous.block.names == block.names
@@ -247,6 +256,7 @@ fn Ledger.conclude(
   }
 
   proof answer_keeps_dates(old self, @entries, job.block)
+  proof answer_keeps_names(old self, @entries, job.block)
 }
 
 // A check that began before this revision can't be trusted if it used the block.

@@ -19,12 +19,15 @@ fn Ledger.pass_down(self, change: Edit) -> Pass fails Problem {
     result.now == @revision + 1
       and result.follows_from(@entries)
       and @is_spliced(change, result.above)
+      and result.has_found_clashes(@entries)
+      and @are_declared_by(change, result.clashes.watched)
   }
 
   now = Revision.of(@revision + 1) else panic("no file gets 2^56 edits")
   var pass = Pass { now, clashes: Clashes.watching(@names_declared_by(change)) }
   for position in 0..@size_after(change) {
     invariant pass.now == now and pass.above.size == position and pass.follows_from(@entries)
+    invariant pass.has_found_clashes(@entries) and @are_declared_by(change, pass.clashes.watched)
     invariant every at in 0..position { pass.above.value_at(at).block == @spliced(change, at) }
 
     block = @block_after(change, position)
@@ -37,7 +40,8 @@ fn Ledger.pass_down(self, change: Edit) -> Pass fails Problem {
 
 fn Pass.add(edit self, before: Ledger, block: Block) {
   proved require @now == before.revision + 1 and @follows_from(before.entries)
-  proved require not @above.has(block.id)
+  proved require not @above.has(block.id) and @has_found_clashes(before.entries)
+  claim @has_found_clashes(before.entries) and identical(@clashes.watched, old @clashes.watched)
   claim @now == old @now and @follows_from(before.entries)
   claim @above.size == old @above.size + 1 and @above.value_at(old @above.size).block == block
   claim every at in 0..old @above.size { @above.value_at(at) == (old @above).value_at(at) }
@@ -60,6 +64,7 @@ fn Pass.add(edit self, before: Ledger, block: Block) {
 
   prove entry.follows_from(before.entries, @now) and entry.block == block
   prove entry.fits_at(@above.size, before.entries, @above, @now)
+  prove entry.allows_for_clashes(@above.size, before.entries, @above, @clashes.watched, @now)
   @above[block.id] = entry
 }
 

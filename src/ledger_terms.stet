@@ -40,6 +40,40 @@ pub spec fn has_same_scope(one: File, other: File, id: BlockId) -> Bool {
   other.position(id) is some(at) and one.position(id) == at and has_same_outline(one, other, at)
 }
 
+spec fn both_declare(file: File, name: Text, upper: BlockId, lower: BlockId) -> Bool {
+  comes_before(file, upper, lower)
+    and file[upper].block.names.has(name)
+    and file[lower].block.names.has(name)
+}
+
+// No block above this one has come to declare one of its names.
+pub spec fn has_no_new_duplicate(then: File, now: File, block: BlockId) -> Bool {
+  every upper: BlockId {
+    every name: Text {
+      if both_declare(now, name, upper, block) { both_declare(then, name, upper, block) }
+    }
+  }
+}
+
+// No block has come to stand between a block and its user, with one of that block's names.
+pub spec fn has_no_new_hider(then: File, now: File, used: BlockId, user: BlockId) -> Bool {
+  every hider: BlockId {
+    every name: Text {
+      if both_declare(now, name, used, hider) and comes_before(now, hider, user) {
+        both_declare(then, name, used, hider) and comes_before(then, hider, user)
+      }
+    }
+  }
+}
+
+// The block's own names, and those of the blocks that it used, have no clash that's new since then.
+pub spec fn Ledger.had_names(self, revision: Revision, block: BlockId) -> Bool {
+  @history.get(revision) is some(then)
+    and @entries.get(block) is some(entry)
+    and has_no_new_duplicate(then, @entries, block)
+    and every used in entry.used { has_no_new_hider(then, @entries, used, block) }
+}
+
 // The answer lists only blocks that came earlier in the file that its check was given.
 pub spec fn Ledger.is_possible(self, job: Job, answer: Answer) -> Bool {
   @history.get(job.revision) is some(file) and lists_only_earlier(file, job.block, answer)
