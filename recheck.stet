@@ -11,7 +11,7 @@ import ./src/instructions {
   Instructions, Status, are_displayed, are_most_urgent, are_needed, are_started,
   gives_way_as_needed, has_no_outdated_run, instruct, is_up_to_date,
 }
-import ./src/ledger { Ledger, keeps_uses }
+import ./src/ledger { Ledger, keeps_uses, verified_uses_had_meaning }
 import ./src/reports { Answer, BlockId, CheckId, Edit, Problem, View }
 import ./src/workers { Run, WorkerCount, Workers, are_canceled }
 
@@ -160,7 +160,7 @@ export fn Scheduler.status(self, block: BlockId) -> Status? {
   claim (result is not none) == @ledger.entries.has(block)
 
   // A block is verified only by a check of that block, which saw its current text and the current
-  // statement of each block that it used.
+  // statement of each block that it used, and of each definition behind those.
   claim if result is some(:verified(check)) {
     @workers.started.get(Int(check)) is some(job)
       and job.block == block
@@ -172,6 +172,7 @@ export fn Scheduler.status(self, block: BlockId) -> Status? {
       and every used in entry.used {
         @ledger.entries.get(used) is some(other)
           and @ledger.had_statement(job.revision, other.block)
+          and @ledger.had_meaning(job.revision, used)
       }
   }
 
@@ -189,6 +190,7 @@ export fn Scheduler.status(self, block: BlockId) -> Status? {
       and @ledger.had_scope(job.revision, block)
   }
 
+  proof if @ledger.is_verified(block) { verified_uses_had_meaning(@ledger, block) }
   @shown.get(block)
 }
 

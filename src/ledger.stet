@@ -1,6 +1,6 @@
 // Keeps the blocks of a file, and what's known about each one as the file is edited.
 
-part ledger_names, ledger_pass, ledger_proofs, ledger_terms
+part ledger_meanings, ledger_names, ledger_pass, ledger_proofs, ledger_terms
 
 import ./clashes { Clashes, share_any_of }
 import ./reports { Answer, Block, BlockId, CheckId, Edit, Problem }
@@ -64,6 +64,8 @@ pub type Ledger {
   hidden_since: Map<BlockId, Revision> = Map(),
   // The file as it was at each revision.
   history: ProofOnly<List<File>> = proof_only([Map()]),
+  // What the checks that passed have said about each block's statement.
+  bases: ProofOnly<Bases> = proof_only(Bases()),
 }
   claim @history.size == @revision + 1
   claim every id, entry in @entries { entry.block.id == id and entry.is_dated_by(@revision) }
@@ -79,6 +81,7 @@ pub type Ledger {
   claim scopes_are_dated(@history, @entries)
   claim names_are_dated(@history, @entries, @hidden_since)
   claim verified_uses_are_current(@history, @entries)
+  claim meanings_are_dated(@history, @entries, @bases)
   claim dates_mark_changes(@history, @entries, @hidden_since)
   // A failed block's check saw all the statements above it as they are now.
   claim every _, entry in @entries {
@@ -140,7 +143,7 @@ fn Ledger.advance(edit self, take pass: Pass) {
   proved require pass.now == @revision + 1 and pass.follows_from(@entries)
   proved require pass.keeps_names(@entries)
   claim @revision == pass.now and identical(@entries, pass.above)
-  claim identical(@history, old @history + [pass.above])
+  claim identical(@history, old @history + [pass.above]) and identical(@bases, old @bases)
   claim @has_no_new_verdict(old self) and keeps_uses(old @entries, @entries)
 
   pass.note_hidden(edit @hidden_since)
@@ -148,6 +151,7 @@ fn Ledger.advance(edit self, take pass: Pass) {
   proof edit_marks_changes(old self, pass, @hidden_since)
   proof edit_keeps_names(old self, pass, @hidden_since)
   proof edit_keeps_verified_uses(old self, pass)
+  proof edit_keeps_meanings(old self, pass)
   @history = proof_only(@history + [pass.above])
   @revision = pass.now
   @entries = pass.above
@@ -236,6 +240,14 @@ fn Ledger.conclude(
   }
 
   claim @revision == old @revision and identical(@history, old @history)
+  claim identical(
+    @bases,
+    if is_current and is_verified {
+      (old self).bases_after(job.block, @entries[job.block].used)
+    } else {
+      old @bases
+    },
+  )
   claim differ_only_in_answer(old @entries, @entries, job.block)
   claim @entries[job.block].verdict == if is_current { Verdict { job, is_verified } } else { none }
   claim every id: BlockId {
@@ -244,6 +256,8 @@ fn Ledger.conclude(
         or (not (is_current and is_verified) and (old @entries)[job.block].used.has(id)))
   }
 
+  @bases =
+    proof_only(if is_current and is_verified { @bases_after(job.block, used) } else { @bases })
   edit entry = @entries[job.block]
   if is_current { entry.verdict = Verdict { job, is_verified } }
   if is_current and is_verified {
@@ -257,6 +271,7 @@ fn Ledger.conclude(
 
   proof answer_keeps_dates(old self, @entries, job.block)
   proof answer_keeps_names(old self, @entries, job.block)
+  proof answer_keeps_meanings(old self, @entries, @bases, job.block, old used)
 }
 
 // A check that began before this revision can't be trusted if it used the block.

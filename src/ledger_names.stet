@@ -270,16 +270,7 @@ proof fn answer_keeps_names(before: Ledger, after: File, block: BlockId) {
   claim names_are_dated(before.history, after, before.hidden_since)
   claim verified_uses_are_current(before.history, after)
 
-  prove every upper: BlockId {
-    every lower: BlockId {
-      comes_before(after, upper, lower) == comes_before(before.entries, upper, lower)
-        and every name: Text {
-          both_declare(after, name, upper, lower)
-            == both_declare(before.entries, name, upper, lower)
-        }
-    }
-  }
-
+  same_blocks_same_names(before.entries, after, block)
   prove every user, entry in after {
     if entry.verdict is some(verdict) and verdict.is_verified {
       every used in entry.used {
@@ -288,5 +279,16 @@ proof fn answer_keeps_names(before: Ledger, after: File, block: BlockId) {
     }
   } by {
     cases user == block
+  }
+}
+
+proof fn same_blocks_same_names(before: File, after: File, block: BlockId) {
+  require differ_only_in_answer(before, after, block)
+  claim every upper: BlockId {
+    every lower: BlockId {
+      comes_before(after, upper, lower) == comes_before(before, upper, lower) and every name: Text {
+        both_declare(after, name, upper, lower) == both_declare(before, name, upper, lower)
+      }
+    }
   }
 }

@@ -19,8 +19,10 @@ spec fn Entry.follows_from(self, before: File, now: Revision) -> Bool {
     and @verdict == was.verdict
     and @used == was.used
     and (keeps_scope or not (@verdict is some(verdict) and not verdict.is_verified))
-  keeps_statement =
-    @block.statement() == was.block.statement() and @stated_since == was.stated_since
+  keeps_statement = @block.statement() == was.block.statement()
+    and @stated_since == was.stated_since
+    and @is_meaning_known == was.is_meaning_known
+    and (keeps_scope or @is_meaning_known)
   (keeps_scope or @scope_since == now)
     and (keeps_text or is_due)
     and (keeps_statement or is_restated)

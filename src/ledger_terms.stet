@@ -74,6 +74,59 @@ pub spec fn Ledger.had_names(self, revision: Revision, block: BlockId) -> Bool {
     and every used in entry.used { has_no_new_hider(then, @entries, used, block) }
 }
 
+// The blocks that a statement may take its meaning from, going by the file at `revision`, when it
+// first passed a check.
+pub data Basis { revision: Revision, blocks: List<BlockId> }
+
+pub type Bases = SpecMap<BlockId, Basis>
+
+// A definition may rest on anything that its check used, and a theorem's statement on any
+// definition. What a later check of the same statement passes without was only there for a proof.
+pub spec fn Ledger.bases_after(self, block: BlockId, used: [BlockId]) -> Bases {
+  entry = @entries.get(block) else return @bases
+  @bases.with_entry(
+    block,
+    if entry.is_meaning_known and @bases.get(block) is some(basis) {
+      Basis { ..basis, blocks: basis.blocks.filter(id => used.has(id)) }
+    } else {
+      Basis {
+        revision: @revision,
+        blocks: @entries.keys().filter(id => used.has(id) and may_rest_on(@entries, block, id)),
+      }
+    },
+  )
+}
+
+spec fn may_rest_on(file: File, block: BlockId, used: BlockId) -> Bool {
+  file.get(block) is some(entry)
+    and file.get(used) is some(other)
+    and (entry.block.statement().is_definition or other.block.statement().is_definition)
+}
+
+// The block stated then what it does now, and that meant the same: either nothing above it differs,
+// or the same goes for each block in its basis, none of which has been hidden from it.
+pub spec fn Ledger.had_meaning(self, revision: Revision, id: BlockId) -> Bool {
+  decreases @entries.position(id) else 0
+
+  entry = @entries.get(id) else return false
+  if not @had_statement(revision, entry.block) { return false }
+  if not has_no_new_duplicate(@history[revision], @entries, id) { return false }
+  if @had_scope(revision, id) { return true }
+
+  // A basis that was learned later only counts if nothing above the block had changed by then.
+  basis = @bases.get(id) else return false
+  first = min(revision, basis.revision)
+  basis.revision <= @revision
+    and has_same_scope(@history[first], @history[basis.revision], id)
+    and every since in first..=@revision {
+      @had_statement(since, entry.block) and every used in basis.blocks {
+        comes_before(@entries, used, id)
+          and has_no_new_hider(@history[since], @entries, used, id)
+          and @had_meaning(since, used)
+      }
+    }
+}
+
 // The answer lists only blocks that came earlier in the file that its check was given.
 pub spec fn Ledger.is_possible(self, job: Job, answer: Answer) -> Bool {
   @history.get(job.revision) is some(file) and lists_only_earlier(file, job.block, answer)
@@ -104,6 +157,7 @@ pub spec fn Ledger.is_spliced(self, change: Edit, file: File) -> Bool {
 pub spec fn Ledger.is_after_edit(self, before: Ledger, change: Edit) -> Bool {
   @revision == before.revision + 1
     and identical(@history, before.history + [@entries])
+    and identical(@bases, before.bases)
     and before.is_spliced(change, @entries)
 }
 
@@ -207,14 +261,29 @@ pub spec fn Ledger.has_no_new_verdict(self, before: Ledger) -> Bool {
 pub spec fn Ledger.is_after_answer(self, before: Ledger, job: Job, answer: Answer) -> Bool {
   @revision == before.revision
     and identical(@history, before.history)
+    and identical(
+      @bases,
+      if before.wants(job) and @is_verified(job.block) {
+        before.bases_after(job.block, @entries[job.block].used)
+      } else {
+        before.bases
+      },
+    )
     and @entries.size == before.entries.size
     and (every id: BlockId { @entries.position(id) == before.entries.position(id) })
     and every id, entry in @entries {
       before.entries.get(id) is some(was)
         and was.block == entry.block
         and (entry == was
-          or (id == job.block and before.wants(job) and entry.is_answered_by(job, answer)))
+          or (id == job.block
+            and was.verdict is none
+            and before.wants(job)
+            and entry.is_answered_by(job, answer)))
     }
+}
+
+pub spec fn Ledger.is_verified(self, block: BlockId) -> Bool {
+  @entries.get(block) is some(entry) and entry.verdict is some(verdict) and verdict.is_verified
 }
 
 pub spec fn Entry.is_answered_by(self, job: Job, answer: Answer) -> Bool {
