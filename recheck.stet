@@ -11,7 +11,9 @@ import ./src/instructions {
   Instructions, Status, are_displayed, are_most_urgent, are_needed, are_started,
   gives_way_as_needed, has_no_outdated_run, instruct, is_up_to_date,
 }
-import ./src/ledger { Ledger, keeps_uses, verified_uses_had_meaning }
+import ./src/ledger {
+  Ledger, has_same_reading, keeps_uses, spares_above, verified_uses_had_meaning,
+}
 import ./src/reports { Answer, BlockId, CheckId, Edit, Problem, View }
 import ./src/workers { Run, WorkerCount, Workers, are_canceled }
 
@@ -54,6 +56,16 @@ export fn Scheduler.report_edit(edit self, change: Edit, view: View) -> Instruct
   claim if succeeds { @ledger.is_after_edit(old @ledger, change) and @view == view }
   claim @ledger.has_no_new_verdict(old @ledger) and keeps_uses(old @ledger.entries, @ledger.entries)
   claim if succeeds { @has_instructed(old self, result, old @workers.runs) }
+
+  claim if succeeds { spares_above(change, old @ledger.entries, @ledger.entries) }
+
+  // A check is canceled if the edit changes its block, or a statement that the block is known to
+  // use.
+  claim every run in old @workers.runs {
+    if succeeds and not run.is_canceled and not result.cancel.has(run.job.check) {
+      has_same_reading(old @ledger.entries, @ledger.entries, run.job.block)
+    }
+  }
 
   // Editing only the bodies of proofs leaves each other verdict on display, with no new check.
   claim if (old @ledger).is_proof_edit(change) and view.fits(old @ledger.entries.size) {

@@ -123,6 +123,11 @@ pub fn Ledger.apply(edit self, change: Edit) fails Problem {
     @is_after_edit(old self, change) and keeps_uses(old @entries, @entries)
   }
 
+  claim if succeeds { spares_above(change, old @entries, @entries) }
+  claim every id, entry in @entries {
+    if succeeds and entry.due_since < @revision { has_same_reading(old @entries, @entries, id) }
+  }
+
   claim @has_no_new_verdict(old self)
   claim if (old self).is_proof_edit(change) { succeeds and spares_unedited(old @entries, @entries) }
 
@@ -135,6 +140,8 @@ pub fn Ledger.apply(edit self, change: Edit) fails Problem {
   }
 
   proof pass_keeps_names(self, change, pass)
+  proof pass_spares_above(self, change, pass)
+  proof pass_keeps_readings(self, pass)
   @advance(pass)
 }
 

@@ -72,6 +72,25 @@ proof fn same_outline_spares_all(before: File, pass: Pass) {
   prove every at in 0..pass.above.size { has_same_outline(before, pass.above, at) }
 }
 
+proof fn pass_spares_above(before: Ledger, change: Edit, pass: Pass) {
+  require change.fits(before.entries.size), before.is_spliced(change, pass.above)
+  require pass.follows_from(before.entries)
+  claim spares_above(change, before.entries, pass.above)
+
+  prove every at in 0..change.start {
+    pass.above.value_at(at).block == before.entries.value_at(at).block
+  }
+
+  prove every at in 0..change.start { has_same_outline(before.entries, pass.above, at) }
+}
+
+proof fn pass_keeps_readings(before: Ledger, pass: Pass) {
+  require pass.now == before.revision + 1, pass.follows_from(before.entries)
+  claim every id, entry in pass.above {
+    if entry.due_since < pass.now { has_same_reading(before.entries, pass.above, id) }
+  }
+}
+
 // Only this block's verdict, and what it's known to use, may differ.
 spec fn differ_only_in_answer(before: File, after: File, block: BlockId) -> Bool {
   after.size == before.size

@@ -247,6 +247,25 @@ pub spec fn lists_only_earlier(file: File, block: BlockId, answer: Answer) -> Bo
   every used in answer.listed() { used == block or comes_before(file, used, block) }
 }
 
+// The block has the same text, and each block that it was known to use is still above it, with the
+// same statement.
+pub spec fn has_same_reading(before: File, after: File, id: BlockId) -> Bool {
+  before.get(id) is some(was)
+    and after.get(id) is some(entry)
+    and entry.block == was.block
+    and every used in was.used {
+      comes_before(after, used, id)
+        and before.get(used) is some(other)
+        and after[used].block.statement() == other.block.statement()
+    }
+}
+
+// The blocks above an edit are just as they were.
+pub spec fn spares_above(change: Edit, before: File, after: File) -> Bool {
+  change.start <= min(before.size, after.size)
+    and every at in 0..change.start { after.value_at(at) == before.value_at(at) }
+}
+
 // Each verdict is one that its block already had, with the same uses.
 pub spec fn Ledger.has_no_new_verdict(self, before: Ledger) -> Bool {
   every id, entry in @entries {
