@@ -127,3 +127,44 @@ test "a prerequisite displaces other hidden work, and gives way to a visible blo
   typed = scheduler.report_edit(replacement(4, theorem(4, proof: 1)), looking_at(4))
   expect typed.cancel == [second.check[0].id]
 }
+
+test "the block being typed in keeps the prerequisites of a check that failed" {
+  var scheduler = Scheduler.new(1)
+  opened = scheduler.report_edit(theorems(4), looking_at(3))
+  found = scheduler.report_answer(opened.check[0].id, failed([0]))
+  expect found.started() == [0]
+
+  edited = each(theorem(3, proof: 1), theorem(3, statement: 1))
+  expect scheduler.report_edit(replacement(3, edited), looking_at(3)).cancel == [found.check[0].id]
+  again = scheduler.report_answer(found.check[0].id, :stopped)
+  expect again.started() == [3]
+  expect scheduler.report_answer(again.check[0].id, failed()).started() == [0]
+}
+
+test "typing in a lemma's proof leaves its user's check running, and its answer counts" {
+  var scheduler = Scheduler.new(2)
+  opened = scheduler.report_edit(theorems(2), looking_at(0))
+  user = opened.check[1].id
+  _ = scheduler.report_answer(opened.check[0].id, verified())
+  typed = scheduler.report_edit(replacement(0, theorem(0, proof: 1)), looking_at(0))
+  expect typed.cancel == [] and typed.started() == [0]
+
+  (answer, status) =
+    each((verified([0]), Status.verified(user)), (failed([0]), Status.failed(user)))
+  expect scheduler.report_answer(user, answer).shown() == [(1, status)]
+}
+
+test "a second check of a block is canceled when one that gave way answers after all" {
+  var scheduler = Scheduler.new(2)
+  opened = scheduler.report_edit(theorems(3), looking_at(0))
+  first = opened.check[1].id
+  expect scheduler.report_view(looking_at(2)).cancel == [first]
+  _ = scheduler.report_view(looking_at(1))
+  second = scheduler.report_answer(opened.check[0].id, verified())
+  expect second.started() == [1]
+
+  late = scheduler.report_answer(first, verified())
+  expect late.cancel == [second.check[0].id]
+  _ = scheduler.report_answer(second.check[0].id, failed())
+  expect scheduler.status(BlockId(1)) == :verified(first)
+}

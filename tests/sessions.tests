@@ -7,7 +7,15 @@ import /src/reports { Answer, Block, BlockId, CheckId, Edit, View }
 import ./toy { Body, Source, Statement }
 
 // A check, with the file as it was when the check began.
-data Task { file: List<Source>, position: Int, is_canceled: Bool = false }
+data Task {
+  file: List<Source>,
+  position: Int,
+  is_canceled: Bool = false,
+  // Whether an edit since then could have made its answer untrue.
+  is_disturbed: Bool = false,
+}
+
+fn Task.block(self) -> BlockId { @file[@position].id }
 
 type Session {
   scheduler: Scheduler,
@@ -22,6 +30,8 @@ type Session {
   screen: Map<BlockId, Status> = Map(),
   // Each use that any answer has reported, as (user, used).
   reported: Set<(BlockId, BlockId)> = Set(),
+  // Those of them that the scheduler has to go by.
+  learned: Set<(BlockId, BlockId)> = Set(),
 }
 
 fn Session.fingerprint(edit self, text: Str) -> u64 {
@@ -80,16 +90,40 @@ fn Session.scroll(edit self) {
   }
 }
 
+fn Session.position(self, id: BlockId) -> Int? { @file.find_where(source => source.id == id) }
+
+fn Session.is_above(self, upper: BlockId, lower: BlockId) -> Bool {
+  @position(upper) is some(first) and @position(lower) is some(second) and first < second
+}
+
+// An edit disturbs a check by changing its text or a statement above it, or perhaps by a clash of
+// names anywhere in the file.
+fn Session.note_disturbed(edit self, before: [Source]) {
+  may_clash = toy.outline(before) != toy.outline(@file)
+    and Set.of(@file.map(source => source.statement.name)).size < @file.size
+  for check in @running {
+    edit task = @tasks[check]
+    at = task.position
+    if may_clash
+        or @file.get(at) != task.file[at]
+        or toy.outline(@file[..at]) != toy.outline(task.file[..at]) {
+      task.is_disturbed = true
+    }
+  }
+}
+
 // Replaces a range, and sometimes reports the whole file in place of just that range.
 fn Session.splice(edit self, start: Int, end: Int, sources: [Source]) {
-  old_size = @file.size
+  before = copy @file
   @file = @file[..start] + sources + @file[end..]
+  @note_disturbed(before)
+  @learned = Set.of(@learned.keys().filter(((user, used)) => @is_above(used, user)))
   @screen.retain((id, _) => @file.any(source => source.id == id))
   if max(@view.end, @view.cursor) > @file.size { @scroll() }
 
   is_whole = @rng.below(4) == 0
   var change = if is_whole {
-    Edit { start: 0, end: old_size, blocks: [] }
+    Edit { start: 0, end: before.size, blocks: [] }
   } else {
     Edit { start, end, blocks: [] }
   }
@@ -111,6 +145,36 @@ fn Session.edit_body(edit self, position: Int) {
   }
 }
 
+// Says whether a block is verified, along with all that it uses, and none of those is `avoided`.
+fn Session.is_clear_of(self, avoided: BlockId, id: BlockId) -> Bool {
+  id != avoided
+    and @screen[id] is :verified(_)
+    and @learned.all(((user, used)) => user != id or @is_clear_of(avoided, used))
+}
+
+fn Session.reword(edit self, position: Int) {
+  var source = copy @file[position]
+  source.statement.wording = 1 - source.statement.wording
+  spared = @screen.filter((id, _) => @is_clear_of(source.id, id))
+  @splice(position, position + 1, [source])
+  expect spared.all((id, status) => @screen[id] == status)
+}
+
+// Removes, rewrites and moves several blocks in one report, as a paste or a checkout does.
+fn Session.rewrite_from(edit self, start: Int) {
+  var sources = List<Source>()
+  for source in copy @file[start..] {
+    match @rng.below(6) {
+      0 => {}
+      1 => sources.push(@some_source(source.id, start))
+      2 => sources.insert(@rng.below(sources.size + 1), source)
+      else => sources.push(source)
+    }
+  }
+
+  @splice(start, @file.size, sources)
+}
+
 fn Session.edit_something(edit self) {
   if @file.is_empty() or (@file.size < 9 and @rng.below(3) == 0) {
     at = @rng.below(@file.size + 1)
@@ -120,20 +184,17 @@ fn Session.edit_something(edit self) {
   }
 
   at = @rng.below(@file.size)
-  match @rng.below(8) {
+  match @rng.below(9) {
     0 => @splice(at, at + 1, [])
     1 => @splice(at, at + 1, [@some_source(@file[at].id, at)])
-    2 | 3 => {
-      var source = copy @file[at]
-      source.statement.wording = 1 - source.statement.wording
-      @splice(at, at + 1, [source])
-    }
+    2 | 3 => @reword(at)
     4 => {
       end = min(at + 3, @file.size)
       var shuffled = copy @file[at..end]
       @rng.shuffle(edit shuffled)
       @splice(at, end, shuffled)
     }
+    5 => @rewrite_from(at)
     else => @edit_body(at)
   }
 }
@@ -148,11 +209,27 @@ fn Session.answer_one(edit self) {
     toy.check(task.file, task.position)
   }
 
+  instructions = @scheduler.report_answer(check, answer)
   if answer is :verified(used) | :failed(used) {
-    for id in used { @reported.add((task.file[task.position].id, id)) }
+    status = @scheduler.status(task.block())
+    expect task.is_disturbed or status is some(:verified(_) | :failed(_))
+    @learn(task, used, is_verified: status == :verified(check))
   }
 
-  @obey(@scheduler.report_answer(check, answer))
+  @obey(instructions)
+}
+
+// A canceled check may have been outdated, so it needn't teach the scheduler anything.
+fn Session.learn(edit self, task: Task, used: [BlockId], is_verified: Bool) {
+  block = task.block()
+  @reported.extend(used.map(id => (block, id)))
+  if is_verified {
+    @learned = Set.of(@learned.keys().filter(((user, _)) => user != block))
+  }
+
+  if is_verified or (not task.is_canceled and used.all(id => @is_above(id, block))) {
+    @learned.extend(used.map(id => (block, id)))
+  }
 }
 
 fn Session.obey(edit self, instructions: Instructions) {
@@ -173,6 +250,7 @@ fn Session.obey(edit self, instructions: Instructions) {
 
   expect @running.size <= @worker_count
   @expect_true_screen()
+  @expect_right_cancels(instructions.cancel)
   @expect_priorities(instructions.check.map(check => Int(check.position)))
 }
 
@@ -180,7 +258,7 @@ fn Session.active_blocks(self) -> List<BlockId> {
   @running
     .map(check => @tasks[check])
     .filter(task => not task.is_canceled)
-    .map(task => task.file[task.position].id)
+    .map(task => task.block())
 }
 
 fn Session.expect_true_screen(self) {
@@ -202,6 +280,21 @@ fn Session.expect_true_screen(self) {
   }
 }
 
+fn Session.expect_right_cancels(self, canceled: [CheckId]) {
+  for check in @running {
+    task = @tasks[check]
+    expect task.is_canceled or @file.has(task.file[task.position])
+  }
+
+  // A check that was still of use was hidden, and held a worker that another block is waiting for.
+  for check in canceled {
+    task = @tasks[check]
+    if task.is_disturbed or @screen[task.block()] != :waiting { continue }
+    expect not @is_visible(task.position) and @running.size == @worker_count
+    expect @perhaps_needed().any(at => at != task.position and @screen[@file[at].id] == :waiting)
+  }
+}
+
 fn Session.is_visible(self, position: Int) -> Bool { @view.start <= position < @view.end }
 
 // Returns the positions of the visible blocks and of all that they reach.
@@ -216,20 +309,18 @@ fn Session.reached(self, does_use: fn(Int, BlockId) -> Bool) -> List<Int> {
   reached
 }
 
+fn Session.perhaps_needed(self) -> List<Int> {
+  @reached((user, id) => @reported.has((@file[user].id, id)))
+}
+
 fn Session.expect_priorities(self, started: [Int]) {
   waiting = List
     .filled_by(@file.size, position => position)
     .filter(position => @screen[@file[position].id] == :waiting)
   expect waiting.is_empty() or @running.size == @worker_count
 
-  // The scheduler may or may not go by the uses in an answer that's no longer shown.
-  perhaps_needed = @reached((user, id) => @reported.has((@file[user].id, id)))
-  surely_needed = @reached((user, id) => {
-    @screen[@file[user].id] is :verified(_)
-      and toy.check(@file, user) is :verified(used)
-      and used.has(id)
-  })
-
+  perhaps_needed = @perhaps_needed()
+  surely_needed = @reached((user, id) => @learned.has((@file[user].id, id)))
   for first in started {
     for later in waiting {
       is_nearer = (first - @view.cursor).abs() <= (later - @view.cursor).abs()

@@ -53,3 +53,14 @@ pub fn reading(file: [Source], position: Int) -> Text {
 
   "{Int(source.id)} {source.statement} {source.body} {meanings}"
 }
+
+// Returns all that later blocks can see of these, which is everything but the proofs of theorems.
+pub fn outline(file: [Source]) -> List<(BlockId, Statement, Body?)> {
+  file.map(
+    source => (
+      source.id,
+      source.statement,
+      if source.statement.is_definition { source.body } else { none },
+    )
+  )
+}
