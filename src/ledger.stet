@@ -78,10 +78,12 @@ pub type Ledger {
   claim every _, entry in @entries {
     every revision in entry.stated_since..=@revision { @had_statement(revision, entry.block) }
   }
+  // So are the dates that stand for its scope, its names and its meaning.
   claim scopes_are_dated(@history, @entries)
   claim names_are_dated(@history, @entries, @hidden_since)
   claim verified_uses_are_current(@history, @entries)
   claim meanings_are_dated(@history, @entries, @bases)
+  // No date has moved without a reason.
   claim dates_mark_changes(@history, @entries, @hidden_since)
   // A failed block's check saw all the statements above it as they are now.
   claim every _, entry in @entries {
@@ -134,6 +136,8 @@ pub fn Ledger.apply(edit self, change: Edit) fails Problem {
   if not change.fits(@entries.size) { fail :edit_outside_file }
 
   pass = @pass_down(change)
+
+  // A proof edit leaves each statement in its place, and the pass skips such blocks.
   prove if @is_proof_edit(change) { spares_unedited(@entries, pass.above) } by {
     proof_edit_keeps_outline(self, change, pass.above)
     same_outline_spares_all(@entries, pass)

@@ -41,10 +41,6 @@ proof fn edit_keeps_meanings(before: Ledger, pass: Pass) {
     every upper, other in pass.above {
       if comes_before(pass.above, upper, id) { other.stated_since <= entry.scope_since }
     }
-  } by {
-    if entry.scope_since < pass.now {
-      prove other.is_in_place(pass.now) and comes_before(before.entries, upper, id)
-    }
   }
 
   prove every id, entry in pass.above {
@@ -113,7 +109,6 @@ proof fn answer_keeps_meanings(
     }
   } by {
     if before.entries[id].is_meaning_known {
-      prove before.bases.has(id)
       if before.bases.get(id) is some(was) and bases.get(id) is some(basis) {
         prove before.entries[id].rests_on(was, before.history, before.entries)
         prove every other in basis.blocks { was.blocks.has(other) and each.used.has(other) }
@@ -181,8 +176,6 @@ proof fn has_meant_the_same(ledger: Ledger, revision: Revision, id: BlockId) {
   decreases ledger.entries.position(id) else 0
   claim ledger.had_meaning(revision, id)
 
-  prove has_no_new_duplicate(ledger.history[revision], ledger.entries, id)
-
   if ledger.entries[id].is_meaning_known and ledger.bases.get(id) is some(basis) {
     prove ledger.entries[id].rests_on(basis, ledger.history, ledger.entries)
     prove every since in min(revision, basis.revision)..=ledger.revision {
@@ -190,8 +183,6 @@ proof fn has_meant_the_same(ledger: Ledger, revision: Revision, id: BlockId) {
     } by {
       has_meant_the_same(ledger, since, used)
     }
-  } else {
-    prove ledger.had_scope(revision, id)
   }
 }
 

@@ -134,12 +134,6 @@ proof fn in_place_is_unmoved(before: File, pass: Pass, id: BlockId) {
   require pass.follows_from(before), pass.above.has(id), pass.above[id].is_in_place(pass.now)
   require every key, entry in before { entry.block.id == key }
   claim is_unmoved(before, pass.above, id)
-
-  spec at = pass.above.position(id) else 0
-  prove every upper in 0..=at {
-    before.position(pass.above.value_at(upper).block.id) == upper
-      and before.value_at(upper).block.id == pass.above.value_at(upper).block.id
-  }
 }
 
 // What a whole pass has made sure of, whichever names it watched.
@@ -277,8 +271,6 @@ proof fn answer_keeps_names(before: Ledger, after: File, block: BlockId) {
         has_no_new_hider(before.history[verdict.job.revision], before.entries, used, user)
       }
     }
-  } by {
-    cases user == block
   }
 }
 

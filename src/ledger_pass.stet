@@ -38,6 +38,7 @@ fn Ledger.pass_down(self, change: Edit) -> Pass fails Problem {
   pass
 }
 
+// Goes by the next block. Nothing further down changes its entry again.
 fn Pass.add(edit self, before: Ledger, block: Block) {
   proved require @now == before.revision + 1 and @follows_from(before.entries)
   proved require not @above.has(block.id) and @has_found_clashes(before.entries)
@@ -62,12 +63,14 @@ fn Pass.add(edit self, before: Ledger, block: Block) {
     entry.restate(@now)
   }
 
+  // Stating these of the new entry, before it's added, keeps the proof quick.
   prove entry.follows_from(before.entries, @now) and entry.block == block
   prove entry.fits_at(@above.size, before.entries, @above, @now)
   prove entry.allows_for_clashes(@above.size, before.entries, @above, @clashes.watched, @now)
   @above[block.id] = entry
 }
 
+// Dates the blocks that this edit has hidden, and forgets those that it has removed.
 fn Pass.note_hidden(self, edit hidden_since: Map<BlockId, Revision>) {
   claim @is_noted_in(old hidden_since, hidden_since)
 

@@ -68,8 +68,6 @@ proof fn same_outline_spares_all(before: File, pass: Pass) {
   require pass.follows_from(before), has_same_outline(before, pass.above, pass.above.size)
   claim spares_unedited(before, pass.above) and not pass.is_scope_changed
   claim every _, entry in pass.above { entry.is_in_place(pass.now) }
-
-  prove every at in 0..pass.above.size { has_same_outline(before, pass.above, at) }
 }
 
 proof fn pass_spares_above(before: Ledger, change: Edit, pass: Pass) {
@@ -80,8 +78,6 @@ proof fn pass_spares_above(before: Ledger, change: Edit, pass: Pass) {
   prove every at in 0..change.start {
     pass.above.value_at(at).block == before.entries.value_at(at).block
   }
-
-  prove every at in 0..change.start { has_same_outline(before.entries, pass.above, at) }
 }
 
 proof fn pass_keeps_readings(before: Ledger, pass: Pass) {
