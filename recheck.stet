@@ -40,6 +40,7 @@ pub type Scheduler {
 // Starts with an empty file. To open one, report an edit that inserts all of its blocks.
 export fn Scheduler.new(worker_count: WorkerCount) -> Scheduler {
   claim result.workers.count == worker_count and result.workers.runs.is_empty()
+  claim result.ledger.entries.is_empty()
 
   Scheduler {
     ledger: Ledger.new(),
@@ -57,6 +58,7 @@ export fn Scheduler.report_edit(edit self, change: Edit, view: View) -> Instruct
   claim @ledger.has_no_new_verdict(old @ledger) and keeps_uses(old @ledger.entries, @ledger.entries)
   claim if succeeds { @has_instructed(old self, result, old @workers.runs) }
 
+  // An edit drops no verdict above it.
   claim if succeeds { spares_above(change, old @ledger.entries, @ledger.entries) }
 
   // A check is canceled if the edit changes its block, or a statement that the block is known to

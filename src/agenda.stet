@@ -83,6 +83,8 @@ pub fn Agenda.new(ledger: Ledger, view: View) -> Agenda {
 
 pub fn Agenda.tier_of(self, block: BlockId, ledger: Ledger) -> Tier? {
   proved require @tiers.size == ledger.entries.size
+  claim (result is not none) == ledger.entries.has(block)
+  claim if ledger.entries.position(block) is some(position) { result == @tiers[position] }
 
   @tiers[try ledger.entries.position(block)]
 }

@@ -92,5 +92,8 @@ pub fn Block.is_definition(self) -> Bool { @content is :definition(_) }
 pub fn Edit.fits(self, block_count: Int) -> Bool { @start <= @end <= block_count }
 
 pub fn View.fits(self, block_count: Int) -> Bool {
+  // The claims on which reports are accepted call this, so a slip here would get past them.
+  claim result == (@start <= @end and max(@end, @cursor) <= block_count)
+
   @start <= @end <= block_count and @cursor <= block_count
 }
