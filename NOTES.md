@@ -1,6 +1,9 @@
 # Notes
 
 ## Open questions
+- **Does the checker list every block that a statement mentions, on every check?** Here it has to.
+  If a theorem's statement mentions a definition, and its answer lists only a lemma about that
+  definition, then changing the definition rechecks the theorem but leaves its users verified.
 - **Is a theorem verified while a lemma that it uses has a broken proof?** Here it is. SPEC.md ties
   "verified" to the statements used, so the lemma alone shows as failed. The whole file is right
   only when every block is verified.
@@ -16,12 +19,15 @@
   already has its answer is never rechecked for a proof.
 
 ## Rules that must always hold
-1. A block is shown as verified only for its current text and the current statements it used.
+1. A block is shown as verified only for its current text and the current statements it used. That
+   takes in the definitions behind those statements, and which block each name means.
 2. Editing only the body of a proof never rechecks its users.
 3. Visible blocks and their prerequisites go first, starting near the cursor.
 4. Running checks never outnumber the workers. A canceled check counts until it has stopped.
 5. Once I stop typing, every block gets an answer about the file as it now is.
-6. A report that's refused changes nothing.
+6. A valid report is accepted, and one that's refused changes nothing.
+7. Only a running check is canceled, and only once: when it's outdated, or when a more urgent block
+   needs its worker.
 
 ## Other rules that a user would notice
 - All of a definition's text counts as its statement. A block's names and kind are part of its
@@ -32,11 +38,13 @@
   users, since nothing says yet what it rests on.
 - A failed block is rechecked when any statement above it is added, removed, moved or changed.
 - Declaring a name that another block has rechecks the lower of the two, and the users of either
-  from there down.
+  from there down. It also discards the answer of any check under way that used either, even one
+  further up.
 - A block that's moved within one edit keeps its verified status if all that it used is still above
   it, and unaffected. One that's removed and later put back is new.
 - Undoing an edit is another edit. Earlier answers aren't brought back.
-- Prerequisites are learned from answers, so a block that has never been checked has none.
+- Prerequisites are learned from answers, so a block that has never been checked has none. They
+  outlast edits to the block. A check that passes replaces them, and one that fails adds to them.
 - Of two blocks as near to the cursor, the upper goes first.
 - When no worker is free, background checks give way to visible blocks and prerequisites, and
   prerequisites give way to visible blocks. The newest is canceled first. A visible block's check

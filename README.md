@@ -54,8 +54,9 @@ blocks to `check`. The server has to:
 - Give each check the text as it was when the check was asked for.
 - Answer each check once, even a canceled one, whose worker is busy until then. Report a crash as
   `Failed`, since a `Stopped` check is started again. If an answer is refused, send a corrected one.
-- List in `used` the earlier blocks whose statements the check read. It needn't list the definitions
-  behind those.
+- List in `used` every earlier block that the checked block's own statement or proof refers to, even
+  if a lemma that it uses does too, or its statement was cached. A definition that the check reached
+  only through a listed block may be left out.
 - Give different texts different fingerprints, and keep a block's id while it's edited.
 
 Each report takes time in proportion to the file's blocks and their uses. With 10,000 blocks that

@@ -28,7 +28,8 @@ pub data View { start: Size, end: Size, cursor: Size }
 
 // How a check ended.
 pub type Answer =
-  // The block is right, given the statements of these earlier blocks.
+  // The block is right, given the statements of these earlier blocks. They have to include each one
+  // that its own text refers to.
   | verified(List<BlockId>)
   // The block is wrong, or the checker crashed on it. It had used these earlier blocks by then.
   | failed(List<BlockId>)
