@@ -65,25 +65,57 @@ each use 10 others, an edit takes about 5 ms and an answer about 1 ms.
 ## What's proved
 
 These hold for any series of reports, taking fingerprints for text and the checker at its word.
+
+**Verdicts**
 - A block is shown as verified only by a check that saw its current text, and the current statement
-  of each block that the answer listed. A failure is shown only for the block's current text.
-- An edit that changes only the bodies of proofs leaves every other block's verdict on display, and
-  starts no check of a block that has one.
+  of each block that the answer listed.
+- The same goes for the definitions behind those statements, to any depth. A theorem's statement is
+  taken to rest on the definitions that all of its passing checks have listed, and a definition on
+  every block that they have. One that has never passed is taken to rest on all that's above it.
+- No block has come to hide one of those from its user, or to declare one of their names, or the
+  verified block's, further up.
+- A failure is shown only for the block's current text, and the current statements above it.
+
+**Edits**
+- An edit that changes only the bodies of proofs leaves every other block's verdict on display. It
+  starts no check of another block that has a verdict, or whose check is under way and hasn't been
+  canceled. It cancels such a check only to make way, as below.
+- An answer isn't discarded if only the proofs of other blocks were edited during its check.
+- No edit drops the verdict of a block above it.
+
+**Order**
 - No check starts ahead of a more urgent block that needs one. Visible blocks come first, then their
   known prerequisites, then the rest, each from the cursor outward.
-- Running checks, counting canceled ones that haven't ended, never outnumber the workers.
+- A block's known prerequisites are what its last verified answer listed, and what later answers
+  have added, failed ones too. An answer adds nothing if its check was outdated, or if it lists a
+  block that's no longer above. Prerequisites outlast any edit that leaves them above the block.
+
+**Workers**
+- Running checks, counting canceled ones that haven't ended, never outnumber the workers. No worker
+  is idle while a block is waiting for a check, and once none is running, every block has a verdict.
+- `cancel` names only running checks, and each only once. It has every check whose block an edit has
+  changed or removed, or whose known prerequisites it has restated or taken from above it.
+- A check is outdated once its block has a verdict, or an edit has called for a new check. Any other
+  is canceled only when every worker is busy, and blocks of a more urgent kind need its worker. Just
+  as many give way as those need, and a visible block's check never does.
+
+**Reports**
+- An edit or a view is refused just when it's outside the file, or would give two blocks one id.
+- An answer is refused if its check isn't running. Otherwise it's accepted, if the blocks that it
+  lists came earlier in the file that the check was given.
 - A refused report changes nothing.
-- An answer isn't discarded if there has been no edit since its check began.
 
 ## What's only tested
 
 Random sessions against a toy checker, and examples, test that:
-- A changed definition reaches the users of each statement that rests on it.
-- A clash of names rechecks the blocks that it affects, and a failure is rechecked when a statement
-  above it changes.
-- Changing a statement spares the blocks that it can't affect.
-- The right checks are canceled, and hidden work gives way to visible blocks.
-- Valid reports are accepted, and every block gets an answer once the edits stop.
+- What's shown agrees with a checker that works everything out from the text. The proofs only know
+  what the answers listed, so they can't tell if a checker leaves out a block that it has to list.
+- Changing a statement spares the blocks below it that it can't affect. Unless names clash, it
+  doesn't discard the answer of a check above it. The proofs would allow needless rechecks of both.
+- The checks come to an end once the edits stop. The proofs cover each step, but not their number.
 
-The Rust caller is only tested too. Three lookups of stored ids and two counters are checked at run
+Only examples test that the newest check gives way first, that the upper of two blocks as near to
+the cursor goes first, the order in each list of instructions, and which problem a refusal names.
+
+The Rust caller is only tested too. Two lookups of stored ids and two counters are checked at run
 time. If one failed, the call would return an error and the scheduler would be closed.
