@@ -6,10 +6,10 @@
 // A panic would cost the server its scheduler, so each index and lookup has to be proved.
 must only panic explicitly
 
-import ./src/agenda { Agenda, is_visible }
+import ./src/agenda { Agenda }
 import ./src/instructions {
   Instructions, Status, are_displayed, are_most_urgent, are_needed, are_started,
-  gives_way_as_needed, has_no_outdated_run, instruct, is_up_to_date,
+  gives_way_as_needed, has_no_outdated_run, instruct, is_up_to_date, spares_visible,
 }
 import ./src/ledger {
   Ledger, has_same_reading, keeps_uses, spares_above, verified_uses_had_meaning,
@@ -80,18 +80,12 @@ export fn Scheduler.report_edit(edit self, change: Edit, view: View) -> Instruct
     }
   }
 
-  // Nor does it outdate or repeat another block's check. That's only canceled if it has to give
-  // way, which a visible block's never does.
+  // Nor does it outdate or repeat another block's check. So by `has_instructed`, that's only
+  // canceled if it has to give way.
   claim if succeeds and (old @ledger).is_proof_edit(change) {
     every run in old @workers.runs {
       if not run.is_canceled and (old @ledger).has_same_text(@ledger, run.job.block) {
-        @ledger.wants(run.job)
-          and (every check in result.check { check.block != run.job.block })
-          and if result.cancel.has(run.job.check) {
-            @workers.runs.size == @workers.count
-              and @ledger.entries.position(run.job.block) is some(position)
-              and not is_visible(view, position)
-          }
+        @ledger.wants(run.job) and (every check in result.check { check.block != run.job.block })
       }
     }
   }
@@ -221,6 +215,7 @@ spec fn Scheduler.has_instructed(
     and are_needed(told.check, @ledger, running)
     and are_most_urgent(told.check, @ledger, Agenda.new(@ledger, @view), running, @workers)
     and gives_way_as_needed(told.check, @ledger, Agenda.new(@ledger, @view), running, @workers)
+    and spares_visible(told.cancel, @ledger, @view, running, @workers)
     and are_canceled(told.cancel, running, @workers.runs)
     and are_displayed(told.display, before.shown, @shown)
 }

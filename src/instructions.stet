@@ -1,6 +1,6 @@
 // Works out what the server should do next.
 
-import ./agenda { Agenda, Tier }
+import ./agenda { Agenda, Tier, is_visible }
 import ./ledger { Entry, Job, Ledger }
 import ./reports { BlockId, CheckId, View }
 import ./workers { Run, Workers, are_canceled }
@@ -126,6 +126,23 @@ pub spec fn gives_way_as_needed(
   }
 }
 
+// No useful check is canceled while a worker is free, or while its block is visible.
+pub spec fn spares_visible(
+  cancel: [CheckId],
+  ledger: Ledger,
+  view: View,
+  running: [Run],
+  after: Workers,
+) -> Bool {
+  every run in running {
+    if cancel.has(run.job.check) and ledger.wants(run.job) {
+      after.runs.size == after.count
+        and ledger.entries.position(run.job.block) is some(position)
+        and not is_visible(view, position)
+    }
+  }
+}
+
 spec fn needing_checks(ledger: Ledger, running: [Run]) -> [Int] {
   range_list(0, ledger.entries.size).filter(position => needs_check(position, ledger, running))
 }
@@ -160,6 +177,7 @@ pub fn instruct(
   claim has_no_revived_run(old workers, workers)
   claim are_most_urgent(result.check, ledger, Agenda.new(ledger, view), old workers.runs, workers)
   claim are_canceled(result.cancel, old workers.runs, workers.runs)
+  claim spares_visible(result.cancel, ledger, view, old workers.runs, workers)
   claim has_no_outdated_run(workers, ledger) and are_needed(result.check, ledger, old workers.runs)
   claim if workers.runs.is_empty() {
     every _, entry in ledger.entries { entry.verdict is not none }
@@ -196,6 +214,9 @@ pub fn instruct(
   }
 
   cancel.append(workers.make_way(waiting, ledger, agenda))
+
+  // No tier is more urgent than the visible one.
+  prove waiting.count(position => agenda.is_above(:visible, position)) == 0
   Instructions { display: update_display(edit shown, ledger, workers), cancel, check }
 }
 
