@@ -137,9 +137,11 @@ pub fn Ledger.apply(edit self, change: Edit) fails Problem {
 
   pass = @pass_down(change)
 
-  // A proof edit leaves each statement in its place, and the pass skips such blocks.
   prove if @is_proof_edit(change) { spares_unedited(@entries, pass.above) } by {
+    // A proof edit leaves each statement in its place.
     proof_edit_keeps_outline(self, change, pass.above)
+
+    // So the pass finds no change of scope, and only touches the edited blocks.
     same_outline_spares_all(@entries, pass)
   }
 
