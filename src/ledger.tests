@@ -136,6 +136,13 @@ test "an answer may use its own block, but not a later or an unknown one" {
   expect ledger.due() == [1]
 }
 
+test "a block that an answer lists many times is kept once" {
+  var ledger = opened([theorem(0), theorem(1), theorem(2)])
+  listed = [1, 0, 1, 1, 0]
+  ledger.record(ledger.job(2), each(verified(listed), failed(listed)))
+  expect ledger.entries[BlockId(2)].used == [BlockId(1), BlockId(0)]
+}
+
 // Each block uses only the one before it.
 fn chain_from_definitions() -> Ledger {
   checked([
