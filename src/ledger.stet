@@ -71,6 +71,8 @@ pub type Ledger {
   claim every id, entry in @entries { entry.block.id == id and entry.is_dated_by(@revision) }
   claim every _, revision in @hidden_since { revision <= @revision }
   claim uses_are_above(@entries)
+  // Each report goes through the uses, so they mustn't grow with how often a block is mentioned.
+  claim every _, entry in @entries { entry.used.all_distinct(id => id) }
   // An entry's dates are true of the history.
   claim every _, entry in @entries {
     every revision in entry.due_since..=@revision { @had_text(revision, entry.block) }
