@@ -215,8 +215,8 @@ pub fn Ledger.record(edit self, job: Job, answer: Answer) fails Problem {
   if not @wants(job) { return }
   (:verified(reported) | :failed(reported)) = answer else return
 
-  // A recursive definition may list itself.
-  used = reported.filter(id => id != job.block)
+  // A recursive definition may list itself, and a checker may list a block each time it meets it.
+  used = Set.of(reported.filter(id => id != job.block)).keys()
   is_scope_current = @entries[job.block].scope_since <= job.revision
   proof possible_is_earlier(self, job, answer)
   if used.first_where(id => not @is_above(id, job.block)) is some(stray) {
@@ -244,7 +244,7 @@ fn Ledger.conclude(
   is_current: Bool,
 ) {
   require @wants(job)
-  proved require job.revision <= @revision
+  proved require job.revision <= @revision and used.all_distinct(id => id)
   proved require every id in used { comes_before(@entries, id, job.block) }
   proved require if is_current {
     if is_verified {

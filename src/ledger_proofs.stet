@@ -54,6 +54,7 @@ spec fn Entry.fits_at(self, at: Int, before: File, after: File, now: Revision) -
 spec fn Pass.follows_from(self, before: File) -> Bool {
   (every id, entry in @above { entry.block.id == id and entry.follows_from(before, @now) })
     and (every at in 0..@above.size { @above.value_at(at).fits_at(at, before, @above, @now) })
+    and (every _, entry in @above { entry.used.all_distinct(id => id) })
     and (@is_scope_changed or @clashes.hidden.is_empty())
     and @is_scope_changed
       == (any at in 0..@above.size { not @above.value_at(at).is_in_place(@now) })
