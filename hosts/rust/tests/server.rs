@@ -45,6 +45,21 @@ fn users_are_rechecked_for_a_statement_and_not_for_a_proof() -> Result<()> {
 }
 
 #[test]
+fn deleting_a_whole_proof_leaves_its_user_verified() -> Result<()> {
+    let mut server = Server::new(1, Duration::ZERO)?;
+    server.edit(0..0, &FILE, looking_at(2))?;
+    server.settle()?;
+    server.started.clear();
+
+    server.edit(2..3, &["theorem double two + two = 4 by"], looking_at(2))?;
+    server.settle()?;
+    assert_eq!(server.started, ["double"]);
+    assert!(matches!(server.status(&server.file()[2]), Status::Failed(_)));
+    assert!(matches!(server.status(&server.file()[3]), Status::Verified(_)));
+    Ok(())
+}
+
+#[test]
 fn scrolling_interrupts_a_slow_hidden_check() -> Result<()> {
     let mut server = Server::new(1, Duration::from_secs(60))?;
     server.edit(0..0, &FILE, looking_at(0))?;
