@@ -60,6 +60,30 @@ fn deleting_a_whole_proof_leaves_its_user_verified() -> Result<()> {
 }
 
 #[test]
+fn no_text_after_by_disturbs_another_block() -> Result<()> {
+    let mut server = Server::new(1, Duration::ZERO)?;
+    server.edit(0..0, &FILE, looking_at(2))?;
+    server.settle()?;
+    let user_status = server.status(&server.file()[3]).clone();
+
+    // Each proof is typed a key at a time, from nothing. Some look like part of a statement.
+    let words = ["compute", "by", "=", "two + 1", "theorem", "∀"];
+    let pieces: Vec<String> =
+        [" ", "  ", "\t"].iter().flat_map(|gap| words.map(|word| format!("{gap}{word}"))).collect();
+    for proof in pieces.iter().flat_map(|one| pieces.iter().map(move |two| format!("{one}{two}"))) {
+        for typed in (0..=proof.len()).filter_map(|end| proof.get(..end)) {
+            let text = format!("theorem double two + two = 4 by{typed}");
+            server.started.clear();
+            server.edit(2..3, &[&text], looking_at(2))?;
+            server.settle()?;
+            assert_eq!(server.started, ["double"], "{text:?}");
+            assert_eq!(server.status(&server.file()[3]), &user_status, "{text:?}");
+        }
+    }
+    Ok(())
+}
+
+#[test]
 fn scrolling_interrupts_a_slow_hidden_check() -> Result<()> {
     let mut server = Server::new(1, Duration::from_secs(60))?;
     server.edit(0..0, &FILE, looking_at(0))?;
