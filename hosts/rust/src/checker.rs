@@ -28,8 +28,13 @@ impl Line {
         self.word(0) == "theorem"
     }
 
+    /// Splits the line at the word `by`. The proof may be empty, as it is before it's typed.
     fn statement_and_proof(&self) -> (&str, &str) {
-        self.text.split_once(" by ").unwrap_or((&self.text, ""))
+        self.text
+            .match_indices(" by")
+            .map(|(at, keyword)| (&self.text[..at], &self.text[at + keyword.len()..]))
+            .find(|(_, proof)| proof.chars().next().is_none_or(char::is_whitespace))
+            .unwrap_or((&self.text, ""))
     }
 
     /// Returns the two sides of the `=` that follows the name.
