@@ -52,15 +52,23 @@ Each returns `Instructions`, which list the statuses to `display`, the checks to
 blocks to `check`. The server has to:
 - Carry out each report's instructions before it makes the next report.
 - Give each check the text as it was when the check was asked for.
-- Answer each check once, even a canceled one, whose worker is busy until then. Report a crash as
-  `Failed`, since a `Stopped` check is started again. If an answer is refused, send a corrected one.
+- Answer each check once, even a canceled one, whose worker is busy until then. If an answer is
+  refused, send a corrected one.
+- Report a check that was cut short by a `cancel` as `Stopped`, even if the checker was killed or
+  panicked to do it. As `Failed`, it would leave a right block shown as failed. Report any other
+  crash, or a timeout, as `Failed`, since a `Stopped` check is started again.
 - List in `used` every earlier block that the checked block's own statement or proof refers to, even
   if a lemma that it uses does too, or its statement was cached. A definition that the check reached
-  only through a listed block may be left out.
-- Give different texts different fingerprints, and keep a block's id while it's edited.
+  only through a listed block may be left out. Repeats are ignored.
+- Report the file's imports, if it has any, as a definition at the top that every answer lists, with
+  a fingerprint of all that they bring in. An answer can't list a block of another file.
+- Give different texts different fingerprints, and keep a block's id while it's edited or moved. The
+  toy server gives out an edit's ids by position, so it rechecks the lines that shift within one.
 
-Each report takes time in proportion to the file's blocks and their uses. With 10,000 blocks that
-each use 10 others, an edit takes about 5 ms and an answer about 1 ms.
+Each report goes through all of the file's blocks and their uses, and hundreds of workers slow it
+further. With 8 workers, and 10,000 blocks that each use 10 others, an edit takes about 5 ms and an
+answer about 1 ms. Taking in an answer for every block then adds up to about 10 s, and for 100,000
+blocks to several minutes.
 
 ## What's proved
 

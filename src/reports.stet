@@ -33,7 +33,7 @@ pub type Answer =
   | verified(List<BlockId>)
   // The block is wrong, or the checker crashed on it. It had used these earlier blocks by then.
   | failed(List<BlockId>)
-  // The check was interrupted, so the block still needs one.
+  // The check was interrupted, even if by killing the checker, so the block still needs one.
   | stopped
 
 pub spec fn Answer.listed(self) -> [BlockId] {
