@@ -73,6 +73,7 @@ blocks to several minutes.
 ## What's proved
 
 These hold for any series of reports, taking fingerprints for text and the checker at its word.
+"Verified" means right given the statements used. A lemma that was used may itself have failed.
 
 **Verdicts**
 - A block is shown as verified only by a check that saw its current text, and the current statement
@@ -80,8 +81,8 @@ These hold for any series of reports, taking fingerprints for text and the check
 - The same goes for the definitions behind those statements, to any depth. A theorem's statement is
   taken to rest on the definitions that all of its passing checks have listed, and a definition on
   every block that they have. One that has never passed is taken to rest on all that's above it.
-- No block has come to hide one of those from its user, or to declare one of their names, or the
-  verified block's, further up.
+- A block doesn't stay verified once its name is declared again above it, or once the name of one of
+  those statements or definitions is declared again above the block that uses it.
 - A failure is shown only for the block's current text, and the current statements above it.
 
 **Edits**
@@ -89,7 +90,7 @@ These hold for any series of reports, taking fingerprints for text and the check
   starts no check of another block that has a verdict, or whose check is under way and hasn't been
   canceled. It cancels such a check only to make way, as below.
 - An answer isn't discarded if only the proofs of other blocks were edited during its check.
-- No edit drops the verdict of a block above it.
+- No edit drops the verdict of a block above the range that was reported.
 
 **Order**
 - No check starts ahead of a more urgent block that needs one. Visible blocks come first, then their
@@ -97,15 +98,17 @@ These hold for any series of reports, taking fingerprints for text and the check
 - A block's known prerequisites are what its last verified answer listed, and what later answers
   have added, failed ones too. An answer adds nothing if its check was outdated, or if it lists a
   block that's no longer above. Prerequisites outlast any edit that leaves them above the block.
+  Each is kept once, however often it was listed.
 
 **Workers**
 - Running checks, counting canceled ones that haven't ended, never outnumber the workers. No worker
   is idle while a block is waiting for a check, and once none is running, every block has a verdict.
 - `cancel` names only running checks, and each only once. It has every check whose block an edit has
   changed or removed, or whose known prerequisites it has restated or taken from above it.
-- A check is outdated once its block has a verdict, or an edit has called for a new check. Any other
-  is canceled only when every worker is busy, and blocks of a more urgent kind need its worker. Just
-  as many give way as those need, and a visible block's check never does.
+- A check is outdated once its block has a verdict, or an edit has called for a new check, which the
+  proofs let any change to a statement above it do. Any other is canceled only when every worker is
+  busy, and blocks of a more urgent kind need its worker. Just as many give way as those need, and a
+  visible block's check never does.
 
 **Reports**
 - An edit or a view is refused just when it's outside the file, or would give two blocks one id.
@@ -118,8 +121,10 @@ These hold for any series of reports, taking fingerprints for text and the check
 Random sessions against a toy checker, and examples, test that:
 - What's shown agrees with a checker that works everything out from the text. The proofs only know
   what the answers listed, so they can't tell if a checker leaves out a block that it has to list.
-- Changing a statement spares the blocks below it that it can't affect. Unless names clash, it
-  doesn't discard the answer of a check above it. The proofs would allow needless rechecks of both.
+- Changing a statement spares a verified block below it that doesn't use it, even indirectly, as
+  long as all that the block does use is verified too. Unless names clash, it doesn't discard the
+  answer of a check above it. The proofs would allow needless rechecks of both, and NOTES.md lists
+  the cases where the library does recheck to be safe.
 - The checks come to an end once the edits stop. The proofs cover each step, but not their number.
 
 Only examples test that the newest check gives way first, that the upper of two blocks as near to
