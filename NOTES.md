@@ -1,33 +1,10 @@
 # Notes
 
 ## Open questions
-- **Does the checker list every block that a statement mentions, on every check?** Here it has to.
-  If a theorem's statement mentions a definition, and its answer lists only a lemma about that
-  definition, then changing the definition rechecks the theorem but leaves its users verified. If a
-  recheck of its proof reuses the statement and lists neither, the theorem stays verified too. The
-  library could remember definitions from earlier checks, at the cost of needless rechecks.
-- **Is a theorem verified while a lemma that it uses has a broken proof?** Here it is. SPEC.md ties
-  "verified" to the statements used, so the lemma alone shows as failed. The whole file is right
-  only when every block is verified.
-- **Must a prerequisite be checked before its user?** Here it needn't be. The checker is taken to
-  work from the text of earlier statements, so checks can run in any order, and side by side.
-- **Can a block be affected by one that it didn't use?** Here only by a clash of names. If a new
-  notation or hint can break a proof that never used it, the server has to report the later blocks
-  as new.
-- **Can a theorem's statement take its meaning from another theorem?** Here only from definitions.
-  If it can, as in "the x that theorem T says exists", the checker has to list T among the uses of
-  each check that reads that statement, or those blocks stay verified when T changes. The other way
-  is for a changed statement to recheck all its users' users, to any depth.
-- **May typing in a proof interrupt a hidden user's unfinished check?** Here it may, if no other
-  worker is free, because visible blocks go first. That check starts again later, perhaps after each
-  keystroke. The other way is for the proof to wait until a check ends. A user that already has its
-  answer is never rechecked for a proof.
-- **May the block being typed in wait for other visible blocks?** Here it does, however slow they
-  are, if their checks hold every worker. The other way is to interrupt one, and lose its work.
-- **Can the checker say that a statement is well formed, though its proof fails?** Here it can't, so
-  an unfinished lemma's users are rechecked for any change to a statement above that lemma.
-- **Is any file much longer than 10,000 blocks, or do blocks use hundreds of others?** Here not.
-  Otherwise an answer would have to update the order of checks, and not work it out afresh.
+- **Does a definition count as behind a statement if only some of its proofs have used it?** For a
+  remembered answer it doesn't, since other theorems' proofs don't matter. So if a lemma has passed
+  both with and without a definition, changing that definition rechecks the lemma, and its users
+  stay verified. The other way is to go by the lemma's latest proof, and recheck them.
 
 ## Rules that must always hold
 1. A block is shown as verified only for its current text and the current statements it used. That
@@ -39,8 +16,28 @@
 6. A valid report is accepted, and one that's refused changes nothing.
 7. Only a running check is canceled, and only once: when it's outdated, or when a more urgent block
    needs its worker.
+8. A brought-back answer is as trustworthy as a fresh one: it's for the block's current text, the
+   current statements it used and the definitions behind them.
+9. Within README.md's limits, undoing an edit, or saving and reopening the same file, shows every
+   block that was verified as verified again, with no check of it.
+10. No answer from before a recheck comes back, unless it stayed on display then.
 
 ## Other rules that a user would notice
+
+### The checker and the file
+- The checker lists every block that the checked text refers to, on every check.
+- A theorem is verified even while a lemma that it uses has a broken proof. The whole file is right
+  only when every block is verified.
+- Checks run in any order, and side by side. A prerequisite needn't be checked before its user.
+- A block is affected by one that it didn't use only through a clash of names. After a new notation
+  or hint, the server reports a recheck from there.
+- A theorem's statement takes its meaning only from definitions. If it takes it from a theorem, as
+  in "the x that T says exists", each check that reads that statement has to list T.
+- The checker can't say that a statement is well formed though its proof fails.
+- No file is much longer than 10,000 blocks, and blocks don't use hundreds of others.
+
+### What an edit rechecks
+Wherever a block would be rechecked, a remembered answer that fits it is shown instead.
 - All of a definition's text counts as its statement. A block's names and kind are part of its
   statement too.
 - Changing a theorem's statement rechecks its users, and goes no further through a theorem that has
@@ -52,14 +49,34 @@
   from there down. It also discards the answer of any check under way that used either, even one
   further up.
 - A block that's moved within one edit keeps its verified status if all that it used is still above
-  it, and unaffected. One that's removed and later put back is new.
+  it, and unaffected. One that's removed and later put back is new, unless an answer comes back.
 - An edit that reorders blocks counts as declaring each name in its range again, so blocks there
   that already shared a name may be rechecked.
-- Undoing an edit is another edit. Earlier answers aren't brought back.
+
+### Remembered answers
+- Each answer that was shown as verified is remembered, but no failure or discarded answer. Besides
+  those on display, 50,000 are kept. Those that left the display longest ago are forgotten first,
+  once an edit has brought back those that fit.
+- An answer fits a block that has the names, kind, statement and proof that its check saw, if each
+  statement that it listed is above the block, with the same definitions behind it to any depth, and
+  no name involved means another block or newly clashes. Ids and positions don't matter.
+- A statement that had never passed rests on all that was above it, in that order. An answer that
+  used it fits only under those same statements.
+- The edit that makes an answer fit shows it, and cancels any check of that block, whose answer then
+  changes no verdict. The block has the prerequisites that the answer listed.
+- Of several answers that fit a block, the one that was on display last comes back.
+- A saved value has all that's remembered, including what's on display. Loading keeps it all until
+  the first edit has brought back what fits. A loaded answer names no check.
+- A value that's cut short or damaged is refused as that, whichever checker it's from.
+- A recheck treats each block from its position down as never checked, with no prerequisites, and
+  forgets every answer but those on display above it. It counts as declaring their names again.
+
+### The order of checks
 - Prerequisites are learned from answers, so a block that has never been checked has none. They
   outlast edits to the block. A check that passes replaces them, and one that fails adds to them.
 - Of two blocks as near to the cursor, the upper goes first.
 - When no worker is free, background checks give way to visible blocks and prerequisites, and
   prerequisites give way to visible blocks. The newest is canceled first. A visible block's check
-  never gives way.
+  never gives way, so the block being typed in may wait for other visible blocks.
+- Typing in a proof may interrupt a hidden user's unfinished check, if no other worker is free.
 - A canceled check's answer still counts if it's about the current text.
