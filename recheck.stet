@@ -114,6 +114,21 @@ export fn Scheduler.report_view(edit self, view: View) -> Instructions fails Pro
   instruct(@ledger, @view, edit @workers, edit @shown)
 }
 
+// Reports that each block from a position down has to be checked afresh, as after a new notation or
+// hint. The position may be the end of the file.
+export fn Scheduler.report_recheck(edit self, position: Size) -> Instructions fails Problem {
+  claim succeeds == (position <= old @ledger.entries.size)
+  claim if fails { identical(self, old self) }
+  claim if succeeds {
+    @ledger.is_after_renewal(old @ledger, position) and @view == old @view
+  }
+
+  claim if succeeds { @has_instructed(old self, result, old @workers.runs) }
+
+  @ledger.renew_from(position)
+  instruct(@ledger, @view, edit @workers, edit @shown)
+}
+
 // Reports that a check has ended, and that its worker is free. An answer about outdated text is
 // discarded. If the report is refused, the check still counts as running.
 export fn Scheduler.report_answer(edit self, check: CheckId, answer: Answer) -> Instructions

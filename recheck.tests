@@ -86,6 +86,7 @@ test "a refused report changes nothing" {
   expect scheduler.report_edit(theorems(1), looking_at(1)) fails :duplicate_block(_)
   expect scheduler.report_view(View { start: 1, end: 0, cursor: 0 }) fails :view_outside_file
   expect scheduler.report_view(View { start: 0, end: 1, cursor: 3 }) fails :view_outside_file
+  expect scheduler.report_recheck(3) fails :recheck_outside_file
   expect scheduler.report_answer(CheckId(7), :stopped) fails :not_running(_)
   expect scheduler.report_answer(check, verified([1])) fails :not_earlier(_)
   expect scheduler.state() == before.state()
@@ -167,4 +168,24 @@ test "a second check of a block is canceled when one that gave way answers after
   expect late.cancel == [second.check[0].id]
   _ = scheduler.report_answer(second.check[0].id, failed())
   expect scheduler.status(BlockId(1)) == :verified(first)
+}
+
+test "a recheck discards the checks and verdicts from its position down, and no others" {
+  var scheduler = Scheduler.new(4)
+  checks = scheduler.report_edit(theorems(4), looking_at(0)).check.map(check => check.id)
+  _ = scheduler.report_answer(checks[0], verified())
+  _ = scheduler.report_answer(checks[2], each(verified([0]), failed([0])))
+
+  again = scheduler.report_recheck(2)
+  expect again.cancel == [checks[3]] and again.started() == [2, 3]
+  expect again.shown() == [(2, :checking)]
+  expect scheduler.ledger.entries[BlockId(2)].used == []
+  expect scheduler.report_answer(checks[3], verified()).shown() == []
+  expect scheduler.report_answer(checks[1], verified([0])).shown() == [(1, :verified(checks[1]))]
+}
+
+test "a recheck from the end of the file checks nothing" {
+  var scheduler = Scheduler.new(1)
+  _ = scheduler.report_edit(theorems(1), looking_at(0))
+  expect scheduler.report_recheck(1) == Instructions { display: [], cancel: [], check: [] }
 }

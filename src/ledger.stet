@@ -153,6 +153,19 @@ pub fn Ledger.apply(edit self, change: Edit) fails Problem {
   @advance(pass)
 }
 
+// Treats each block from a position down as never checked, by removing them and putting them back.
+pub fn Ledger.renew_from(edit self, position: Size) fails Problem {
+  claim succeeds == (position <= old @entries.size)
+  claim if fails { identical(self, old self) } else { @is_after_renewal(old self, position) }
+
+  if position > @entries.size { fail :recheck_outside_file }
+
+  blocks =
+    List.filled_by(@entries.size - position, at => copy @entries.value_at(position + at).block)
+  @apply(Edit { start: position, end: @entries.size, blocks: [] })
+  @apply(Edit { start: position, end: position, blocks })
+}
+
 // Makes the file that a pass has left the next revision.
 fn Ledger.advance(edit self, take pass: Pass) {
   proved require pass.now == @revision + 1 and pass.follows_from(@entries)

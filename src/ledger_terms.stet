@@ -161,6 +161,27 @@ pub spec fn Ledger.is_after_edit(self, before: Ledger, change: Edit) -> Bool {
     and before.is_spliced(change, @entries)
 }
 
+// The file is the same. Above the position nothing has changed, and from there down nothing is
+// known, and no earlier check counts.
+pub spec fn Ledger.is_after_renewal(self, before: Ledger, position: Int) -> Bool {
+  before.history.is_prefix_of(@history)
+    and identical(@bases, before.bases)
+    and @entries.size == before.entries.size
+    and every at in 0..@entries.size {
+      entry = @entries.value_at(at)
+      was = before.entries.value_at(at)
+      if at < position {
+        entry == was
+      } else {
+        entry.block == was.block
+          and entry.verdict is none
+          and entry.used.is_empty()
+          and not entry.is_meaning_known
+          and entry.due_since > before.revision
+      }
+    }
+}
+
 // The file has a block at this position with the same id and the same statement.
 pub spec fn has_same_place(file: File, block: Block, at: Int) -> Bool {
   file.position(block.id) == at and file.value_at(at).block.statement() == block.statement()

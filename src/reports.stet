@@ -55,6 +55,8 @@ pub type Problem =
   | not_running(CheckId)
   // The answer says that this block was used, but it didn't come before the one that was checked.
   | not_earlier(BlockId)
+  // The position to recheck from is past the end of the file.
+  | recheck_outside_file
 
 Problem is Shown {
   fn text(self) -> Text {
@@ -64,6 +66,7 @@ Problem is Shown {
       :duplicate_block(id) => "two blocks would have the id {Int(id)}"
       :not_running(id) => "check {Int(id)} isn't running"
       :not_earlier(id) => "block {Int(id)} doesn't come before the block that was checked"
+      :recheck_outside_file => "the position to recheck from isn't inside the file"
     }
   }
 }
