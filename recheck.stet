@@ -30,11 +30,13 @@ pub type Scheduler {
   claim has_no_outdated_run(@workers, @ledger)
   // The workers never all fall idle while a block has no answer.
   claim if @workers.runs.is_empty() {
-    every _, status in @shown { status is :verified(_) | :failed(_) }
+    every _, status in @shown { status is :verified(_) | :loaded | :failed(_) }
   }
   claim every job in @workers.started { job.revision <= @ledger.revision }
   claim every _, entry in @ledger.entries {
-    if entry.verdict is some(verdict) { @workers.has_started(verdict.job) }
+    if entry.verdict is some(verdict) and verdict.source is :fresh(job) {
+      @workers.has_started(job)
+    }
   }
 
 // Starts with an empty file. To open one, report an edit that inserts all of its blocks.
@@ -190,7 +192,7 @@ export fn Scheduler.status(self, block: BlockId) -> Status? {
       and @ledger.entries.get(block) is some(entry)
       and entry.verdict is some(verdict)
       and verdict.is_verified
-      and verdict.job == job
+      and verdict.source == :fresh(job)
       and @ledger.had_text(job.revision, entry.block)
       and every used in entry.used {
         @ledger.entries.get(used) is some(other)

@@ -6,7 +6,13 @@ import ./reports { BlockId, CheckId, View }
 import ./workers { Run, Workers, are_canceled }
 
 // What to show beside a block. A verdict names its check, so the server can show its messages.
-pub type Status = waiting | checking | verified(CheckId) | failed(CheckId)
+pub type Status =
+  | waiting
+  | checking
+  | verified(CheckId)
+  | failed(CheckId)
+  // The block is verified, by an answer from before this scheduler was started.
+  | loaded
 
 pub data Display { block: BlockId, status: Status }
 
@@ -221,10 +227,12 @@ pub fn instruct(
 }
 
 fn status_of(entry: Entry, workers: Workers) -> Status {
-  match entry.verdict {
-    some(verdict) if verdict.is_verified => :verified(verdict.job.check)
-    some(verdict) => :failed(verdict.job.check)
-    none => if workers.is_checking(entry.block.id) { :checking } else { :waiting }
+  verdict = entry.verdict
+    else return if workers.is_checking(entry.block.id) { :checking } else { :waiting }
+  match verdict.source {
+    :fresh(job) => if verdict.is_verified { :verified(job.check) } else { :failed(job.check) }
+    :remembered(some(check)) => :verified(check)
+    :remembered(none) => :loaded
   }
 }
 

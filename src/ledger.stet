@@ -11,7 +11,17 @@ pub type Revision = Size
 // A check of one block, which reads the file as it was at `revision`.
 pub data Job { check: CheckId, block: BlockId, revision: Revision }
 
-pub data Verdict { job: Job, is_verified: Bool }
+pub type Source =
+  | fresh(Job)
+  // A remembered answer was brought back. It names no check if it was loaded.
+  | remembered(CheckId?)
+
+// It's about the file as it was at `revision`, when its check began or its answer was brought back.
+pub data Verdict { revision: Revision, is_verified: Bool, source: Source }
+
+pub fn Job.verdict(self, is_verified: Bool) -> Verdict {
+  Verdict { revision: @revision, is_verified, source: :fresh(self) }
+}
 
 pub data Entry {
   block: Block,
@@ -90,14 +100,14 @@ pub type Ledger {
   // A failed block's check saw all the statements above it as they are now.
   claim every _, entry in @entries {
     if entry.verdict is some(verdict) and not verdict.is_verified {
-      entry.scope_since <= verdict.job.revision
+      entry.scope_since <= verdict.revision
     }
   }
   // A verified block's check saw the statements that it used as they are now.
   claim every _, entry in @entries {
     if entry.verdict is some(verdict) and verdict.is_verified {
       every used in entry.used {
-        @entries.get(used) is some(other) and @had_statement(verdict.job.revision, other.block)
+        @entries.get(used) is some(other) and @had_statement(verdict.revision, other.block)
       }
     }
   }
@@ -245,50 +255,71 @@ pub fn Ledger.record(edit self, job: Job, answer: Answer) fails Problem {
     is_scope_current
   }
 
-  @conclude(job, used, is_verified, is_current)
+  @conclude(job.block, job.verdict(is_verified), used, is_current)
 }
 
-// Gives a block the verdict of a check if that's current, and notes what the check used.
+// Says whether the last edit changed a block's text, or a statement above it.
+pub fn Ledger.has_touched(self, entry: Entry) -> Bool {
+  entry.due_since == @revision or entry.scope_since == @revision
+}
+
+// Only the edit that makes an answer fit brings it back.
+pub fn Ledger.can_bring_back(self, block: BlockId) -> Bool {
+  @entries.get(block) is some(entry) and entry.verdict is none and @has_touched(entry)
+}
+
+// Takes a remembered answer as a block's verdict. It has to fit the file as it is now.
+pub fn Ledger.bring_back(edit self, block: BlockId, take used: List<BlockId>, check: CheckId?) {
+  proved require @can_bring_back(block) and used.all_distinct(id => id)
+  proved require every id in used { comes_before(@entries, id, block) }
+
+  verdict = Verdict { revision: @revision, is_verified: true, source: :remembered(check) }
+  @conclude(block, verdict, used, is_current: true)
+}
+
+// Gives a block a verdict if that's current, and notes what its check used.
 fn Ledger.conclude(
   edit self,
-  job: Job,
+  block: BlockId,
+  verdict: Verdict,
   take used: List<BlockId>,
-  is_verified: Bool,
   is_current: Bool,
 ) {
-  require @wants(job)
-  proved require job.revision <= @revision and used.all_distinct(id => id)
-  proved require every id in used { comes_before(@entries, id, job.block) }
+  require @entries.has(block)
+  proved require @entries[block].verdict is none and verdict.is_about(block)
+  proved require @entries[block].due_since <= verdict.revision <= @revision
+  proved require used.all_distinct(id => id)
+  proved require every id in used { comes_before(@entries, id, block) }
   proved require if is_current {
-    if is_verified {
-      every id in used { @usable_since(id) <= job.revision }
+    if verdict.is_verified {
+      every id in used { @usable_since(id) <= verdict.revision }
     } else {
-      @entries[job.block].scope_since <= job.revision
+      @entries[block].scope_since <= verdict.revision
     }
   }
 
   claim @revision == old @revision and identical(@history, old @history)
   claim identical(
     @bases,
-    if is_current and is_verified {
-      (old self).bases_after(job.block, @entries[job.block].used)
+    if is_current and verdict.is_verified {
+      (old self).bases_after(block, @entries[block].used)
     } else {
       old @bases
     },
   )
-  claim differ_only_in_answer(old @entries, @entries, job.block)
-  claim @entries[job.block].verdict == if is_current { Verdict { job, is_verified } } else { none }
+  claim differ_only_in_answer(old @entries, @entries, block)
+  claim @entries[block].verdict == if is_current { verdict } else { none }
   claim every id: BlockId {
-    @entries[job.block].used.has(id)
+    @entries[block].used.has(id)
       == (used.has(id)
-        or (not (is_current and is_verified) and (old @entries)[job.block].used.has(id)))
+        or (not (is_current and verdict.is_verified) and (old @entries)[block].used.has(id)))
   }
 
   @bases =
-    proof_only(if is_current and is_verified { @bases_after(job.block, used) } else { @bases })
-  edit entry = @entries[job.block]
-  if is_current { entry.verdict = Verdict { job, is_verified } }
-  if is_current and is_verified {
+    proof_only(if is_current and verdict.is_verified { @bases_after(block, used) } else { @bases })
+  edit entry = @entries[block]
+  if is_current { entry.verdict = verdict }
+  if is_current and verdict.is_verified {
     entry.used = used
     entry.is_meaning_known = true
   } else {
@@ -297,9 +328,9 @@ fn Ledger.conclude(
     entry.used = Set.of(entry.used + used).keys()
   }
 
-  proof answer_keeps_dates(old self, @entries, job.block)
-  proof answer_keeps_names(old self, @entries, job.block)
-  proof answer_keeps_meanings(old self, @entries, @bases, job.block, old used)
+  proof answer_keeps_dates(old self, @entries, block)
+  proof answer_keeps_names(old self, @entries, block)
+  proof answer_keeps_meanings(old self, @entries, @bases, block, old used)
 }
 
 // A check that began before this revision can't be trusted if it used the block.

@@ -226,3 +226,18 @@ test "blocks that already shared a name aren't rechecked for a proof" {
   ledger.apply(Edit { start: 0, end: 2, blocks: [theorem(0, proof: 1), namesake(1, of: 0)] })
   expect ledger.due() == [0]
 }
+
+test "a block whose answer is brought back is like any verified block" {
+  var ledger = opened([definition(0), theorem(1), theorem(2), theorem(3)])
+  ledger.record(ledger.job(0), verified())
+  job = ledger.job(1)
+  ledger.bring_back(BlockId(1), [BlockId(0)], each(CheckId(7), none))
+  ledger.bring_back(BlockId(2), [BlockId(1)], none)
+  ledger.record(job, failed())
+  expect ledger.ids_where(entry => entry.verdict?.is_verified == true) == [0, 1, 2]
+
+  ledger.apply(insertion(0, [theorem(4)]))
+  expect ledger.due() == [4, 3]
+  ledger.apply(replacement(1, definition(0, 1)))
+  expect ledger.due() == [4, 0, 1, 2, 3]
+}

@@ -191,11 +191,11 @@ pub proof fn verified_uses_had_meaning(ledger: Ledger, block: BlockId) {
 
   spec entry = ledger.entries[block]
   claim entry.verdict is some(verdict)
-    and every used in entry.used { ledger.had_meaning(verdict.job.revision, used) }
+    and every used in entry.used { ledger.had_meaning(verdict.revision, used) }
 
   if entry.verdict is some(verdict) {
-    prove every used in entry.used { ledger.had_meaning(verdict.job.revision, used) } by {
-      has_meant_the_same(ledger, verdict.job.revision, used)
+    prove every used in entry.used { ledger.had_meaning(verdict.revision, used) } by {
+      has_meant_the_same(ledger, verdict.revision, used)
     }
   }
 }

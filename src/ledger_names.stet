@@ -217,8 +217,8 @@ spec fn verified_uses_are_current(history: [File], entries: File) -> Bool {
     if entry.verdict is some(verdict) and verdict.is_verified {
       every used in entry.used {
         entries.get(used) is some(other)
-          and other.stated_since <= verdict.job.revision
-          and history.get(verdict.job.revision) is some(then)
+          and other.stated_since <= verdict.revision
+          and history.get(verdict.revision) is some(then)
           and has_no_new_hider(then, entries, used, user)
       }
     }
@@ -255,9 +255,9 @@ proof fn edit_keeps_verified_uses(before: Ledger, pass: Pass) {
 proof fn answer_keeps_names(before: Ledger, after: File, block: BlockId) {
   require differ_only_in_answer(before.entries, after, block), after.has(block)
   require if after[block].verdict is some(verdict) and verdict.is_verified {
-    after[block].due_since <= verdict.job.revision <= before.revision
+    after[block].due_since <= verdict.revision <= before.revision
       and every id in after[block].used {
-        before.entries.has(id) and before.usable_since(id) <= verdict.job.revision
+        before.entries.has(id) and before.usable_since(id) <= verdict.revision
       }
   }
 
@@ -268,7 +268,7 @@ proof fn answer_keeps_names(before: Ledger, after: File, block: BlockId) {
   prove every user, entry in after {
     if entry.verdict is some(verdict) and verdict.is_verified {
       every used in entry.used {
-        has_no_new_hider(before.history[verdict.job.revision], before.entries, used, user)
+        has_no_new_hider(before.history[verdict.revision], before.entries, used, user)
       }
     }
   }

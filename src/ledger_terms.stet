@@ -2,12 +2,20 @@
 
 part of ledger
 
+// A fresh verdict is dated by a check of this block, and no failure is brought back.
+spec fn Verdict.is_about(self, block: BlockId) -> Bool {
+  match @source {
+    :fresh(job) => job.block == block and job.revision == @revision
+    :remembered(_) => @is_verified
+  }
+}
+
 spec fn Entry.is_dated_by(self, latest: Revision) -> Bool {
   @due_since <= latest
     and @stated_since <= latest
     and @scope_since <= latest
     and if @verdict is some(verdict) {
-      verdict.job.block == @block.id and @due_since <= verdict.job.revision <= latest
+      verdict.is_about(@block.id) and @due_since <= verdict.revision <= latest
     }
 }
 
@@ -328,7 +336,7 @@ pub spec fn Ledger.is_verified(self, block: BlockId) -> Bool {
 
 pub spec fn Entry.is_answered_by(self, job: Job, answer: Answer) -> Bool {
   verdict = @verdict else return true
-  verdict.job == job and match answer {
+  verdict.source == :fresh(job) and match answer {
     :verified(used) => verdict.is_verified and every id in used { id == @block.id or @used.has(id) }
     :failed(_) => not verdict.is_verified
     :stopped => false

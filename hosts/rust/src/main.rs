@@ -39,6 +39,7 @@ fn show(title: &str, server: &mut Server) -> Result<()> {
             Status::Checking => "checking",
             Status::Verified(_) => "verified",
             Status::Failed(_) => "FAILED",
+            Status::Loaded => "loaded",
         };
         println!("  {status:8}  {}", line.text);
     }

@@ -133,7 +133,7 @@ fn assert_screen_is_true(server: &Server) {
     for (position, line) in server.file().iter().enumerate() {
         let is_right = matches!(checker::check(server.file(), position), Answer::Verified(_));
         match server.status(line) {
-            Status::Verified(_) => assert!(is_right, "{}", line.text),
+            Status::Verified(_) | Status::Loaded => assert!(is_right, "{}", line.text),
             Status::Failed(_) => assert!(!is_right, "{}", line.text),
             Status::Waiting | Status::Checking => {}
         }
