@@ -72,13 +72,26 @@ Problem is Shown {
 }
 
 // What a block's users can see of it.
-pub spec data Statement { names: List<Text>, is_definition: Bool, text: Fingerprint }
+pub data Statement { names: List<Text>, is_definition: Bool, text: Fingerprint }
 
 pub spec fn Block.statement(self) -> Statement {
   match @content {
     :definition(text) => Statement { names: @names, is_definition: true, text }
     :theorem(text, _) => Statement { names: @names, is_definition: false, text }
   }
+}
+
+// The fingerprint of all that a block's users can see.
+pub fn Block.stated_text(self) -> Fingerprint {
+  match @content {
+    :definition(text) | :theorem(text, _) => text
+  }
+}
+
+pub fn Block.copy_statement(self) -> Statement {
+  claim result == @statement()
+
+  Statement { names: @names, is_definition: @is_definition(), text: @stated_text() }
 }
 
 // Says whether two versions of a block look the same to its users.

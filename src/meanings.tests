@@ -1,0 +1,68 @@
+import ./reports { Block }
+import ./samples { definition, insertion, replacement, theorem }
+
+type Sample { ledger: Ledger, meanings: Meanings }
+
+fn Sample.new(blocks: [Block]) -> Sample {
+  var sample = Sample { ledger: Ledger.new(), meanings: Meanings.new() }
+  sample.apply(insertion(0, blocks))
+  sample
+}
+
+fn Sample.apply(edit self, change: reports.Edit) {
+  @ledger.apply(change)
+  @meanings.follow(@ledger)
+}
+
+fn Sample.of(edit self, block: Int) -> MeaningId { @meanings.of(BlockId(block), @ledger.entries) }
+
+fn Sample.ground(edit self, block: Int) -> Ground {
+  id = @of(block)
+  copy @meanings.get(id).ground
+}
+
+fn Sample.learn(edit self, block: Int, used: [Int]) {
+  @meanings.learn(BlockId(block), used.map(id => BlockId(id)), @ledger.entries)
+}
+
+test "a block keeps its meaning until it's restated" {
+  var sample = Sample.new([theorem(0)])
+  first = sample.of(0)
+  sample.apply(replacement(0, theorem(0, proof: 1)))
+  expect sample.of(0) == first
+  sample.apply(replacement(0, theorem(0, statement: 1)))
+  expect sample.of(0) != first and sample.meanings.get(first).statement.text == 0
+}
+
+test "a statement that has never passed rests on the statements above it, but not on ids or proofs" {
+  var sample = Sample.new([definition(0), theorem(1), theorem(2)])
+  var same =
+    Sample.new([Block { ..definition(0), id: BlockId(9) }, theorem(1, proof: 1), theorem(2)])
+  expect same.ground(2) == sample.ground(2)
+
+  var other = Sample.new(
+    each(
+      [definition(0, 1), theorem(1), theorem(2)],
+      [theorem(0), theorem(1), theorem(2)],
+      [definition(0), theorem(3), theorem(2)],
+      [theorem(1), definition(0), theorem(2)],
+    )
+  )
+  expect other.ground(2) != sample.ground(2)
+}
+
+test "a theorem rests on the definitions that it used, and a definition on all that it did" {
+  var sample = Sample.new([definition(0), theorem(1), theorem(2), definition(3)])
+  sample.learn(2, [0, 1])
+  sample.learn(3, [0, 1])
+  parts = [sample.of(0), sample.of(1)]
+  expect sample.ground(2) == :parts([parts[0]]) and sample.ground(3) == :parts(parts)
+}
+
+test "a theorem rests only on the definitions that every passing check has used" {
+  var sample = Sample.new([definition(0), definition(1), definition(2), theorem(3)])
+  sample.learn(3, [0, 1])
+  sample.learn(3, [2, 1])
+  shared_part = sample.of(1)
+  expect sample.ground(3) == :parts([shared_part])
+}
