@@ -22,6 +22,8 @@ pub fn of_statement_in(block: Block) -> Digest {
   of_parts(block.names, block.is_definition(), block.stated_text())
 }
 
+pub fn of_text(statement: Digest, proof: Fingerprint?) -> Digest { joined(statement, proof else 0) }
+
 // Returns a digest for each block, of its statement and all those above it, in order.
 pub fn of_outlines(file: File) -> List<Digest> {
   claim result.size == file.size

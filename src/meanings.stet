@@ -33,6 +33,17 @@ pub fn Meanings.get(self, id: MeaningId) -> read Meaning {
   @table.get(id) else panic("a meaning is kept while anything refers to it")
 }
 
+// Returns these meanings and all that are behind them. A chain may be too long for recursion.
+pub fn Meanings.behind(self, roots: [MeaningId]) -> Set<MeaningId> {
+  var found = Set.of(roots), done = 0
+  while done < found.size {
+    if @get(found.key_at(done)).ground is :parts(parts) { found.extend(parts) }
+    done += 1
+  }
+
+  found
+}
+
 // Call this after each edit.
 pub fn Meanings.follow(edit self, ledger: Ledger) {
   @outlines = digests.of_outlines(ledger.entries)

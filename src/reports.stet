@@ -88,6 +88,18 @@ pub fn Block.stated_text(self) -> Fingerprint {
   }
 }
 
+pub fn Block.proof_text(self) -> Fingerprint? {
+  if @content is :theorem(_, text) { text } else { none }
+}
+
+pub fn Block.states(self, statement: Statement) -> Bool {
+  claim result == (@statement() == statement)
+
+  @stated_text() == statement.text
+    and @is_definition() == statement.is_definition
+    and @names == statement.names
+}
+
 pub fn Block.copy_statement(self) -> Statement {
   claim result == @statement()
 
