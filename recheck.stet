@@ -14,18 +14,21 @@ import ./src/instructions {
 import ./src/ledger {
   Ledger, has_same_reading, keeps_uses, spares_above, verified_uses_had_meaning,
 }
+import ./src/memory { Memory }
 import ./src/reports { Answer, BlockId, CheckId, Edit, Problem, View }
 import ./src/workers { Run, WorkerCount, Workers, are_canceled }
 
 // Schedules the checks of one file.
 pub type Scheduler {
   ledger: Ledger,
+  memory: Memory,
   workers: Workers,
   view: View,
   // What the server was last told to display for each block.
   shown: Map<BlockId, Status>,
 }
   claim @view.fits(@ledger.entries.size)
+  claim @memory.meanings.outlines.size == @ledger.entries.size
   claim is_up_to_date(@shown, @ledger, @workers)
   claim has_no_outdated_run(@workers, @ledger)
   // The workers never all fall idle while a block has no answer.
@@ -46,13 +49,15 @@ export fn Scheduler.new(worker_count: WorkerCount) -> Scheduler {
 
   Scheduler {
     ledger: Ledger.new(),
+    memory: Memory.new(),
     workers: Workers.new(worker_count),
     view: View { start: 0, end: 0, cursor: 0 },
     shown: Map(),
   }
 }
 
-// Reports an edit, and the view of the file as it is after that edit.
+// Reports an edit, and the view of the file as it is after that edit. Remembered answers that now
+// fit are shown at once.
 export fn Scheduler.report_edit(edit self, change: Edit, view: View) -> Instructions fails Problem {
   claim if fails { identical(self, old self) }
   claim succeeds == ((old @ledger).allows(change) and view.fits((old @ledger).size_after(change)))
@@ -96,6 +101,7 @@ export fn Scheduler.report_edit(edit self, change: Edit, view: View) -> Instruct
   if not view.fits(@ledger.size_after(change)) { fail :view_outside_file }
 
   @ledger.apply(change)
+  @memory.follow_edit(edit @ledger)
   @view = view
   @shown.retain((id, _) => @ledger.entries.has(id))
   instruct(@ledger, @view, edit @workers, edit @shown)
@@ -117,7 +123,8 @@ export fn Scheduler.report_view(edit self, view: View) -> Instructions fails Pro
 }
 
 // Reports that each block from a position down has to be checked afresh, as after a new notation or
-// hint. The position may be the end of the file.
+// hint. The position may be the end of the file. It forgets every answer but those on display above
+// it.
 export fn Scheduler.report_recheck(edit self, position: Size) -> Instructions fails Problem {
   claim succeeds == (position <= old @ledger.entries.size)
   claim if fails { identical(self, old self) }
@@ -128,6 +135,7 @@ export fn Scheduler.report_recheck(edit self, position: Size) -> Instructions fa
   claim if succeeds { @has_instructed(old self, result, old @workers.runs) }
 
   @ledger.renew_from(position)
+  @memory.follow_recheck(@ledger)
   instruct(@ledger, @view, edit @workers, edit @shown)
 }
 
@@ -175,7 +183,9 @@ export fn Scheduler.report_answer(edit self, check: CheckId, answer: Answer) -> 
 
   index = @workers.find(check) else fail :not_running(check)
 
-  @ledger.record(@workers.runs[index].job, answer)
+  job = @workers.runs[index].job
+  @ledger.record(job, answer)
+  @memory.follow_answer(job, @ledger)
   @workers.release(index)
   instruct(@ledger, @view, edit @workers, edit @shown)
 }

@@ -3,7 +3,7 @@
 import ./digests { Digest }
 import ./directory { Directory, Spot }
 import ./ledger { File }
-import ./meanings { MeaningId, Meanings }
+import ./meanings { MeaningId, Meanings, Sighting }
 import ./reports { BlockId, CheckId, Fingerprint, Statement }
 
 // An answer that was shown as verified: the text that its check saw, and what it listed.
@@ -25,7 +25,7 @@ pub data Fit { block: BlockId, used: List<BlockId> }
 pub type Fitting {
   directory: Directory,
   // The meanings that are true of a block of the file.
-  pub readonly held: Map<MeaningId, Spot> = Map(),
+  held: Map<MeaningId, Spot> = Map(),
   // For most of the others, a statement or an outline that they need and that wasn't found.
   lacking: Map<MeaningId, Digest> = Map(),
 }
@@ -68,8 +68,21 @@ fn Fitting.first_lack(self, ids: [MeaningId]) -> Digest? {
 }
 
 // Returns the blocks that these meanings are true of.
-pub fn Fitting.blocks_of(self, ids: [MeaningId], file: File) -> List<BlockId> {
+fn Fitting.blocks_of(self, ids: [MeaningId], file: File) -> List<BlockId> {
   ids.map(id => file.key_at(@held[id].position))
+}
+
+// Returns each meaning that's true of a block, in the order of the file.
+pub fn Fitting.sightings(self, meanings: Meanings, file: File) -> List<Sighting> {
+  @held.map((meaning, spot) => Sighting {
+    meaning,
+    block: file.key_at(spot.position),
+    parts: if meanings.get(meaning).ground is :parts(parts) {
+      @blocks_of(parts, file)
+    } else {
+      none
+    },
+  })
 }
 
 pub fn Fitting.fit(self, memo: Memo, file: File) -> Fit? {

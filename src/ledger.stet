@@ -258,6 +258,10 @@ pub fn Ledger.record(edit self, job: Job, answer: Answer) fails Problem {
   @conclude(job.block, job.verdict(is_verified), used, is_current)
 }
 
+pub fn Ledger.has_verdict(self, block: BlockId) -> Bool {
+  @entries.get(block) is some(entry) and entry.verdict is not none
+}
+
 // Says whether the last edit changed a block's text, or a statement above it.
 pub fn Ledger.has_touched(self, entry: Entry) -> Bool {
   entry.due_since == @revision or entry.scope_since == @revision

@@ -15,6 +15,9 @@ pub type Ground =
 
 pub data Meaning { statement: Statement, ground: Ground }
 
+// A meaning that's true of a block, and the blocks that its parts are true of, if it has parts.
+pub data Sighting { meaning: MeaningId, block: BlockId, parts: List<BlockId>? }
+
 pub type Table = Map<MeaningId, Meaning>
 
 pub type Meanings {
@@ -91,4 +94,12 @@ pub fn Meanings.learn(edit self, block: BlockId, used: [BlockId], file: File) {
   }
 
   @table[id].ground = :parts(parts)
+}
+
+// Adds what an earlier meaning says to the one that its block has now. Do this for its parts first.
+pub fn Meanings.adopt(edit self, sighting: Sighting, file: File) {
+  proved require file.has(sighting.block) and @outlines.size == file.size
+
+  if not @current.has(sighting.block) { @current[sighting.block] = sighting.meaning }
+  if sighting.parts is some(parts) { @learn(sighting.block, parts, file) }
 }

@@ -132,7 +132,9 @@ fn Session.splice(edit self, start: Int, end: Int, sources: [Source]) {
     change.blocks.push(@block(source))
   }
 
-  @obey(@scheduler.report_edit(change, @view))
+  instructions = @scheduler.report_edit(change, @view)
+  @learn_brought_back()
+  @obey(instructions)
 }
 
 fn Session.edit_body(edit self, position: Int) {
@@ -217,6 +219,16 @@ fn Session.answer_one(edit self) {
   }
 
   @obey(instructions)
+}
+
+// A verified block has the prerequisites that its answer listed, even if that was brought back.
+fn Session.learn_brought_back(edit self) {
+  for position, source in copy @file {
+    if @scheduler.status(source.id) is some(:verified(_) | :loaded)
+        and toy.check(@file, position) is :verified(used) {
+      @learn(Task { file: @file, position }, used, is_verified: true)
+    }
+  }
 }
 
 // A canceled check may have been outdated, so it needn't teach the scheduler anything.

@@ -41,17 +41,17 @@ fn meaning(file: [Source], position: Int) -> Text {
   definitions = source.statement.mentions
     .filter_map(name => resolve(file, position, name))
     .filter(found => file[found].statement.is_definition)
-  "{Int(source.id)} {source.statement} {definitions.map(found => meaning(file, found))}"
+  "{source.statement} {definitions.map(found => meaning(file, found))}"
 }
 
-// Spells out all that a check of a block relies on.
+// Spells out all that a check of a block relies on. Ids and positions aren't part of it.
 pub fn reading(file: [Source], position: Int) -> Text {
   source = file[position]
   meanings = (source.statement.mentions + source.body.cites).map(name => {
     if resolve(file, position, name) is some(found) { meaning(file, found) } else { "missing" }
   })
 
-  "{Int(source.id)} {source.statement} {source.body} {meanings}"
+  "{source.statement} {source.body} {meanings}"
 }
 
 // Returns all that later blocks can see of these, which is everything but the proofs of theorems.

@@ -1,0 +1,114 @@
+// Remembers the answers that were shown as verified, and brings each back when it fits again.
+
+import ./digests
+import ./fitting { Fit, Fitting, Memo }
+import ./ledger { File, Job, Ledger }
+import ./meanings { MeaningId, Meanings }
+import ./reports { BlockId, CheckId }
+import ./shelf { Number, Shelf }
+
+pub type Memory {
+  pub readonly meanings: Meanings = Meanings.new(),
+  // The answer behind each block that's shown as verified.
+  pub readonly displayed: Map<BlockId, Memo> = Map(),
+  pub readonly shelf: Shelf = Shelf.new(),
+}
+
+// An answer on the shelf that fits a block, and the blocks that it listed.
+data Found { number: Number, check: CheckId?, used: List<BlockId> }
+
+pub fn Memory.new() -> Memory { Memory {} }
+
+// Remembers a job's answer, if the ledger has just taken it as verified.
+pub fn Memory.follow_answer(edit self, job: Job, ledger: Ledger) {
+  proved require @meanings.outlines.size == ledger.entries.size
+
+  if ledger.entries.get(job.block) is some(entry) and entry.verdict == job.verdict(true) {
+    @display(job.block, entry.used, job.check, ledger.entries)
+  }
+}
+
+// Shelves the answers that an edit has dropped, and brings back those that it has made fit.
+pub fn Memory.follow_edit(edit self, edit ledger: Ledger) {
+  @meanings.follow(ledger)
+  for block in @displayed.filter_map((id, _) => if ledger.has_verdict(id) { none } else { id }) {
+    if @displayed.swap_remove(block) is some(memo) { @shelf.add(memo) }
+  }
+
+  woken = @wake(ledger)
+  if not woken.is_empty() { @bring_back(woken, edit ledger) }
+}
+
+// Forgets every answer but those that a recheck has left on display.
+pub fn Memory.follow_recheck(edit self, ledger: Ledger) {
+  @meanings.follow(ledger)
+  @displayed.retain((id, _) => ledger.has_verdict(id))
+  @shelf = Shelf.new()
+}
+
+fn Memory.display(edit self, id: BlockId, used: [BlockId], check: CheckId?, file: File) {
+  proved require @meanings.outlines.size == file.size and file.has(id)
+  proved require every other in used { file.has(other) }
+
+  @meanings.learn(id, used, file)
+  var listed = List<MeaningId>()
+  for other in used { listed.push(@meanings.of(other, file)) }
+
+  block = file[id].block
+  @displayed[id] = Memo {
+    statement: block.copy_statement(),
+    proof: block.proof_text(),
+    listed,
+    check,
+  }
+}
+
+// Returns the answers that the last edit may have made fit, with the latest to be displayed first.
+fn Memory.wake(edit self, ledger: Ledger) -> List<Number> {
+  proved require @meanings.outlines.size == ledger.entries.size
+
+  var woken = List<Number>()
+  for position in 0..ledger.entries.size {
+    entry = ledger.entries.value_at(position)
+    if not ledger.has_touched(entry) { continue }
+
+    statement = digests.of_statement_in(entry.block)
+    @shelf.wake(statement, edit woken)
+    @shelf.wake(@meanings.outlines[position], edit woken)
+    if entry.verdict is none {
+      @shelf.wake(digests.of_text(statement, entry.block.proof_text()), edit woken)
+    }
+  }
+
+  woken.sort()
+  woken.reverse()
+  woken
+}
+
+fn Memory.bring_back(edit self, woken: [Number], edit ledger: Ledger) {
+  proved require @meanings.outlines.size == ledger.entries.size
+
+  listed = woken.flat_map(number => copy @shelf.get(number).listed)
+  fitting = Fitting.new(listed, @meanings, ledger.entries)
+  var found = Map<BlockId, Found>()
+  for number in woken {
+    memo = @shelf.get(number)
+    if fitting.fit(memo, ledger.entries) is some(fit)
+        and ledger.can_bring_back(fit.block)
+        and not found.has(fit.block) {
+      found[fit.block] = Found { number, check: memo.check, used: fit.used }
+    } else {
+      @shelf.wait(number, fitting.need_of(memo))
+    }
+  }
+
+  // A lemma that's due for a check gets back what was known of its meaning, or its users' answers
+  // would be tied to all that's above it from now on.
+  for each in fitting.sightings(@meanings, ledger.entries) { @meanings.adopt(each, ledger.entries) }
+
+  for block, answer in found {
+    @shelf.remove(answer.number)
+    @display(block, answer.used, answer.check, ledger.entries)
+    ledger.bring_back(block, answer.used, answer.check)
+  }
+}

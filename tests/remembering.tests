@@ -1,0 +1,192 @@
+// Undoes, pastes and rechecks, through the calls that a server makes.
+
+import /recheck { Scheduler }
+import /src/instructions { Check, Instructions, Status }
+import /src/reports { Answer, Block, BlockId, CheckId, Content, Edit, View }
+
+fn block(id: Int, name: Str, content: Content) -> Block {
+  Block { id: BlockId(id), names: [name], content }
+}
+
+fn d(text: u64 = 0, id: Int = 0) -> Block { block(id, "D", :definition(text)) }
+
+fn l(statement: u64 = 0, proof: u64 = 0, id: Int = 1) -> Block {
+  block(id, "L", :theorem(statement, proof))
+}
+
+fn u(proof: u64 = 0, id: Int = 2) -> Block { block(id, "U", :theorem(0, proof)) }
+
+fn x(id: Int = 3) -> Block { block(id, "X", :theorem(0, 0)) }
+
+// Each block is visible, and the cursor is on the first.
+type Editor {
+  scheduler: Scheduler,
+  file: List<Block> = [],
+  running: List<Check> = [],
+  // The names that each block's answer lists.
+  uses: Map<Text, List<Text>> = Map.of_pairs([("L", ["D"]), ("U", ["L"])]),
+}
+
+// Returns an editor in which D, L, U and X are verified, by the checks 0 to 3.
+fn Editor.new() -> Editor {
+  var editor = Editor { scheduler: Scheduler.new(2) }
+  _ = editor.splice(0, 0, [d(), l(), u(), x()])
+  expect editor.settle() == "D L U X"
+  editor
+}
+
+fn Editor.obey(edit self, take instructions: Instructions) -> Instructions {
+  @running.extend(instructions.check)
+  instructions
+}
+
+fn Editor.splice(edit self, start: Size, end: Size, blocks: [Block]) -> Instructions {
+  @file = @file[..start] + blocks + @file[end..]
+  view = View { start: 0, end: @file.size, cursor: 0 }
+  @obey(@scheduler.report_edit(Edit { start, end, blocks }, view))
+}
+
+fn Editor.put(edit self, at: Size, new_block: Block) -> Instructions {
+  @splice(at, at + 1, [new_block])
+}
+
+fn Editor.answer(edit self, index: Int, answer: Answer) {
+  check = @running.remove(index)
+  _ = @obey(@scheduler.report_answer(check.id, answer))
+}
+
+// Lets one running check pass, and returns the name of its block.
+fn Editor.pass(edit self, index: Int) -> Text {
+  position = @running[index].position
+  name = copy @file[position].names[0]
+  used = (@uses.get(name) else []).filter_map(wanted => {
+    @file[..position].last_where(above => above.names.has(wanted))?.id
+  })
+
+  @answer(index, :verified(used))
+  name
+}
+
+// Lets every check pass, and returns the names of their blocks.
+fn Editor.settle(edit self) -> Text {
+  var names = List<Text>()
+  while not @running.is_empty() { names.push(@pass(0)) }
+  names.join(" ")
+}
+
+fn Editor.statuses(self) -> List<Status> { @file.filter_map(shown => @scheduler.status(shown.id)) }
+
+fn verified_by(checks: [Int]) -> List<Status> { checks.map(id => Status.verified(CheckId(id))) }
+
+test "undoing a change to a definition brings back the answers, and cancels their checks" {
+  var editor = Editor.new()
+  typo = editor.put(0, d(1))
+  expect editor.statuses()[..3] == [:checking, :checking, :waiting]
+
+  undone = editor.put(0, d())
+  expect undone.display.map(display => display.status) == verified_by([0, 1, 2])
+  expect undone.cancel == typo.check.map(check => check.id) and undone.check == []
+  for _ in 0..2 { editor.answer(0, :failed([])) }
+  expect editor.statuses() == verified_by([0, 1, 2, 3]) and editor.running == []
+}
+
+test "pasted blocks get their answers back, with the prerequisites that those listed" {
+  var editor = Editor.new()
+  _ = editor.splice(0, 4, [])
+  expect editor.splice(0, 0, [x(id: 10), d(id: 11), l(id: 12), u(id: 13)]).check == []
+  expect editor.statuses() == verified_by([3, 0, 1, 2])
+
+  _ = editor.put(1, d(1, id: 11))
+  expect editor.settle() == "D L U"
+}
+
+test "a failure isn't remembered" {
+  var editor = Editor.new()
+  _ = editor.put(1, l(proof: 1))
+  editor.answer(0, :failed([BlockId(0)]))
+  expect editor.statuses()[1..3] == [:failed(CheckId(4)), :verified(CheckId(2))]
+  expect editor.put(1, l()).check == [] and editor.statuses() == verified_by([0, 1, 2, 3])
+  _ = editor.put(1, l(proof: 1))
+  expect editor.statuses()[1..3] == [:checking, :verified(CheckId(2))]
+}
+
+test "a discarded answer isn't remembered" {
+  var editor = Editor.new()
+  _ = editor.put(1, l(proof: 1))
+  _ = editor.put(1, l())
+  expect editor.settle() == "L"
+  expect editor.put(1, l(proof: 1)).check.size == 1
+}
+
+test "no answer comes back for a mix of versions that no check saw" {
+  var editor = Editor.new()
+  _ = editor.splice(0, 2, [d(1), l(statement: 1)])
+  expect editor.settle() == "D L U"
+  _ = editor.put(0, d())
+  expect editor.statuses()[0] == :verified(CheckId(0)) and editor.settle() == "L U"
+}
+
+test "an answer comes back only below its lemma, and while the name means that lemma" {
+  var editor = Editor.new()
+  _ = editor.splice(2, 3, [])
+  expect editor.splice(1, 1, [u()]).check.map(check => check.block) == [u().id]
+  editor.answer(0, :failed([]))
+  _ = editor.splice(1, 2, [])
+  expect editor.splice(2, 2, [u()]).check == [] and editor.statuses() == verified_by([0, 1, 2, 3])
+
+  _ = editor.splice(2, 3, [])
+  _ = editor.splice(2, 2, [l(statement: 1, id: 4)])
+  _ = editor.splice(3, 3, [u()])
+  expect editor.statuses()[3] == :checking
+}
+
+test "removing a clash brings back the answers that it had dropped" {
+  var editor = Editor.new()
+  _ = editor.splice(0, 0, [d(1, id: 4)])
+  expect editor.statuses()[..4] == [:checking, :checking, :waiting, :waiting]
+  expect editor.splice(0, 1, []).check == [] and editor.statuses() == verified_by([0, 1, 2, 3])
+}
+
+test "an answer from before its lemma had passed rests on what the lemma's check later listed" {
+  var editor = Editor { scheduler: Scheduler.new(4) }
+  _ = editor.splice(0, 0, [d(), l(), u(), x()])
+  expect editor.pass(2) == "U"
+  _ = editor.put(2, u(proof: 1))
+  expect editor.settle() == "D L X U"
+
+  _ = editor.splice(0, 4, [x(id: 10), d(id: 11), l(id: 12), u(id: 13)])
+  expect editor.statuses() == verified_by([3, 0, 1, 2])
+}
+
+test "a brought-back user of an unchecked lemma rests only on the definitions behind it" {
+  var editor = Editor.new()
+  _ = editor.splice(0, 4, [d(id: 10), l(proof: 1, id: 11), u(id: 12)])
+  editor.answer(0, :failed([]))
+  _ = editor.splice(0, 0, [x()])
+  expect editor.statuses()[2..] == [:checking, :verified(CheckId(2))]
+  _ = editor.put(1, d(1, id: 10))
+  expect editor.statuses()[3] == :waiting
+}
+
+test "a definition that only one of a lemma's proofs used doesn't matter to its users" {
+  var editor = Editor.new()
+  _ = editor.splice(0, 0, [block(4, "E", :definition(0))])
+  editor.uses["L"] = ["D", "E"]
+  _ = editor.put(2, l(proof: 1))
+  expect editor.settle() == "E L"
+  _ = editor.put(0, block(4, "E", :definition(1)))
+  expect editor.settle() == "E L"
+}
+
+test "after a recheck, only the answers that stayed on display come back" {
+  var editor = Editor.new()
+  _ = editor.put(1, l(proof: 1))
+  expect editor.settle() == "L"
+  _ = editor.obey(editor.scheduler.report_recheck(2))
+  expect editor.settle() == "U X"
+
+  _ = editor.splice(0, 4, [])
+  _ = editor.splice(0, 0, [d(), l(proof: 1), u(), x()])
+  expect editor.statuses() == verified_by([0, 4, 5, 6])
+  expect editor.put(1, l()).check.size == 1
+}
