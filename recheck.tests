@@ -189,3 +189,14 @@ test "a recheck from the end of the file checks nothing" {
   _ = scheduler.report_edit(theorems(1), looking_at(0))
   expect scheduler.report_recheck(1) == Instructions { display: [], cancel: [], check: [] }
 }
+
+test "meanings don't pile up once nothing refers to them" {
+  var scheduler = Scheduler.new(1)
+  for statement in 0..1000 {
+    change = Edit { start: 0, end: min(statement, 1), blocks: [theorem(0, u64(statement))] }
+    check = scheduler.report_edit(change, looking_at(0)).check[0].id
+    _ = scheduler.report_answer(check, verified())
+    _ = scheduler.report_answer(scheduler.report_recheck(0).check[0].id, verified())
+    expect scheduler.memory.meanings.table.size < 10
+  }
+}

@@ -47,6 +47,12 @@ pub fn Meanings.behind(self, roots: [MeaningId]) -> Set<MeaningId> {
   found
 }
 
+// Forgets all but these meanings, those of the file's blocks, and what's behind them.
+pub fn Meanings.keep_only(edit self, listed: [MeaningId]) {
+  kept = @behind(@current.values() + listed)
+  @table.retain((id, _) => kept.has(id))
+}
+
 // Call this after each edit.
 pub fn Meanings.follow(edit self, ledger: Ledger) {
   @outlines = digests.of_outlines(ledger.entries)

@@ -7,11 +7,16 @@ import ./meanings { MeaningId, Meanings }
 import ./reports { BlockId, CheckId }
 import ./shelf { Number, Shelf }
 
+// How many answers are kept, besides those on display.
+pub const shelf_limit = 50_000
+
 pub type Memory {
   pub readonly meanings: Meanings = Meanings.new(),
   // The answer behind each block that's shown as verified.
   pub readonly displayed: Map<BlockId, Memo> = Map(),
   pub readonly shelf: Shelf = Shelf.new(),
+  // Meanings that nothing refers to are dropped once there are this many in all.
+  sweep_size: Int = 0,
 }
 
 // An answer on the shelf that fits a block, and the blocks that it listed.
@@ -37,6 +42,9 @@ pub fn Memory.follow_edit(edit self, edit ledger: Ledger) {
 
   woken = @wake(ledger)
   if not woken.is_empty() { @bring_back(woken, edit ledger) }
+
+  @shelf.trim(shelf_limit)
+  if @meanings.table.size >= @sweep_size { @sweep() }
 }
 
 // Forgets every answer but those that a recheck has left on display.
@@ -44,6 +52,17 @@ pub fn Memory.follow_recheck(edit self, ledger: Ledger) {
   @meanings.follow(ledger)
   @displayed.retain((id, _) => ledger.has_verdict(id))
   @shelf = Shelf.new()
+  @sweep()
+}
+
+// This goes through every answer, so the next time is put off until as many meanings have been
+// added.
+fn Memory.sweep(edit self) {
+  var listed = List<MeaningId>()
+  for _, memo in @displayed { listed.extend(memo.listed) }
+  for _, item in @shelf.items { listed.extend(item.memo.listed) }
+  @meanings.keep_only(listed)
+  @sweep_size = 2 * @meanings.table.size + @displayed.size + @shelf.items.size
 }
 
 fn Memory.display(edit self, id: BlockId, used: [BlockId], check: CheckId?, file: File) {

@@ -190,3 +190,31 @@ test "after a recheck, only the answers that stayed on display come back" {
   expect editor.statuses() == verified_by([0, 4, 5, 6])
   expect editor.put(1, l()).check.size == 1
 }
+
+test "50,000 answers are kept besides those on display, and the oldest is forgotten first" {
+  set_time_limit(120s)
+  var editor = Editor { scheduler: Scheduler.new(2) }
+  for proof in 1..=50_002 {
+    _ = editor.splice(0, editor.file.size, [u(u64(proof))])
+    expect editor.settle() == "U"
+  }
+
+  expect editor.put(0, u(2)).check == [] and editor.statuses() == verified_by([1])
+  expect editor.put(0, u(1)).check.size == 1
+}
+
+test "an answer's age counts from when it last left the display, and it outlasts its lemma's" {
+  set_time_limit(120s)
+  var editor = Editor.new()
+  _ = editor.put(1, l(proof: 1))
+  editor.answer(0, :failed([]))
+  _ = editor.splice(0, 3, [])
+  for text in 1..=49_999 {
+    _ = editor.splice(1, editor.file.size, [d(u64(text))])
+    expect editor.settle() == "D"
+  }
+
+  // L's answer left first, and it's the only one too many. X's is older, but has only now left.
+  _ = editor.splice(0, 2, [d(), l(), u(), x(id: 10)])
+  expect editor.statuses() == [:verified(CheckId(0)), :checking] + verified_by([2, 3])
+}
