@@ -15,7 +15,8 @@ import ./src/ledger {
   Ledger, has_same_reading, keeps_uses, spares_above, verified_uses_had_meaning,
 }
 import ./src/memory { Memory }
-import ./src/reports { Answer, BlockId, CheckId, Edit, Problem, View }
+import ./src/reports { Answer, BlockId, CheckId, Edit, Fingerprint, LoadProblem, Problem, View }
+import ./src/saving
 import ./src/workers { Run, WorkerCount, Workers, are_canceled }
 
 // Schedules the checks of one file.
@@ -55,6 +56,16 @@ export fn Scheduler.new(worker_count: WorkerCount) -> Scheduler {
     shown: Map(),
   }
 }
+
+// Starts with an empty file, and with the answers in a value that `save` returned. `checker` stands
+// for the checker's version, and has to be the one that was given to `save`.
+export fn Scheduler.load(saved: [u8], worker_count: WorkerCount, checker: Fingerprint) -> Scheduler
+    fails LoadProblem {
+  Scheduler { ..Scheduler.new(worker_count), memory: Memory.load(saving.decode(saved, checker)) }
+}
+
+// Returns every answer that's remembered, including those on display, as a value to store on disk.
+export fn Scheduler.save(self, checker: Fingerprint) -> List<u8> { @memory.save(checker).encode() }
 
 // Reports an edit, and the view of the file as it is after that edit. Remembered answers that now
 // fit are shown at once.

@@ -21,7 +21,7 @@ pub data Sighting { meaning: MeaningId, block: BlockId, parts: List<BlockId>? }
 pub type Table = Map<MeaningId, Meaning>
 
 pub type Meanings {
-  pub readonly table: Table = Map(),
+  pub readonly table: Table,
   // The digest of the file's outline, down to each block.
   pub readonly outlines: List<Digest> = [],
   // A block keeps one meaning until it's restated. So what a check shows about that meaning also
@@ -30,7 +30,7 @@ pub type Meanings {
   next_id: Int = 0,
 }
 
-pub fn Meanings.new() -> Meanings { Meanings {} }
+pub fn Meanings.new(take table: Table = Map()) -> Meanings { Meanings { table } }
 
 pub fn Meanings.get(self, id: MeaningId) -> read Meaning {
   @table.get(id) else panic("a meaning is kept while anything refers to it")
@@ -68,8 +68,10 @@ pub fn Meanings.of(edit self, block: BlockId, file: File) -> MeaningId {
   if @current.get(block) is some(id) { return id }
 
   position = file.position(block) else never
+
+  // The numbers of meanings that were loaded are skipped.
+  while @table.has(MeaningId(@next_id)) { @next_id += 1 }
   id = MeaningId(@next_id)
-  @next_id += 1
   @table[id] = Meaning {
     statement: file[block].block.copy_statement(),
     ground: :outline(@outlines[position]),

@@ -4,7 +4,8 @@ import ./digests
 import ./fitting { Fit, Fitting, Memo }
 import ./ledger { File, Job, Ledger }
 import ./meanings { MeaningId, Meanings }
-import ./reports { BlockId, CheckId }
+import ./reports { BlockId, CheckId, Fingerprint }
+import ./saving { Saved }
 import ./shelf { Number, Shelf }
 
 // How many answers are kept, besides those on display.
@@ -23,6 +24,21 @@ pub type Memory {
 data Found { number: Number, check: CheckId?, used: List<BlockId> }
 
 pub fn Memory.new() -> Memory { Memory {} }
+
+// Every answer starts on the shelf, which isn't trimmed until an edit has brought back those that
+// fit.
+pub fn Memory.load(take saved: Saved) -> Memory {
+  Saved { memos, meanings, .. } = take saved
+  var shelf = Shelf.new()
+  for memo in take memos { shelf.add(Memo { ..memo, check: none }) }
+  Memory { meanings: Meanings.new(meanings), shelf }
+}
+
+pub fn Memory.save(self, checker: Fingerprint) -> Saved {
+  memos = @shelf.oldest_first() + @displayed.values()
+  needed = @meanings.behind(memos.flat_map(memo => copy memo.listed))
+  Saved { checker, memos, meanings: @meanings.table.filter((id, _) => needed.has(id)) }
+}
 
 // Remembers a job's answer, if the ledger has just taken it as verified.
 pub fn Memory.follow_answer(edit self, job: Job, ledger: Ledger) {

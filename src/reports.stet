@@ -71,6 +71,24 @@ Problem is Shown {
   }
 }
 
+// Why a saved value was refused. The server can start a new scheduler instead.
+pub type LoadProblem =
+  // It was saved with another fingerprint for the checker.
+  | other_checker
+  // It's empty, or its end is missing.
+  | cut_short
+  | damaged
+
+LoadProblem is Shown {
+  fn text(self) -> Text {
+    match self {
+      :other_checker => "the saved answers are from another version of the checker"
+      :cut_short => "the saved answers are cut short"
+      :damaged => "the saved answers are damaged"
+    }
+  }
+}
+
 // What a block's users can see of it.
 pub data Statement { names: List<Text>, is_definition: Bool, text: Fingerprint }
 

@@ -24,6 +24,10 @@ pub fn Shelf.get(self, number: Number) -> read Memo {
   item.memo
 }
 
+pub fn Shelf.oldest_first(self) -> List<Memo> {
+  @items.keys().sorted().map(number => copy @get(number))
+}
+
 // At first an answer waits for its own text.
 pub fn Shelf.add(edit self, take memo: Memo) {
   need = memo.text_digest()

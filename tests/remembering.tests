@@ -1,4 +1,4 @@
-// Undoes, pastes and rechecks, through the calls that a server makes.
+// Undoes, pastes, rechecks and reopens, through the calls that a server makes.
 
 import /recheck { Scheduler }
 import /src/instructions { Check, Instructions, Status }
@@ -75,6 +75,15 @@ fn Editor.settle(edit self) -> Text {
 }
 
 fn Editor.statuses(self) -> List<Status> { @file.filter_map(shown => @scheduler.status(shown.id)) }
+
+const checker: u64 = 7
+
+// Returns a second editor, which has loaded what this one remembers and opened a file with new ids.
+fn Editor.reopened(self, blocks: [Block]) -> Editor {
+  var editor = Editor { scheduler: Scheduler.load(@scheduler.save(checker), 2, checker) }
+  _ = editor.splice(0, 0, blocks.map(each => Block { ..each, id: BlockId(Int(each.id) + 100) }))
+  editor
+}
 
 fn verified_by(checks: [Int]) -> List<Status> { checks.map(id => Status.verified(CheckId(id))) }
 
@@ -199,6 +208,11 @@ test "50,000 answers are kept besides those on display, and the oldest is forgot
     expect editor.settle() == "U"
   }
 
+  // Loading keeps the oldest answer until the file is open, though it's then one too many.
+  expect editor.reopened([u(2)]).statuses() == [:loaded]
+  var other = editor.reopened([x()])
+  expect other.put(0, u(3)).check == [] and other.put(0, u(2)).check.size == 1
+
   expect editor.put(0, u(2)).check == [] and editor.statuses() == verified_by([1])
   expect editor.put(0, u(1)).check.size == 1
 }
@@ -217,4 +231,57 @@ test "an answer's age counts from when it last left the display, and it outlasts
   // L's answer left first, and it's the only one too many. X's is older, but has only now left.
   _ = editor.splice(0, 2, [d(), l(), u(), x(id: 10)])
   expect editor.statuses() == [:verified(CheckId(0)), :checking] + verified_by([2, 3])
+}
+
+test "reopening a file checks only what has changed since" {
+  editor = Editor.new()
+  same = editor.reopened([d(), l(), u(), x()])
+  expect same.statuses() == [:loaded, :loaded, :loaded, :loaded] and same.running == []
+
+  var new_proof = editor.reopened([d(), l(proof: 1), u(), x()])
+  expect new_proof.settle() == "L"
+
+  var new_definition = editor.reopened([d(1), l(), u(), x()])
+  expect new_definition.statuses()[3] == :loaded and new_definition.settle() == "D L U"
+}
+
+test "answers that are off the display are saved too, and can be saved again" {
+  var editor = Editor.new()
+  _ = editor.put(0, d(1))
+  expect editor.settle() == "D L U"
+
+  var second = editor.reopened([d(2), l(), u(), x()])
+  expect second.settle() == "D L U"
+  expect second.reopened([d(each(0, 1, 2)), l(), u(), x()]).running == []
+}
+
+test "loading is refused for another checker, and for a value that's cut short or damaged" {
+  var saved = Editor.new().scheduler.save(checker)
+  expect Scheduler.load(saved, 2, checker + 1) fails :other_checker
+  expect Scheduler.load(saved[..each(0, saved.size - 1)], 2, checker) fails :cut_short
+  saved[each(0..saved.size)] ^= 1
+  expect Scheduler.load(saved, 2, checker) fails :damaged
+}
+
+test "a recheck's answers are gone from what's saved, and from a block that's put back" {
+  var editor = Editor.new()
+  expect editor.scheduler.report_recheck(5) fails :recheck_outside_file
+  _ = editor.obey(editor.scheduler.report_recheck(2))
+  expect editor.statuses() == verified_by([0, 1]) + [:checking, :checking]
+  expect editor.reopened(editor.file).statuses() == [:loaded, :loaded, :checking, :checking]
+
+  _ = editor.splice(2, 3, [])
+  _ = editor.splice(2, 2, [u()])
+  expect editor.pass(0) == "U" and editor.statuses()[2] == :checking
+  expect editor.settle() == "X U" and editor.statuses() == verified_by([0, 1, 6, 5])
+}
+
+test "a recheck before the file is opened forgets all that was loaded" {
+  var editor = Editor {
+    scheduler: Scheduler.load(Editor.new().scheduler.save(checker), 2, checker),
+  }
+
+  _ = editor.scheduler.report_recheck(0)
+  _ = editor.splice(0, 0, [d(), l(), u(), x()])
+  expect editor.settle() == "D L U X"
 }
