@@ -21,6 +21,7 @@ type Session {
   scheduler: Scheduler,
   worker_count: Int,
   rng: random.Rng,
+  name_count: Int = 12,
   file: List<Source> = [],
   view: View = View { start: 0, end: 0, cursor: 0 },
   next_id: Int = 0,
@@ -32,7 +33,19 @@ type Session {
   reported: Set<(BlockId, BlockId)> = Set(),
   // Those of them that the scheduler has to go by.
   learned: Set<(BlockId, BlockId)> = Set(),
+  // The file as it was before each edit.
+  past: List<List<Source>> = [],
+  // Blocks that were verified, each spelled out with enough that its answer has to come back.
+  owed: Set<Text> = Set(),
+  // The readings of the answers that have been on display since the last recheck, and of those that
+  // had been when the scheduler was loaded.
+  remembered: Set<Text> = Set(),
+  loaded: Set<Text> = Set(),
+  // The checks whose answers a recheck has ruled out.
+  forgotten: Set<CheckId> = Set(),
 }
+
+fn is_verified(status: Status) -> Bool { status is :verified(_) | :loaded }
 
 fn Session.fingerprint(edit self, text: Str) -> u64 {
   unused = u64(@fingerprints.size)
@@ -59,7 +72,7 @@ fn Session.some_names(edit self, position: Int, only_definitions: Bool) -> List<
     @file[..position].filter(source => source.statement.is_definition or not only_definitions)
   var names = List<Int>()
   for _ in 0..@rng.below(3) {
-    if @rng.below(12) == 0 { names.push(@rng.below(12)) }
+    if @rng.below(12) == 0 { names.push(@rng.below(@name_count)) }
     if @rng.choice(declared) is some(source) { names.push(source.statement.name) }
   }
 
@@ -72,7 +85,7 @@ fn Session.some_body(edit self, position: Int) -> Body {
 
 fn Session.some_source(edit self, id: BlockId, position: Int) -> Source {
   statement = Statement {
-    name: @rng.below(12),
+    name: @rng.below(@name_count),
     is_definition: @rng.below(3) == 0,
     mentions: @some_names(position, only_definitions: true),
     wording: @rng.below(2),
@@ -96,11 +109,14 @@ fn Session.is_above(self, upper: BlockId, lower: BlockId) -> Bool {
   @position(upper) is some(first) and @position(lower) is some(second) and first < second
 }
 
+fn Session.has_shared_name(self) -> Bool {
+  Set.of(@file.map(source => source.statement.name)).size < @file.size
+}
+
 // An edit disturbs a check by changing its text or a statement above it, or perhaps by a clash of
 // names anywhere in the file.
 fn Session.note_disturbed(edit self, before: [Source]) {
-  may_clash = toy.outline(before) != toy.outline(@file)
-    and Set.of(@file.map(source => source.statement.name)).size < @file.size
+  may_clash = toy.outline(before) != toy.outline(@file) and @has_shared_name()
   for check in @running {
     edit task = @tasks[check]
     at = task.position
@@ -115,6 +131,7 @@ fn Session.note_disturbed(edit self, before: [Source]) {
 // Replaces a range, and sometimes reports the whole file in place of just that range.
 fn Session.splice(edit self, start: Int, end: Int, sources: [Source]) {
   before = copy @file
+  @past.push(before)
   @file = @file[..start] + sources + @file[end..]
   @note_disturbed(before)
   @learned = Set.of(@learned.keys().filter(((user, used)) => @is_above(used, user)))
@@ -140,7 +157,7 @@ fn Session.splice(edit self, start: Int, end: Int, sources: [Source]) {
 fn Session.edit_body(edit self, position: Int) {
   body = @some_body(position)
   source = Source { ..@file[position], body }
-  settled = @screen.filter((id, status) => id != source.id and status is :verified(_) | :failed(_))
+  settled = @screen.filter((id, status) => id != source.id and status is not :waiting | :checking)
   @splice(position, position + 1, [source])
   if not source.statement.is_definition {
     expect settled.all((id, status) => @screen[id] == status)
@@ -150,7 +167,7 @@ fn Session.edit_body(edit self, position: Int) {
 // Says whether a block is verified, along with all that it uses, and none of those is `avoided`.
 fn Session.is_clear_of(self, avoided: BlockId, id: BlockId) -> Bool {
   id != avoided
-    and @screen[id] is :verified(_)
+    and is_verified(@screen[id])
     and @learned.all(((user, used)) => user != id or @is_clear_of(avoided, used))
 }
 
@@ -201,6 +218,79 @@ fn Session.edit_something(edit self) {
   }
 }
 
+fn Session.with_new_ids(edit self, take sources: List<Source>) -> List<Source> {
+  for edit source in sources {
+    @next_id += 1
+    source.id = BlockId(@next_id)
+  }
+
+  sources
+}
+
+// Returns the file as it was a few edits ago.
+fn Session.earlier_file(edit self) -> List<Source> {
+  recent = @past.last_items(6)
+  if recent.is_empty() { [] } else { copy recent[@rng.below(recent.size)] }
+}
+
+fn Session.undo(edit self) {
+  earlier = @earlier_file()
+  @splice(0, @file.size, if @rng.below(2) == 0 { earlier } else { @with_new_ids(earlier) })
+}
+
+// Pastes some blocks, before or after it cuts the originals.
+fn Session.cut_and_paste(edit self) {
+  start = @rng.below(@file.size + 1)
+  end = min(start + 3, @file.size)
+  copies = @with_new_ids(copy @file[start..end])
+  is_cut_first = @rng.below(3) > 0
+  if is_cut_first { @splice(start, end, []) }
+  at = if is_cut_first { @rng.below(@file.size + 1) } else { end }
+  @splice(at, at, copies)
+  if not is_cut_first {
+    if @rng.below(2) == 0 { @settle() }
+    @splice(start, end, [])
+  }
+}
+
+fn Session.recheck(edit self) {
+  position = @rng.below(@file.size + 1)
+  above = @file[..position].map(source => source.id)
+  may_clash = @has_shared_name()
+  for check, edit task in @tasks {
+    is_spared = above.has(task.block()) and @running.has(check)
+    is_on_display = above.any(id => @screen[id] == :verified(check))
+    if not is_spared and not is_on_display { @forgotten.add(check) }
+    if not is_spared or may_clash { task.is_disturbed = true }
+  }
+
+  @learned = Set.of(@learned.keys().filter(((user, _)) => above.has(user)))
+  @owed.clear()
+  @remembered.clear()
+  before = copy @screen
+  @obey(@scheduler.report_recheck(position))
+  @loaded.retain_all(@remembered)
+  for id, status in @screen {
+    if not above.has(id) {
+      expect status is :waiting | :checking
+    } else if before[id] is not :waiting | :checking {
+      expect status == before[id]
+    }
+  }
+}
+
+// Starts a new scheduler from what this one remembers, and opens the file or an earlier version.
+fn Session.reopen(edit self) {
+  file = @with_new_ids(if @rng.below(2) == 0 { copy @file } else { @earlier_file() })
+  @scheduler = Scheduler.load(@scheduler.save(7), @worker_count, 7)
+  @loaded = @remembered
+  @file = []
+  @running = []
+  @tasks.clear()
+  @forgotten.clear()
+  @splice(0, 0, file)
+}
+
 // Ends any one of the running checks. A canceled one may have been too far along to stop.
 fn Session.answer_one(edit self) {
   check = @running.remove(@rng.below(@running.size))
@@ -214,7 +304,7 @@ fn Session.answer_one(edit self) {
   instructions = @scheduler.report_answer(check, answer)
   if answer is :verified(used) | :failed(used) {
     status = @scheduler.status(task.block())
-    expect task.is_disturbed or status is some(:verified(_) | :failed(_))
+    expect task.is_disturbed or status is some(:verified(_) | :loaded | :failed(_))
     @learn(task, used, is_verified: status == :verified(check))
   }
 
@@ -262,6 +352,7 @@ fn Session.obey(edit self, instructions: Instructions) {
 
   expect @running.size <= @worker_count
   @expect_true_screen()
+  @expect_answers_back()
   @expect_right_cancels(instructions.cancel)
   @expect_priorities(instructions.check.map(check => Int(check.position)))
 }
@@ -282,13 +373,36 @@ fn Session.expect_true_screen(self) {
     if status is :verified(check) {
       task = @tasks[check]
       expect toy.reading(task.file, task.position) == toy.reading(@file, position)
-      expect toy.check(@file, position) is :verified(_)
+      expect toy.check(@file, position) is :verified(_) and not @forgotten.has(check)
+    }
+
+    if status is :loaded {
+      expect @loaded.has(toy.reading(@file, position))
+        and toy.check(@file, position) is :verified(_)
     }
 
     if status is :failed(check) {
       task = @tasks[check]
       expect task.file[task.position] == source and toy.check(@file, position) is :failed(_)
     }
+  }
+}
+
+// Unless names are shared, a block that was verified is again if the statements above it are the
+// same. If all that it used to any depth was verified too, only those blocks have to be the same.
+fn Session.expect_answers_back(edit self) {
+  for position, source in copy @file {
+    is_shown = is_verified(@screen[source.id])
+    if is_shown { @remembered.add(toy.reading(@file, position)) }
+    if Set.of(@file[..position + 1].map(each => each.statement.name)).size <= position { continue }
+
+    surroundings = toy.surroundings(@file, position)
+    if is_shown { @owed.add(surroundings) } else { expect not @owed.has(surroundings) }
+
+    cone = toy.cone(@file, position) else continue
+    texts = "{source.statement.name}: {toy.texts_at(@file, cone)}"
+    if cone.all(at => is_verified(@screen[@file[at].id])) { @owed.add(texts) }
+    expect is_shown or not @owed.has(texts)
   }
 }
 
@@ -355,23 +469,50 @@ fn Session.settle(edit self) {
     if not @running.is_empty() { @answer_one() }
   }
 
-  expect @running.is_empty() and @screen.all((_, status) => status is :verified(_) | :failed(_))
+  expect @running.is_empty()
+    and @screen.all((_, status) => status is :verified(_) | :loaded | :failed(_))
+}
+
+fn Session.new(seed: u32) -> Session {
+  var rng = random.new(u64(seed))
+  worker_count = 1 + rng.below(4)
+  Session { scheduler: Scheduler.new(worker_count), worker_count, rng }
+}
+
+fn Session.take_step(edit self) {
+  match @rng.below(12) {
+    0 => @settle()
+    1 | 2 => {
+      @scroll()
+      @obey(@scheduler.report_view(@view))
+    }
+    3..=7 if not @running.is_empty() => @answer_one()
+    else => @edit_something()
+  }
 }
 
 test "every instruction keeps the rules, and the screen settles on the truth" (seed: u32) {
   set_time_limit(120s)
-  var rng = random.new(u64(seed))
-  worker_count = 1 + rng.below(4)
-  var session = Session { scheduler: Scheduler.new(worker_count), worker_count, rng }
-  for _ in 0..120 {
-    match session.rng.below(12) {
-      0 => session.settle()
-      1 | 2 => {
-        session.scroll()
-        session.obey(session.scheduler.report_view(session.view))
-      }
-      3..=7 if not session.running.is_empty() => session.answer_one()
-      else => session.edit_something()
+  var session = Session.new(seed)
+  for _ in 0..120 { session.take_step() }
+  session.settle()
+}
+
+test "so it does through undos, pastes, rechecks and reopenings, which bring answers back" (
+  seed: u32,
+) {
+  set_time_limit(120s)
+  var session = Session.new(seed)
+
+  // Shared names excuse a check, so most of these sessions have few.
+  if session.rng.below(3) > 0 { session.name_count = 200 }
+  for _ in 0..150 {
+    match session.rng.below(40) {
+      0..=4 => session.undo()
+      5 | 6 => session.cut_and_paste()
+      7 | 8 => session.reopen()
+      9 => session.recheck()
+      else => session.take_step()
     }
   }
 

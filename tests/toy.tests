@@ -64,3 +64,29 @@ pub fn outline(file: [Source]) -> List<(BlockId, Statement, Body?)> {
     )
   )
 }
+
+// Spells out a block and the statements above it, without their ids.
+pub fn surroundings(file: [Source], position: Int) -> Text {
+  above = outline(file[..position])
+    .map(((_, statement, body)) => (statement, body else Body { cites: [], is_sound: true }))
+  "{above} {file[position].statement} {file[position].body}"
+}
+
+// Returns the positions of a block and of all that it uses to any depth, if each of them passes.
+pub fn cone(file: [Source], position: Int) -> List<Int>? {
+  var reached: List<Int> = [position]
+  for at in reverse 0..=position {
+    if not reached.has(at) { continue }
+    :verified(used) = check(file, at) else return none
+    for id in used {
+      reached.push_unique(try file.find_where(source => source.id == id))
+    }
+  }
+
+  reached
+}
+
+// Spells out those blocks, in any order and without their ids.
+pub fn texts_at(file: [Source], positions: [Int]) -> Text {
+  positions.map(at => "{file[at].statement} {file[at].body}").sorted().join(" ")
+}
