@@ -6,8 +6,10 @@
 //! theorem flipped 4 = two + two by double
 //! ```
 
-use std::hash::{DefaultHasher, Hash, Hasher};
 use stet_recheck::{Answer, Block, BlockId, Content};
+
+/// Saved answers are only loaded by the same version. A real checker might hash its own binary.
+pub const VERSION: u64 = 1;
 
 #[derive(Clone)]
 pub struct Line {
@@ -54,10 +56,11 @@ impl Line {
     }
 }
 
+/// This is FNV-1a. Fingerprints are saved, and std's hashers may change from one build to the next.
 fn fingerprint(text: &str) -> u64 {
-    let mut hasher = DefaultHasher::new();
-    text.hash(&mut hasher);
-    hasher.finish()
+    text.bytes().fold(0xcbf2_9ce4_8422_2325, |hash, byte| {
+        (hash ^ u64::from(byte)).wrapping_mul(0x100_0000_01b3)
+    })
 }
 
 /// Checks one line against the statements above it.

@@ -13,8 +13,9 @@ const FILE: [&str; 5] = [
 ];
 
 fn main() -> Result<()> {
-    let mut server = Server::new(2, Duration::from_millis(100))?;
-    server.edit(0..0, &FILE, View { start: 3, end: 5, cursor: 4 })?;
+    let (check_time, at_end) = (Duration::from_millis(100), View { start: 3, end: 5, cursor: 4 });
+    let mut server = Server::new(2, check_time)?;
+    server.edit(0..0, &FILE, at_end.clone())?;
     show("Open the file, scrolled to its end", &mut server)?;
 
     for (title, line, text) in [
@@ -22,26 +23,35 @@ fn main() -> Result<()> {
         ("Change its statement", 3, "theorem double two + 1 = 3 by compute"),
         ("Put that back", 3, FILE[3]),
         ("Change a definition", 0, "def two = 3"),
+        ("Undo that", 0, FILE[0]),
     ] {
         server.edit(line..line + 1, &[text], View { start: line, end: line + 2, cursor: line })?;
         show(title, &mut server)?;
     }
 
-    Ok(())
+    // A real server would keep this value on disk.
+    let saved = server.save()?;
+    let mut server = Server::load(&saved, 2, check_time)?;
+    server.edit(0..0, &FILE, at_end)?;
+    show("Close the file, and open it again", &mut server)?;
+
+    server.recheck_from(3)?;
+    show("Recheck its last two lines", &mut server)
 }
 
 fn show(title: &str, server: &mut Server) -> Result<()> {
     server.settle()?;
-    println!("{title}. Checked: {}", std::mem::take(&mut server.started).join(", "));
+    let started = std::mem::take(&mut server.started).join(", ");
+    println!("{title}. Checked: {}", if started.is_empty() { "nothing" } else { &started });
     for line in server.file() {
         let status = match server.status(line) {
             Status::Waiting => "waiting",
             Status::Checking => "checking",
             Status::Verified(_) => "verified",
             Status::Failed(_) => "FAILED",
-            Status::Loaded => "loaded",
+            Status::Loaded => "verified (loaded)",
         };
-        println!("  {status:8}  {}", line.text);
+        println!("  {status:17}  {}", line.text);
     }
 
     println!();

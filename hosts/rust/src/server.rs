@@ -35,8 +35,17 @@ pub struct Server {
 
 impl Server {
     pub fn new(worker_count: i64, check_time: Duration) -> Result<Server> {
-        Ok(Server {
-            scheduler: Scheduler::new(worker_count)?,
+        Ok(Server::with(Scheduler::new(worker_count)?, check_time))
+    }
+
+    /// Starts with the answers that `save` returned, and an empty file.
+    pub fn load(saved: &[u8], worker_count: i64, check_time: Duration) -> Result<Server> {
+        Ok(Server::with(Scheduler::load(saved, worker_count, checker::VERSION)?, check_time))
+    }
+
+    fn with(scheduler: Scheduler, check_time: Duration) -> Server {
+        Server {
+            scheduler,
             file: Arc::default(),
             next_id: 0,
             screen: HashMap::new(),
@@ -44,7 +53,11 @@ impl Server {
             answers: channel(),
             check_time,
             started: Vec::new(),
-        })
+        }
+    }
+
+    pub fn save(&self) -> Result<Vec<u8>> {
+        Ok(self.scheduler.save(checker::VERSION)?)
     }
 
     /// Puts `texts` in place of a range of lines. A line that's overwritten keeps its id.
@@ -73,6 +86,12 @@ impl Server {
 
     pub fn scroll(&mut self, view: View) -> Result<()> {
         let instructions = self.scheduler.report_view(&view)?;
+        self.obey(instructions);
+        Ok(())
+    }
+
+    pub fn recheck_from(&mut self, line: usize) -> Result<()> {
+        let instructions = self.scheduler.report_recheck(line)?;
         self.obey(instructions);
         Ok(())
     }

@@ -1,7 +1,8 @@
 //! Drives the built library through the toy server and its threads.
 
+use std::collections::HashSet;
 use std::time::Duration;
-use stet_recheck::{stet, Answer, CheckId, Problem, Scheduler, Status, View};
+use stet_recheck::{stet, Answer, CheckId, LoadProblem, Problem, Scheduler, Status, View};
 use toy_editor::checker;
 use toy_editor::server::{Result, Server};
 
@@ -65,6 +66,7 @@ fn no_text_after_by_disturbs_another_block() -> Result<()> {
     server.edit(0..0, &FILE, looking_at(2))?;
     server.settle()?;
     let user_status = server.status(&server.file()[3]).clone();
+    let mut passed = HashSet::from([FILE[2].to_string()]);
 
     // Each proof is typed a key at a time, from nothing. Some look like part of a statement.
     let words = ["compute", "by", "=", "two + 1", "theorem", "∀"];
@@ -76,11 +78,53 @@ fn no_text_after_by_disturbs_another_block() -> Result<()> {
             server.started.clear();
             server.edit(2..3, &[&text], looking_at(2))?;
             server.settle()?;
-            assert_eq!(server.started, ["double"], "{text:?}");
+            let due: &[&str] = if passed.contains(&text) { &[] } else { &["double"] };
+            assert_eq!(server.started, due, "{text:?}");
             assert_eq!(server.status(&server.file()[3]), &user_status, "{text:?}");
+            if matches!(checker::check(server.file(), 2), Answer::Verified(_)) {
+                passed.insert(text);
+            }
         }
     }
     Ok(())
+}
+
+#[test]
+fn an_undo_brings_back_the_answers_while_the_checks_are_still_running() -> Result<()> {
+    let mut server = Server::new(2, Duration::ZERO)?;
+    server.edit(0..0, &FILE, looking_at(0))?;
+    server.settle()?;
+    let before = statuses(&server);
+
+    server.edit(0..1, &["def two = 3"], looking_at(0))?;
+    server.started.clear();
+    server.edit(0..1, &FILE[..1], looking_at(0))?;
+    assert_eq!(statuses(&server), before);
+    server.settle()?;
+    assert!(server.started.is_empty() && statuses(&server) == before);
+    Ok(())
+}
+
+#[test]
+fn a_reopened_file_is_checked_only_where_it_has_changed() -> Result<()> {
+    let mut server = Server::new(2, Duration::ZERO)?;
+    server.edit(0..0, &FILE, looking_at(0))?;
+    server.settle()?;
+    let saved = server.save()?;
+
+    let mut server = Server::load(&saved, 2, Duration::ZERO)?;
+    server.edit(0..0, &[&["def one = 1"], &FILE[..]].concat(), looking_at(0))?;
+    server.settle()?;
+    assert_eq!(server.started, ["one"]);
+    assert_eq!(statuses(&server)[1..], vec![Status::Loaded; 4]);
+
+    let refused = Scheduler::load(&saved, 2, checker::VERSION + 1);
+    assert!(matches!(refused, Err(stet::Error::Failed(LoadProblem::OtherChecker))));
+    Ok(())
+}
+
+fn statuses(server: &Server) -> Vec<Status> {
+    server.file().iter().map(|line| server.status(line).clone()).collect()
 }
 
 #[test]
