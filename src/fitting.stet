@@ -3,7 +3,7 @@
 import ./digests { Digest }
 import ./directory { Directory, Spot }
 import ./ledger { File }
-import ./meanings { MeaningId, Meanings, Sighting }
+import ./meanings { Lacks, MeaningId, Meanings, Sighting, first_lack }
 import ./reports { BlockId, CheckId, Fingerprint, Statement }
 
 // An answer that was shown as verified: the text that its check saw, and what it listed.
@@ -15,8 +15,10 @@ pub data Memo {
   check: CheckId?,
 }
 
-pub fn Memo.text_digest(self) -> Digest {
-  digests.of_text(digests.of_statement(@statement), @proof)
+// Returns the digest of a statement, an outline or a text. Until an edit touches a block that has
+// it, there's no use in trying this answer.
+pub fn Memo.need(self, lacks: Lacks) -> Digest {
+  first_lack(@listed, lacks) else digests.of_text(digests.of_statement(@statement), @proof)
 }
 
 // A block that an answer fits, and the blocks that it listed.
@@ -26,8 +28,8 @@ pub type Fitting {
   directory: Directory,
   // The meanings that are true of a block of the file.
   held: Map<MeaningId, Spot> = Map(),
-  // For most of the others, a statement or an outline that they need and that wasn't found.
-  lacking: Map<MeaningId, Digest> = Map(),
+  // Of the others, this leaves out those that only fail for a clash of names, or for their order.
+  pub readonly lacks: Lacks = Map(),
 }
 
 // Judges each meaning behind those listed once, however many answers share it.
@@ -40,7 +42,7 @@ pub fn Fitting.new(listed: [MeaningId], meanings: Meanings, file: File) -> Fitti
     statement = meanings.get(id).statement
     match fitting.directory.find(statement, file) {
       some(spot) => found.push((id, spot))
-      none => fitting.lacking[id] = digests.of_statement(statement)
+      none => fitting.lacks[id] = digests.of_statement(statement)
     }
   }
 
@@ -51,11 +53,16 @@ pub fn Fitting.new(listed: [MeaningId], meanings: Meanings, file: File) -> Fitti
 }
 
 fn Fitting.judge(edit self, id: MeaningId, spot: Spot, meanings: Meanings) {
-  match meanings.get(id).ground {
-    :outline(digest) if digest == meanings.outlines[spot.position] => @held[id] = spot
-    :outline(digest) => @lacking[id] = digest
-    :parts(parts) if @are_seen_from(spot.position, parts) => @held[id] = spot
-    :parts(parts) => if @first_lack(parts) is some(digest) { @lacking[id] = digest }
+  ground = meanings.get(id).ground
+  is_held = match ground {
+    :outline(digest) => digest == meanings.outlines[spot.position]
+    :parts(parts) => @are_seen_from(spot.position, parts)
+  }
+
+  if is_held {
+    @held[id] = spot
+  } else if ground.lack(@lacks) is some(digest) {
+    @lacks[id] = digest
   }
 }
 
@@ -63,26 +70,22 @@ fn Fitting.are_seen_from(self, user: Size, ids: [MeaningId]) -> Bool {
   ids.all(id => @held.get(id) is some(spot) and spot.is_seen_from(user))
 }
 
-fn Fitting.first_lack(self, ids: [MeaningId]) -> Digest? {
-  @lacking.get(try ids.first_where(id => @lacking.has(id)))
-}
-
 // Returns the blocks that these meanings are true of.
 fn Fitting.blocks_of(self, ids: [MeaningId], file: File) -> List<BlockId> {
   ids.map(id => file.key_at(@held[id].position))
 }
 
-// Returns each meaning that's true of a block, in the order of the file.
+// Returns each earlier meaning that's true of a block again, in the order of the file.
 pub fn Fitting.sightings(self, meanings: Meanings, file: File) -> List<Sighting> {
-  @held.map((meaning, spot) => Sighting {
-    meaning,
-    block: file.key_at(spot.position),
-    parts: if meanings.get(meaning).ground is :parts(parts) {
-      @blocks_of(parts, file)
-    } else {
-      none
-    },
-  })
+  var sightings = List<Sighting>()
+  for meaning, spot in @held {
+    block = file.key_at(spot.position)
+    if meanings.is_current(meaning, block) { continue }
+    parts = if meanings.get(meaning).ground is :parts(ids) { @blocks_of(ids, file) } else { none }
+    sightings.push(Sighting { meaning, block, parts })
+  }
+
+  sightings
 }
 
 pub fn Fitting.fit(self, memo: Memo, file: File) -> Fit? {
@@ -94,10 +97,4 @@ pub fn Fitting.fit(self, memo: Memo, file: File) -> Fit? {
   used = Set.of(@blocks_of(memo.listed, file)).keys()
   if used.size < memo.listed.size { return none }
   Fit { block: file.key_at(position), used }
-}
-
-// Returns the digest of a statement, an outline or a text. Until an edit touches a block that has
-// it, there's no use in trying this answer again.
-pub fn Fitting.need_of(self, memo: Memo) -> Digest {
-  @first_lack(memo.listed) else memo.text_digest()
 }

@@ -262,6 +262,11 @@ pub fn Ledger.has_verdict(self, block: BlockId) -> Bool {
   @entries.get(block) is some(entry) and entry.verdict is not none
 }
 
+// Says whether the last edit left a block in the file, stating and meaning what it did.
+pub fn Ledger.has_kept_statement(self, block: BlockId) -> Bool {
+  @entries.get(block) is some(entry) and entry.stated_since < @revision
+}
+
 // Says whether the last edit changed a block's text, or a statement above it.
 pub fn Ledger.has_touched(self, entry: Entry) -> Bool {
   entry.due_since == @revision or entry.scope_since == @revision

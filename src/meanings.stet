@@ -20,6 +20,21 @@ pub data Sighting { meaning: MeaningId, block: BlockId, parts: List<BlockId>? }
 
 pub type Table = Map<MeaningId, Meaning>
 
+// For a meaning that isn't true of the file, the digest of a statement or an outline that it needs.
+pub type Lacks = Map<MeaningId, Digest>
+
+pub fn first_lack(ids: [MeaningId], lacks: Lacks) -> Digest? {
+  lacks.get(try ids.first_where(id => lacks.has(id)))
+}
+
+// Returns what's most likely to be lacking, if this ground isn't found under its statement.
+pub fn Ground.lack(self, lacks: Lacks) -> Digest? {
+  match self {
+    :outline(digest) => digest
+    :parts(parts) => first_lack(parts, lacks)
+  }
+}
+
 pub type Meanings {
   pub readonly table: Table,
   // The digest of the file's outline, down to each block.
@@ -53,12 +68,35 @@ pub fn Meanings.keep_only(edit self, listed: [MeaningId]) {
   @table.retain((id, _) => kept.has(id))
 }
 
-// Call this after each edit.
-pub fn Meanings.follow(edit self, ledger: Ledger) {
+// Call this after each edit. Returns what's lacking for most of the meanings that it has ended.
+pub fn Meanings.follow(edit self, ledger: Ledger) -> ignorable Lacks {
   @outlines = digests.of_outlines(ledger.entries)
-  @current.retain((block, _) => {
-    ledger.entries.get(block) is some(entry) and entry.stated_since < ledger.revision
-  })
+  ended = @current.filter((block, _) => not ledger.has_kept_statement(block))
+  if ended.is_empty() { return Lacks() }
+
+  @current.retain((block, _) => not ended.has(block))
+  @find_lacks(ended.into_list(), ledger.entries)
+}
+
+// This spares a keystroke from trying the answers that it drops, and all that's behind them.
+fn Meanings.find_lacks(self, take ended: List<(BlockId, MeaningId)>, file: File) -> Lacks {
+  statements = Set.of(file.map((_, entry) => digests.of_statement_in(entry.block)))
+
+  // Removed blocks go first, and the rest from the top, so a meaning comes after its parts.
+  ended.sort_by_int(((block, _)) => file.position(block) else -1)
+  var lacks = Lacks()
+  for (_, id) in ended {
+    meaning = @get(id)
+    statement = digests.of_statement(meaning.statement)
+    lack = if statements.has(statement) { meaning.ground.lack(lacks) } else { statement }
+    if lack is some(digest) { lacks[id] = digest }
+  }
+
+  lacks
+}
+
+pub fn Meanings.is_current(self, id: MeaningId, block: BlockId) -> Bool {
+  @current.get(block) == id
 }
 
 // Returns what a block of the file means.

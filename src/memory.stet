@@ -30,7 +30,7 @@ pub fn Memory.new() -> Memory { Memory {} }
 pub fn Memory.load(take saved: Saved) -> Memory {
   Saved { memos, meanings, .. } = take saved
   var shelf = Shelf.new()
-  for memo in take memos { shelf.add(Memo { ..memo, check: none }) }
+  for memo in take memos { shelf.add(Memo { ..memo, check: none }, memo.need(Map())) }
   Memory { meanings: Meanings.new(meanings), shelf }
 }
 
@@ -51,9 +51,9 @@ pub fn Memory.follow_answer(edit self, job: Job, ledger: Ledger) {
 
 // Shelves the answers that an edit has dropped, and brings back those that it has made fit.
 pub fn Memory.follow_edit(edit self, edit ledger: Ledger) {
-  @meanings.follow(ledger)
+  lacks = @meanings.follow(ledger)
   for block in @displayed.filter_map((id, _) => if ledger.has_verdict(id) { none } else { id }) {
-    if @displayed.swap_remove(block) is some(memo) { @shelf.add(memo) }
+    if @displayed.swap_remove(block) is some(memo) { @shelf.add(memo, memo.need(lacks)) }
   }
 
   woken = @wake(ledger)
@@ -133,7 +133,7 @@ fn Memory.bring_back(edit self, woken: [Number], edit ledger: Ledger) {
         and not found.has(fit.block) {
       found[fit.block] = Found { number, check: memo.check, used: fit.used }
     } else {
-      @shelf.wait(number, fitting.need_of(memo))
+      @shelf.wait(number, memo.need(fitting.lacks))
     }
   }
 

@@ -28,9 +28,7 @@ pub fn Shelf.oldest_first(self) -> List<Memo> {
   @items.keys().sorted().map(number => copy @get(number))
 }
 
-// At first an answer waits for its own text.
-pub fn Shelf.add(edit self, take memo: Memo) {
-  need = memo.text_digest()
+pub fn Shelf.add(edit self, take memo: Memo, need: Digest) {
   @items[@next] = Shelved { memo, need }
   @waiting.get_or_insert(need, Set()).add(@next)
   @next += 1
