@@ -1,7 +1,7 @@
 //! Checks a long file from end to end, and prints how long each kind of report takes.
 
 use std::collections::VecDeque;
-use std::time::Instant;
+use std::time::{Duration, Instant};
 use stet_recheck::{Answer, Block, BlockId, Content, Edit, Scheduler, Status, View};
 use toy_editor::server::Result;
 
@@ -15,7 +15,11 @@ fn theorem(position: usize, statement: u64, proof: u64) -> Block {
     Block { id: BlockId(position as i64), names, content: Content::Theorem { statement, proof } }
 }
 
-/// Each theorem uses those 1, 2, 4, ... 512 places above it.
+fn definition(position: usize, text: u64) -> Block {
+    Block { content: Content::Definition(text), ..theorem(position, 0, 0) }
+}
+
+/// Each block uses those 1, 2, 4, ... 512 places above it.
 fn uses(position: usize) -> Vec<BlockId> {
     (0..10)
         .filter_map(|power| position.checked_sub(1 << power))
@@ -60,5 +64,43 @@ fn an_edit_to_a_long_file_rechecks_only_what_it_affects() -> Result<()> {
     for id in 0..SIZE as i64 {
         assert!(matches!(scheduler.status(BlockId(id))?, Some(Status::Verified(_))));
     }
+    Ok(())
+}
+
+fn within_a_second<T>(title: &str, work: impl FnOnce() -> T) -> T {
+    let began = Instant::now();
+    let result = work();
+    println!("{title}: {:.1?}", began.elapsed());
+    assert!(began.elapsed() < Duration::from_secs(1), "{title} was too slow");
+    result
+}
+
+/// Each of these definitions rests on all those above it, and the memory is full of other answers.
+#[test]
+fn a_long_file_comes_back_after_an_undo_or_a_reopening() -> Result<()> {
+    let mut scheduler = Scheduler::new(8)?;
+    let one_block = View { start: 0, end: 1, cursor: 0 };
+    for text in 1..=50_000 {
+        let edit = Edit { start: 0, end: usize::from(text > 1), blocks: vec![definition(0, text)] };
+        let check = scheduler.report_edit(&edit, &one_block)?.check[0].id;
+        scheduler.report_answer(check, &Answer::Verified(vec![]))?;
+    }
+
+    let blocks: Vec<_> = (0..SIZE).map(|position| definition(position, 0)).collect();
+    checks_after("definitions", &mut scheduler, Edit { start: 0, end: 1, blocks: blocks.clone() })?;
+    let saved = within_a_second("save", || scheduler.save(7))?;
+
+    let first_becomes = |text| Edit { start: 0, end: 1, blocks: vec![definition(0, text)] };
+    let typo = within_a_second("typo", || scheduler.report_edit(&first_becomes(u64::MAX), &VIEW))?;
+    let undone = within_a_second("undo", || scheduler.report_edit(&first_becomes(0), &VIEW))?;
+    assert!(undone.check.is_empty() && undone.cancel.len() == typo.check.len());
+    assert_eq!(undone.display.len(), SIZE);
+    assert!(undone.display.iter().all(|shown| matches!(shown.status, Status::Verified(_))));
+
+    let mut scheduler = within_a_second("load", || Scheduler::load(&saved, 8, 7))?;
+    let opening = Edit { start: 0, end: 0, blocks };
+    let opened = within_a_second("reopen", || scheduler.report_edit(&opening, &VIEW))?;
+    assert!(opened.check.is_empty() && opened.display.len() == SIZE);
+    assert!(opened.display.iter().all(|shown| shown.status == Status::Loaded));
     Ok(())
 }
