@@ -12,7 +12,8 @@ import ./src/instructions {
   gives_way_as_needed, has_no_outdated_run, instruct, is_up_to_date, spares_visible,
 }
 import ./src/ledger {
-  Ledger, has_same_reading, keeps_uses, spares_above, verified_uses_had_meaning,
+  Ledger, Recalls, Verdict, has_same_reading, keeps_uses, spares_above, untouched_is_spared,
+  verified_uses_had_meaning,
 }
 import ./src/memory { Memory }
 import ./src/reports { Answer, BlockId, CheckId, Edit, Fingerprint, LoadProblem, Problem, View }
@@ -72,8 +73,7 @@ export fn Scheduler.save(self, checker: Fingerprint) -> List<u8> { @memory.save(
 export fn Scheduler.report_edit(edit self, change: Edit, view: View) -> Instructions fails Problem {
   claim if fails { identical(self, old self) }
   claim succeeds == ((old @ledger).allows(change) and view.fits((old @ledger).size_after(change)))
-  claim if succeeds { @ledger.is_after_edit(old @ledger, change) and @view == view }
-  claim @ledger.has_no_new_verdict(old @ledger) and keeps_uses(old @ledger.entries, @ledger.entries)
+  claim if succeeds { @is_after_edit(old self, change) and @view == view }
   claim if succeeds { @has_instructed(old self, result, old @workers.runs) }
 
   // An edit drops no verdict above it.
@@ -112,7 +112,12 @@ export fn Scheduler.report_edit(edit self, change: Edit, view: View) -> Instruct
   if not view.fits(@ledger.size_after(change)) { fail :view_outside_file }
 
   @ledger.apply(change)
-  @memory.follow_edit(edit @ledger)
+  recalls = @memory.follow_edit(@ledger)
+  spec edited = @ledger
+  @ledger.bring_back(recalls)
+  prove @has_edited(old self, change, edited, recalls)
+  proof untouched_is_spared(old @ledger, edited, @ledger, recalls)
+
   @view = view
   @shown.retain((id, _) => @ledger.entries.has(id))
   instruct(@ledger, @view, edit @workers, edit @shown)
@@ -187,7 +192,7 @@ export fn Scheduler.report_answer(edit self, check: CheckId, answer: Answer) -> 
   claim if succeeds and answer is not :stopped {
     every run in old @workers.runs {
       if run.job.check == check and (old @ledger).is_undisturbed(run.job) {
-        @shown.get(run.job.block) is some(:verified(_) | :failed(_))
+        @shown.get(run.job.block) is some(:verified(_) | :loaded | :failed(_))
       }
     }
   }
@@ -205,26 +210,22 @@ export fn Scheduler.report_answer(edit self, check: CheckId, answer: Answer) -> 
 export fn Scheduler.status(self, block: BlockId) -> Status? {
   claim (result is not none) == @ledger.entries.has(block)
 
-  // A block is verified only by a check of that block, which saw its current text and the current
-  // statement of each block that it used, and of each definition behind those.
-  claim if result is some(:verified(check)) {
-    @workers.started.get(Int(check)) is some(job)
-      and job.block == block
-      and @ledger.entries.get(block) is some(entry)
+  // A block is verified only by a check of that block, or by an answer that fitted it after an
+  // edit. The file then had its current text, and the current statement of each block that it used,
+  // and of each definition behind those. Nor has a name of that block, or of one that it used, been
+  // declared again since then.
+  claim if result is some(status) and status is :verified(_) | :loaded {
+    @ledger.entries.get(block) is some(entry)
       and entry.verdict is some(verdict)
       and verdict.is_verified
-      and verdict.source == :fresh(job)
-      and @ledger.had_text(job.revision, entry.block)
+      and @is_source_of(status, block, verdict)
+      and @ledger.had_text(verdict.revision, entry.block)
+      and @ledger.had_names(verdict.revision, block)
       and every used in entry.used {
         @ledger.entries.get(used) is some(other)
-          and @ledger.had_statement(job.revision, other.block)
-          and @ledger.had_meaning(job.revision, used)
+          and @ledger.had_statement(verdict.revision, other.block)
+          and @ledger.had_meaning(verdict.revision, used)
       }
-  }
-
-  // Nor has a name of that block, or of one that it used, been declared again since then.
-  claim if result is some(:verified(check)) {
-    @workers.started.get(Int(check)) is some(job) and @ledger.had_names(job.revision, block)
   }
 
   // Nor is a failure shown if the block's text, or any statement above it, has since changed.
@@ -238,6 +239,39 @@ export fn Scheduler.status(self, block: BlockId) -> Status? {
 
   proof if @ledger.is_verified(block) { verified_uses_had_meaning(@ledger, block) }
   @shown.get(block)
+}
+
+// The status names the check that gave this verdict, which began at the verdict's revision unless
+// its answer was brought back then.
+spec fn Scheduler.is_source_of(self, status: Status, block: BlockId, verdict: Verdict) -> Bool {
+  match verdict.source {
+    :fresh(job) => status == :verified(job.check)
+      and @workers.has_started(job)
+      and job.block == block
+      and job.revision == verdict.revision
+    :remembered(some(check)) => status == :verified(check)
+    :remembered(none) => status == :loaded
+  }
+}
+
+spec fn Scheduler.is_after_edit(self, before: Scheduler, change: Edit) -> Bool {
+  any edited: Ledger {
+    any recalls: Recalls { @has_edited(before, change, edited, recalls) }
+  }
+}
+
+// The edit itself gave no verdict, and lost no prerequisite. Then these answers came back.
+spec fn Scheduler.has_edited(
+  self,
+  before: Scheduler,
+  change: Edit,
+  edited: Ledger,
+  recalls: Recalls,
+) -> Bool {
+  edited.is_after_edit(before.ledger, change)
+    and edited.has_no_new_verdict(before.ledger)
+    and keeps_uses(before.ledger.entries, edited.entries)
+    and @ledger.has_brought_back(edited, recalls)
 }
 
 // A server that follows the instructions runs the checks that the scheduler counts, starts the most

@@ -1,10 +1,10 @@
 // Decides which block of a file, if any, a remembered answer fits.
 
 import ./digests { Digest }
-import ./directory { Directory, Spot }
+import ./directory { Directory, Spot, has_names_to_itself }
 import ./ledger { File }
-import ./meanings { Lacks, MeaningId, Meanings, Sighting, first_lack }
-import ./reports { BlockId, CheckId, Fingerprint, Statement }
+import ./meanings { Lacks, MeaningId, Meanings, Sighting, Table, first_lack }
+import ./reports { Block, BlockId, CheckId, Fingerprint, Statement }
 
 // An answer that was shown as verified: the text that its check saw, and what it listed.
 pub data Memo {
@@ -24,6 +24,53 @@ pub fn Memo.need(self, lacks: Lacks) -> Digest {
 // A block that an answer fits, and the blocks that it listed.
 pub data Fit { block: BlockId, used: List<BlockId> }
 
+// The block at this position has the statement and the proof that the answer's check saw, and no
+// name of a block above it. `used` has a block above it for each meaning that the answer listed.
+pub spec fn Memo.fits(self, fit: Fit, table: Table, outlines: [Digest], file: File) -> Bool {
+  file.position(fit.block) is some(position)
+    and @is_about(file.value_at(position).block)
+    and has_names_to_itself(file, position, position + 1)
+    and fit.used.size == @listed.size
+    and every index, id in @listed {
+      file.position(fit.used[index]) is some(upper)
+        and upper < position
+        and has_names_to_itself(file, upper, position + 1)
+        and is_true_of(upper, id, table, outlines, file)
+    }
+}
+
+pub spec fn Memo.is_about(self, block: Block) -> Bool {
+  @statement == block.statement() and match block.content {
+    :definition(_) => @proof is none
+    :theorem(_, text) => @proof == text
+  }
+}
+
+// The block has the meaning's statement. Each of its parts is true of a block above, whose names
+// mean no other block here, and so on to any depth.
+pub spec fn is_true_of(
+  position: Int,
+  id: MeaningId,
+  table: Table,
+  outlines: [Digest],
+  file: File,
+) -> Bool {
+  decreases position
+
+  meaning = table.get(id) else return false
+  0 <= position < file.size
+    and file.value_at(position).block.statement() == meaning.statement
+    and match meaning.ground {
+      :outline(digest) => outlines.get(position) == digest
+      :parts(parts) => every each in parts {
+        any upper in 0..position {
+          has_names_to_itself(file, upper, position + 1)
+            and is_true_of(upper, each, table, outlines, file)
+        }
+      }
+    }
+}
+
 pub type Fitting {
   directory: Directory,
   // The meanings that are true of a block of the file.
@@ -32,13 +79,24 @@ pub type Fitting {
   pub readonly lacks: Lacks = Map(),
 }
 
+pub spec fn Fitting.is_right(self, table: Table, outlines: [Digest], file: File) -> Bool {
+  @directory.lists(file) and every id, spot in @held {
+    has_names_to_itself(file, spot.position, spot.end)
+      and is_true_of(spot.position, id, table, outlines, file)
+  }
+}
+
 // Judges each meaning behind those listed once, however many answers share it.
 pub fn Fitting.new(listed: [MeaningId], meanings: Meanings, file: File) -> Fitting {
   proved require meanings.outlines.size == file.size
+  claim result.is_right(meanings.table, meanings.outlines, file)
 
   var fitting = Fitting { directory: Directory.new(file) }
   var found = List<(MeaningId, Spot)>()
   for id in meanings.behind(listed) {
+    invariant fitting.directory.lists(file) and fitting.held.is_empty()
+    invariant every each in found { is_stated_at(each.1, each.0, meanings.table, file) }
+
     statement = meanings.get(id).statement
     match fitting.directory.find(statement, file) {
       some(spot) => found.push((id, spot))
@@ -48,11 +106,27 @@ pub fn Fitting.new(listed: [MeaningId], meanings: Meanings, file: File) -> Fitti
 
   // A meaning's parts have to be above it, so they're judged first.
   found.sort_by_int(((_, spot)) => spot.position)
-  for (id, spot) in found { fitting.judge(id, spot, meanings) }
+  for (id, spot) in found {
+    invariant fitting.is_right(meanings.table, meanings.outlines, file)
+
+    fitting.judge(id, spot, meanings, file)
+  }
+
   fitting
 }
 
-fn Fitting.judge(edit self, id: MeaningId, spot: Spot, meanings: Meanings) {
+spec fn is_stated_at(spot: Spot, id: MeaningId, table: Table, file: File) -> Bool {
+  has_names_to_itself(file, spot.position, spot.end)
+    and table.get(id) is some(meaning)
+    and meaning.statement == file.value_at(spot.position).block.statement()
+}
+
+fn Fitting.judge(edit self, id: MeaningId, spot: Spot, meanings: Meanings, file: File) {
+  proved require meanings.outlines.size == file.size
+    and is_stated_at(spot, id, meanings.table, file)
+  proved require @is_right(meanings.table, meanings.outlines, file)
+  claim @is_right(meanings.table, meanings.outlines, file)
+
   ground = meanings.get(id).ground
   is_held = match ground {
     :outline(digest) => digest == meanings.outlines[spot.position]
@@ -72,11 +146,21 @@ fn Fitting.are_seen_from(self, user: Size, ids: [MeaningId]) -> Bool {
 
 // Returns the blocks that these meanings are true of.
 fn Fitting.blocks_of(self, ids: [MeaningId], file: File) -> List<BlockId> {
-  ids.map(id => file.key_at(@held[id].position))
+  proved require every _, spot in @held { spot.position < file.size }
+  claim result.size == ids.size and every index, id in ids {
+    @held.get(id) is some(spot) and file.position(result[index]) == spot.position
+  }
+
+  ids.map(
+    id => file.key_at((@held.get(id) else panic("a meaning is held after its parts")).position)
+  )
 }
 
 // Returns each earlier meaning that's true of a block again, in the order of the file.
 pub fn Fitting.sightings(self, meanings: Meanings, file: File) -> List<Sighting> {
+  proved require @is_right(meanings.table, meanings.outlines, file)
+  claim every each in result { each.is_in(file) }
+
   var sightings = List<Sighting>()
   for meaning, spot in @held {
     block = file.key_at(spot.position)
@@ -88,13 +172,18 @@ pub fn Fitting.sightings(self, meanings: Meanings, file: File) -> List<Sighting>
   sightings
 }
 
-pub fn Fitting.fit(self, memo: Memo, file: File) -> Fit? {
+pub fn Fitting.fit(self, memo: Memo, meanings: Meanings, file: File) -> Fit? {
+  proved require @is_right(meanings.table, meanings.outlines, file)
+  claim if result is some(fit) {
+    memo.fits(fit, meanings.table, meanings.outlines, file) and fit.used.all_distinct(id => id)
+  }
+
   position = (try @directory.find(memo.statement, file)).position
   if file.value_at(position).block.proof_text() != memo.proof { return none }
   if not @are_seen_from(position, memo.listed) { return none }
 
   // One block can't stand for two that had the same statement.
-  used = Set.of(@blocks_of(memo.listed, file)).keys()
-  if used.size < memo.listed.size { return none }
+  used = @blocks_of(memo.listed, file)
+  if Set.of(used).keys() != used { return none }
   Fit { block: file.key_at(position), used }
 }

@@ -19,7 +19,7 @@ fn fit_of(then: [(Block, List<Int>?)], now: [Block]) -> Fit? {
   memo = Memo { statement: last.copy_statement(), proof: last.proof_text(), listed, check: none }
   ledger.apply(reports.Edit { start: 0, end: then.size, blocks: now })
   meanings.follow(ledger)
-  Fitting.new(listed, meanings, ledger.entries).fit(memo, ledger.entries)
+  Fitting.new(listed, meanings, ledger.entries).fit(memo, meanings, ledger.entries)
 }
 
 // Each block uses only the one before it.

@@ -19,6 +19,11 @@ pub type Source =
 // It's about the file as it was at `revision`, when its check began or its answer was brought back.
 pub data Verdict { revision: Revision, is_verified: Bool, source: Source }
 
+// A remembered answer that fits a block, with the blocks that it listed.
+pub data Recall { check: CheckId?, used: List<BlockId> }
+
+pub type Recalls = Map<BlockId, Recall>
+
 pub fn Job.verdict(self, is_verified: Bool) -> Verdict {
   Verdict { revision: @revision, is_verified, source: :fresh(self) }
 }
@@ -277,13 +282,27 @@ pub fn Ledger.can_bring_back(self, block: BlockId) -> Bool {
   @entries.get(block) is some(entry) and entry.verdict is none and @has_touched(entry)
 }
 
-// Takes a remembered answer as a block's verdict. It has to fit the file as it is now.
-pub fn Ledger.bring_back(edit self, block: BlockId, take used: List<BlockId>, check: CheckId?) {
-  proved require @can_bring_back(block) and used.all_distinct(id => id)
-  proved require every id in used { comes_before(@entries, id, block) }
+// Takes remembered answers as their blocks' verdicts. Each has to fit the file as it is now.
+pub fn Ledger.bring_back(edit self, recalls: Recalls) {
+  proved require @can_take(recalls)
+  claim @has_brought_back(old self, recalls)
 
-  verdict = Verdict { revision: @revision, is_verified: true, source: :remembered(check) }
-  @conclude(block, verdict, used, is_current: true)
+  for block, recall in recalls {
+    invariant @has_same_file(old self)
+    invariant every id, _ in (old @entries) {
+      if recalls.get(id) is some(done) and not _rest.has(id) {
+        @has_recalled(old self, id, done)
+      } else {
+        @knows_the_same(old self, id)
+      }
+    }
+
+    verdict = Verdict { revision: @revision, is_verified: true, source: :remembered(recall.check) }
+    spec last = self
+    @conclude(block, verdict, recall.used, is_current: true)
+    proof recall_is_learned(old self, last, self, block, recall)
+    prove every id, _ in (old @entries) { id == block or @knows_the_same(last, id) }
+  }
 }
 
 // Gives a block a verdict if that's current, and notes what its check used.
@@ -318,6 +337,7 @@ fn Ledger.conclude(
   )
   claim differ_only_in_answer(old @entries, @entries, block)
   claim @entries[block].verdict == if is_current { verdict } else { none }
+  claim if is_current and verdict.is_verified { @entries[block].used == old used }
   claim every id: BlockId {
     @entries[block].used.has(id)
       == (used.has(id)

@@ -231,8 +231,10 @@ test "a block whose answer is brought back is like any verified block" {
   var ledger = opened([definition(0), theorem(1), theorem(2), theorem(3)])
   ledger.record(ledger.job(0), verified())
   job = ledger.job(1)
-  ledger.bring_back(BlockId(1), [BlockId(0)], each(CheckId(7), none))
-  ledger.bring_back(BlockId(2), [BlockId(1)], none)
+  ledger.bring_back(Map.of_pairs([
+    (BlockId(1), Recall { check: CheckId(7), used: [BlockId(0)] }),
+    (BlockId(2), Recall { check: none, used: [BlockId(1)] }),
+  ]))
   ledger.record(job, failed())
   expect ledger.ids_where(entry => entry.verdict?.is_verified == true) == [0, 1, 2]
 

@@ -190,6 +190,49 @@ pub spec fn Ledger.is_after_renewal(self, before: Ledger, position: Int) -> Bool
     }
 }
 
+// The file and its history are the same, whatever is known about its blocks.
+pub spec fn Ledger.has_same_file(self, before: Ledger) -> Bool {
+  @revision == before.revision
+    and identical(@history, before.history)
+    and @entries.size == before.entries.size
+    and (every id: BlockId { @entries.position(id) == before.entries.position(id) })
+    and every id, entry in @entries { before.entries.get(id)?.block == entry.block }
+}
+
+pub spec fn Ledger.knows_the_same(self, before: Ledger, id: BlockId) -> Bool {
+  @entries.get(id) == before.entries.get(id) and @bases.get(id) == before.bases.get(id)
+}
+
+pub spec fn Ledger.can_take(self, recalls: Recalls) -> Bool {
+  every block, recall in recalls {
+    @can_bring_back(block)
+      and recall.used.all_distinct(id => id)
+      and every id in recall.used { comes_before(@entries, id, block) }
+  }
+}
+
+// The block is just as it would be if a check that began now had passed, and listed the same.
+pub spec fn Ledger.has_recalled(self, before: Ledger, id: BlockId, recall: Recall) -> Bool {
+  @entries.get(id) is some(entry)
+    and entry.verdict
+      == Verdict { revision: @revision, is_verified: true, source: :remembered(recall.check) }
+    and entry.used == recall.used
+    and @bases.get(id) is some(basis)
+    and before.bases_after(id, recall.used).get(id) is some(due)
+    and basis.revision == due.revision
+    and every other: BlockId { basis.blocks.has(other) == due.blocks.has(other) }
+}
+
+// These answers have come back, to blocks that the last edit touched and left with no verdict.
+pub spec fn Ledger.has_brought_back(self, before: Ledger, recalls: Recalls) -> Bool {
+  @has_same_file(before) and every id, _ in before.entries {
+    match recalls.get(id) {
+      some(recall) => before.can_bring_back(id) and @has_recalled(before, id, recall)
+      none => @knows_the_same(before, id)
+    }
+  }
+}
+
 // The file has a block at this position with the same id and the same statement.
 pub spec fn has_same_place(file: File, block: Block, at: Int) -> Bool {
   file.position(block.id) == at and file.value_at(at).block.statement() == block.statement()

@@ -18,6 +18,13 @@ pub data Meaning { statement: Statement, ground: Ground }
 // A meaning that's true of a block, and the blocks that its parts are true of, if it has parts.
 pub data Sighting { meaning: MeaningId, block: BlockId, parts: List<BlockId>? }
 
+pub spec fn Sighting.is_in(self, file: File) -> Bool {
+  file.has(@block)
+    and if @parts is some(parts) {
+      every each in parts { file.has(each) }
+    }
+}
+
 pub type Table = Map<MeaningId, Meaning>
 
 // For a meaning that isn't true of the file, the digest of a statement or an outline that it needs.
@@ -144,7 +151,7 @@ pub fn Meanings.learn(edit self, block: BlockId, used: [BlockId], file: File) {
 
 // Adds what an earlier meaning says to the one that its block has now. Do this for its parts first.
 pub fn Meanings.adopt(edit self, sighting: Sighting, file: File) {
-  proved require file.has(sighting.block) and @outlines.size == file.size
+  proved require sighting.is_in(file) and @outlines.size == file.size
 
   if not @current.has(sighting.block) { @current[sighting.block] = sighting.meaning }
   if sighting.parts is some(parts) { @learn(sighting.block, parts, file) }

@@ -1,8 +1,8 @@
 // Remembers the answers that were shown as verified, and brings each back when it fits again.
 
 import ./digests
-import ./fitting { Fit, Fitting, Memo }
-import ./ledger { File, Job, Ledger }
+import ./fitting { Fitting, Memo }
+import ./ledger { File, Job, Ledger, Recall, Recalls }
 import ./meanings { MeaningId, Meanings }
 import ./reports { BlockId, CheckId, Fingerprint }
 import ./saving { Saved }
@@ -19,9 +19,6 @@ pub type Memory {
   // Meanings that nothing refers to are dropped once there are this many in all.
   sweep_size: Int = 0,
 }
-
-// An answer on the shelf that fits a block, and the blocks that it listed.
-data Found { number: Number, check: CheckId?, used: List<BlockId> }
 
 pub fn Memory.new() -> Memory { Memory {} }
 
@@ -49,18 +46,23 @@ pub fn Memory.follow_answer(edit self, job: Job, ledger: Ledger) {
   }
 }
 
-// Shelves the answers that an edit has dropped, and brings back those that it has made fit.
-pub fn Memory.follow_edit(edit self, edit ledger: Ledger) {
+// Shelves the answers that an edit has dropped, and returns those that it has made fit. They count
+// as displayed from now on.
+pub fn Memory.follow_edit(edit self, ledger: Ledger) -> Recalls {
+  claim ledger.can_take(result) and @meanings.outlines.size == ledger.entries.size
+
   lacks = @meanings.follow(ledger)
   for block in @displayed.filter_map((id, _) => if ledger.has_verdict(id) { none } else { id }) {
     if @displayed.swap_remove(block) is some(memo) { @shelf.add(memo, memo.need(lacks)) }
   }
 
   woken = @wake(ledger)
-  if not woken.is_empty() { @bring_back(woken, edit ledger) }
+  recalls = if woken.is_empty() { Recalls() } else { @recall(woken, ledger) }
+  for block, recall in recalls { @display(block, recall.used, recall.check, ledger.entries) }
 
   @shelf.trim(shelf_limit)
   if @meanings.table.size >= @sweep_size { @sweep() }
+  recalls
 }
 
 // Forgets every answer but those that a recheck has left on display.
@@ -120,18 +122,21 @@ fn Memory.wake(edit self, ledger: Ledger) -> List<Number> {
   woken
 }
 
-fn Memory.bring_back(edit self, woken: [Number], edit ledger: Ledger) {
+// Takes from the shelf the answers that fit, and has the others wait again.
+fn Memory.recall(edit self, woken: [Number], ledger: Ledger) -> Recalls {
   proved require @meanings.outlines.size == ledger.entries.size
+  claim ledger.can_take(result)
 
   listed = woken.flat_map(number => copy @shelf.get(number).listed)
   fitting = Fitting.new(listed, @meanings, ledger.entries)
-  var found = Map<BlockId, Found>()
+  var recalls = Recalls()
   for number in woken {
     memo = @shelf.get(number)
-    if fitting.fit(memo, ledger.entries) is some(fit)
+    if fitting.fit(memo, @meanings, ledger.entries) is some(fit)
         and ledger.can_bring_back(fit.block)
-        and not found.has(fit.block) {
-      found[fit.block] = Found { number, check: memo.check, used: fit.used }
+        and not recalls.has(fit.block) {
+      recalls[fit.block] = Recall { check: memo.check, used: fit.used }
+      @shelf.remove(number)
     } else {
       @shelf.wait(number, memo.need(fitting.lacks))
     }
@@ -141,9 +146,5 @@ fn Memory.bring_back(edit self, woken: [Number], edit ledger: Ledger) {
   // would be tied to all that's above it from now on.
   for each in fitting.sightings(@meanings, ledger.entries) { @meanings.adopt(each, ledger.entries) }
 
-  for block, answer in found {
-    @shelf.remove(answer.number)
-    @display(block, answer.used, answer.check, ledger.entries)
-    ledger.bring_back(block, answer.used, answer.check)
-  }
+  recalls
 }
