@@ -13,7 +13,7 @@ import ./src/instructions {
 }
 import ./src/ledger {
   Ledger, Recalls, Verdict, has_same_reading, keeps_uses, spares_above, untouched_is_spared,
-  verified_uses_had_meaning,
+  verified_is_kept_or_recalled, verified_uses_had_meaning,
 }
 import ./src/memory { Memory }
 import ./src/reports { Answer, BlockId, CheckId, Edit, Fingerprint, LoadProblem, Problem, View }
@@ -30,7 +30,9 @@ pub type Scheduler {
   shown: Map<BlockId, Status>,
 }
   claim @view.fits(@ledger.entries.size)
-  claim @memory.meanings.outlines.size == @ledger.entries.size
+  claim @memory.meanings.describes(@ledger.entries)
+  // The memory has an answer on display for each verified block, and for no other.
+  claim every id: BlockId { @memory.displayed.has(id) == @ledger.is_verified(id) }
   claim is_up_to_date(@shown, @ledger, @workers)
   claim has_no_outdated_run(@workers, @ledger)
   // The workers never all fall idle while a block has no answer.
@@ -48,6 +50,7 @@ pub type Scheduler {
 export fn Scheduler.new(worker_count: WorkerCount) -> Scheduler {
   claim result.workers.count == worker_count and result.workers.runs.is_empty()
   claim result.ledger.entries.is_empty()
+  claim result.memory.displayed.is_empty() and result.memory.shelf.items.is_empty()
 
   Scheduler {
     ledger: Ledger.new(),
@@ -62,6 +65,17 @@ export fn Scheduler.new(worker_count: WorkerCount) -> Scheduler {
 // for the checker's version, and has to be the one that was given to `save`.
 export fn Scheduler.load(saved: [u8], worker_count: WorkerCount, checker: Fingerprint) -> Scheduler
     fails LoadProblem {
+  claim if succeeds {
+    result.workers.count == worker_count
+      and result.workers.runs.is_empty()
+      and result.ledger.entries.is_empty()
+  }
+
+  // A loaded answer is never taken for one of this scheduler's checks.
+  claim if succeeds {
+    every _, item in result.memory.shelf.items { item.memo.check is none }
+  }
+
   Scheduler { ..Scheduler.new(worker_count), memory: Memory.load(saving.decode(saved, checker)) }
 }
 
@@ -75,6 +89,8 @@ export fn Scheduler.report_edit(edit self, change: Edit, view: View) -> Instruct
   claim succeeds == ((old @ledger).allows(change) and view.fits((old @ledger).size_after(change)))
   claim if succeeds { @is_after_edit(old self, change) and @view == view }
   claim if succeeds { @has_instructed(old self, result, old @workers.runs) }
+
+  claim if succeeds { @memory.shelf.items.size <= 50_000 }
 
   // An edit drops no verdict above it.
   claim if succeeds { spares_above(change, old @ledger.entries, @ledger.entries) }
@@ -118,6 +134,9 @@ export fn Scheduler.report_edit(edit self, change: Edit, view: View) -> Instruct
   prove @has_edited(old self, change, edited, recalls)
   proof untouched_is_spared(old @ledger, edited, @ledger, recalls)
 
+  // A verified block either was so before, or has had an answer brought back.
+  proof verified_is_kept_or_recalled(old @ledger, edited, @ledger, recalls)
+
   @view = view
   @shown.retain((id, _) => @ledger.entries.has(id))
   instruct(@ledger, @view, edit @workers, edit @shown)
@@ -127,7 +146,7 @@ export fn Scheduler.report_edit(edit self, change: Edit, view: View) -> Instruct
 export fn Scheduler.report_view(edit self, view: View) -> Instructions fails Problem {
   claim fails == not view.fits(@ledger.entries.size)
   claim if fails { identical(self, old self) }
-  claim identical(@ledger, old @ledger)
+  claim identical(@ledger, old @ledger) and identical(@memory, old @memory)
   claim if succeeds {
     @view == view and @has_instructed(old self, result, old @workers.runs)
   }
@@ -145,7 +164,9 @@ export fn Scheduler.report_recheck(edit self, position: Size) -> Instructions fa
   claim succeeds == (position <= old @ledger.entries.size)
   claim if fails { identical(self, old self) }
   claim if succeeds {
-    @ledger.is_after_renewal(old @ledger, position) and @view == old @view
+    @ledger.is_after_renewal(old @ledger, position)
+      and @memory.is_after_recheck(old @memory, @ledger)
+      and @view == old @view
   }
 
   claim if succeeds { @has_instructed(old self, result, old @workers.runs) }
@@ -162,7 +183,9 @@ export fn Scheduler.report_answer(edit self, check: CheckId, answer: Answer) -> 
   claim if fails { identical(self, old self) }
   claim if succeeds {
     any run in old @workers.runs {
-      run.job.check == check and @ledger.is_after_answer(old @ledger, run.job, answer)
+      run.job.check == check
+        and @ledger.is_after_answer(old @ledger, run.job, answer)
+        and @memory.is_after_answer(old @memory, run.job, @ledger.entries)
     }
   }
 
@@ -260,7 +283,8 @@ spec fn Scheduler.is_after_edit(self, before: Scheduler, change: Edit) -> Bool {
   }
 }
 
-// The edit itself gave no verdict, and lost no prerequisite. Then these answers came back.
+// The edit itself gave no verdict, and lost no prerequisite. Then these answers came back, each of
+// which was remembered and fits.
 spec fn Scheduler.has_edited(
   self,
   before: Scheduler,
@@ -272,6 +296,8 @@ spec fn Scheduler.has_edited(
     and edited.has_no_new_verdict(before.ledger)
     and keeps_uses(before.ledger.entries, edited.entries)
     and @ledger.has_brought_back(edited, recalls)
+    and before.memory.can_give(recalls, @memory.meanings.outlines, edited.entries)
+    and @memory.has_nothing_new(before.memory, recalls, edited.entries)
 }
 
 // A server that follows the instructions runs the checks that the scheduler counts, starts the most

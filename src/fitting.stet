@@ -3,7 +3,7 @@
 import ./digests { Digest }
 import ./directory { Directory, Spot, has_names_to_itself }
 import ./ledger { File }
-import ./meanings { Lacks, MeaningId, Meanings, Sighting, Table, first_lack }
+import ./meanings { Lacks, MeaningId, Meanings, Sighting, Table, first_lack, names_statement }
 import ./reports { Block, BlockId, CheckId, Fingerprint, Statement }
 
 // An answer that was shown as verified: the text that its check saw, and what it listed.
@@ -44,6 +44,14 @@ pub spec fn Memo.is_about(self, block: Block) -> Bool {
     :definition(_) => @proof is none
     :theorem(_, text) => @proof == text
   }
+}
+
+// The memo is of a check of this block, which listed the statements of these others.
+pub spec fn Memo.records(self, block: BlockId, used: [BlockId], table: Table, file: File) -> Bool {
+  file.get(block) is some(entry)
+    and @is_about(entry.block)
+    and @listed.size == used.size
+    and every index, id in @listed { names_statement(table, id, file, used[index]) }
 }
 
 // The block has the meaning's statement. Each of its parts is true of a block above, whose names
@@ -159,7 +167,7 @@ fn Fitting.blocks_of(self, ids: [MeaningId], file: File) -> List<BlockId> {
 // Returns each earlier meaning that's true of a block again, in the order of the file.
 pub fn Fitting.sightings(self, meanings: Meanings, file: File) -> List<Sighting> {
   proved require @is_right(meanings.table, meanings.outlines, file)
-  claim every each in result { each.is_in(file) }
+  claim every each in result { each.is_in(meanings.table, file) }
 
   var sightings = List<Sighting>()
   for meaning, spot in @held {

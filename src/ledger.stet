@@ -147,6 +147,12 @@ pub fn Ledger.apply(edit self, change: Edit) fails Problem {
     if succeeds and entry.due_since < @revision { has_same_reading(old @entries, @entries, id) }
   }
 
+  claim every id, entry in @entries {
+    if succeeds and @has_kept_statement(id) {
+      (old @entries).get(id) is some(was) and was.block.statement() == entry.block.statement()
+    }
+  }
+
   claim @has_no_new_verdict(old self)
   claim if (old self).is_proof_edit(change) { succeeds and spares_unedited(old @entries, @entries) }
 

@@ -251,3 +251,17 @@ pub proof fn untouched_is_spared(before: Ledger, edited: Ledger, now: Ledger, re
     spares_unedited(before.entries, now.entries)
   }
 }
+
+pub proof fn verified_is_kept_or_recalled(
+  before: Ledger,
+  edited: Ledger,
+  now: Ledger,
+  recalls: Recalls,
+) {
+  require edited.has_no_new_verdict(before),
+    edited.can_take(recalls),
+    now.has_brought_back(edited, recalls)
+  claim every id: BlockId {
+    now.is_verified(id) == (recalls.has(id) or (before.is_verified(id) and edited.has_verdict(id)))
+  }
+}

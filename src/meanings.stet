@@ -18,8 +18,8 @@ pub data Meaning { statement: Statement, ground: Ground }
 // A meaning that's true of a block, and the blocks that its parts are true of, if it has parts.
 pub data Sighting { meaning: MeaningId, block: BlockId, parts: List<BlockId>? }
 
-pub spec fn Sighting.is_in(self, file: File) -> Bool {
-  file.has(@block)
+pub spec fn Sighting.is_in(self, table: Table, file: File) -> Bool {
+  names_statement(table, @meaning, file, @block)
     and if @parts is some(parts) {
       every each in parts { file.has(each) }
     }
@@ -52,6 +52,29 @@ pub type Meanings {
   next_id: Int = 0,
 }
 
+// The meaning has the statement of this block.
+pub spec fn names_statement(table: Table, id: MeaningId, file: File, block: BlockId) -> Bool {
+  table.get(id) is some(meaning)
+    and file.get(block) is some(entry)
+    and meaning.statement == entry.block.statement()
+}
+
+pub spec fn Meanings.describes(self, file: File) -> Bool {
+  @outlines.size == file.size
+    and every block, id in @current { names_statement(@table, id, file, block) }
+}
+
+// That's so of each block that the last edit hasn't restated.
+pub spec fn Meanings.can_follow(self, ledger: Ledger) -> Bool {
+  every block, id in @current {
+    if ledger.has_kept_statement(block) { names_statement(@table, id, ledger.entries, block) }
+  }
+}
+
+pub spec fn keeps_statements(before: Table, after: Table) -> Bool {
+  every id, meaning in before { after.get(id)?.statement == meaning.statement }
+}
+
 pub fn Meanings.new(take table: Table = Map()) -> Meanings { Meanings { table } }
 
 pub fn Meanings.get(self, id: MeaningId) -> read Meaning {
@@ -60,6 +83,8 @@ pub fn Meanings.get(self, id: MeaningId) -> read Meaning {
 
 // Returns these meanings and all that are behind them. A chain may be too long for recursion.
 pub fn Meanings.behind(self, roots: [MeaningId]) -> Set<MeaningId> {
+  claim every id in roots { result.has(id) }
+
   var found = Set.of(roots), done = 0
   while done < found.size {
     if @get(found.key_at(done)).ground is :parts(parts) { found.extend(parts) }
@@ -71,12 +96,19 @@ pub fn Meanings.behind(self, roots: [MeaningId]) -> Set<MeaningId> {
 
 // Forgets all but these meanings, those of the file's blocks, and what's behind them.
 pub fn Meanings.keep_only(edit self, listed: [MeaningId]) {
+  claim every file: File {
+    if (old self).describes(file) { @describes(file) }
+  }
+
   kept = @behind(@current.values() + listed)
   @table.retain((id, _) => kept.has(id))
 }
 
 // Call this after each edit. Returns what's lacking for most of the meanings that it has ended.
 pub fn Meanings.follow(edit self, ledger: Ledger) -> ignorable Lacks {
+  proved require @can_follow(ledger)
+  claim @describes(ledger.entries) and identical(@table, old @table)
+
   @outlines = digests.of_outlines(ledger.entries)
   ended = @current.filter((block, _) => not ledger.has_kept_statement(block))
   if ended.is_empty() { return Lacks() }
@@ -108,7 +140,9 @@ pub fn Meanings.is_current(self, id: MeaningId, block: BlockId) -> Bool {
 
 // Returns what a block of the file means.
 pub fn Meanings.of(edit self, block: BlockId, file: File) -> MeaningId {
-  proved require file.has(block) and @outlines.size == file.size
+  proved require file.has(block) and @describes(file)
+  claim @describes(file) and identical(@outlines, old @outlines)
+  claim names_statement(@table, result, file, block) and keeps_statements(old @table, @table)
 
   if @current.get(block) is some(id) { return id }
 
@@ -129,11 +163,15 @@ pub fn Meanings.of(edit self, block: BlockId, file: File) -> MeaningId {
 // Notes that a check of a block has passed, having used these blocks. A definition may rest on any
 // of them, and a theorem's statement on any that's a definition.
 pub fn Meanings.learn(edit self, block: BlockId, used: [BlockId], file: File) {
-  proved require file.has(block) and @outlines.size == file.size
+  proved require file.has(block) and @describes(file)
   proved require every other in used { file.has(other) }
+  claim @describes(file) and identical(@outlines, old @outlines)
+  claim keeps_statements(old @table, @table)
 
   var parts = List<MeaningId>()
   for other in used {
+    invariant @describes(file) and keeps_statements(old @table, @table)
+
     if file[block].block.is_definition() or file[other].block.is_definition() {
       parts.push(@of(other, file))
     }
@@ -151,7 +189,9 @@ pub fn Meanings.learn(edit self, block: BlockId, used: [BlockId], file: File) {
 
 // Adds what an earlier meaning says to the one that its block has now. Do this for its parts first.
 pub fn Meanings.adopt(edit self, sighting: Sighting, file: File) {
-  proved require sighting.is_in(file) and @outlines.size == file.size
+  proved require sighting.is_in(@table, file) and @describes(file)
+  claim @describes(file) and identical(@outlines, old @outlines)
+  claim keeps_statements(old @table, @table)
 
   if not @current.has(sighting.block) { @current[sighting.block] = sighting.meaning }
   if sighting.parts is some(parts) { @learn(sighting.block, parts, file) }

@@ -1,9 +1,9 @@
 // Remembers the answers that were shown as verified, and brings each back when it fits again.
 
-import ./digests
-import ./fitting { Fitting, Memo }
+import ./digests { Digest }
+import ./fitting { Fit, Fitting, Memo }
 import ./ledger { File, Job, Ledger, Recall, Recalls }
-import ./meanings { MeaningId, Meanings }
+import ./meanings { Lacks, MeaningId, Meanings, keeps_statements, names_statement }
 import ./reports { BlockId, CheckId, Fingerprint }
 import ./saving { Saved }
 import ./shelf { Number, Shelf }
@@ -20,11 +20,64 @@ pub type Memory {
   sweep_size: Int = 0,
 }
 
+pub spec fn Memory.has(self, memo: Memo) -> Bool {
+  @shelf.has(memo) or any _, shown in @displayed { shown == memo }
+}
+
+// Each answer that comes back is one that was remembered, and it fits its block.
+pub spec fn Memory.can_give(self, recalls: Recalls, outlines: [Digest], file: File) -> Bool {
+  every block, recall in recalls {
+    any memo: Memo {
+      @has(memo)
+        and memo.check == recall.check
+        and memo.fits(Fit { block, used: recall.used }, @meanings.table, outlines, file)
+    }
+  }
+}
+
+// No answer is remembered that wasn't before. One that has come back is kept in its block's terms.
+pub spec fn Memory.has_nothing_new(self, before: Memory, recalls: Recalls, file: File) -> Bool {
+  (every _, item in @shelf.items { before.has(item.memo) }) and every block, memo in @displayed {
+    match recalls.get(block) {
+      some(recall) =>
+        memo.check == recall.check and file.get(block) is some(entry) and memo.is_about(entry.block)
+      none => before.displayed.get(block) == memo
+    }
+  }
+}
+
+// The job's answer is remembered if it's shown as verified, and nothing else is added or lost.
+pub spec fn Memory.is_after_answer(self, before: Memory, job: Job, file: File) -> Bool {
+  identical(@shelf, before.shelf)
+    and keeps_statements(before.meanings.table, @meanings.table)
+    and (every id: BlockId {
+      id == job.block or @displayed.get(id) == before.displayed.get(id)
+    })
+    and if file.get(job.block) is some(entry) and entry.verdict == job.verdict(true) {
+      @displayed.get(job.block) is some(memo)
+        and memo.check == job.check
+        and memo.records(job.block, entry.used, @meanings.table, file)
+    } else {
+      identical(self, before)
+    }
+}
+
+// All that's left is the answers that are still on display.
+pub spec fn Memory.is_after_recheck(self, before: Memory, ledger: Ledger) -> Bool {
+  @shelf.items.is_empty() and every id: BlockId {
+    @displayed.get(id) == if ledger.has_verdict(id) { before.displayed.get(id) } else { none }
+  }
+}
+
 pub fn Memory.new() -> Memory { Memory {} }
 
 // Every answer starts on the shelf, which isn't trimmed until an edit has brought back those that
 // fit.
 pub fn Memory.load(take saved: Saved) -> Memory {
+  claim result.displayed.is_empty() and result.meanings.describes(Map())
+  claim result.shelf.items.size == (old saved).memos.size
+  claim every _, item in result.shelf.items { item.memo.check is none }
+
   Saved { memos, meanings, .. } = take saved
   var shelf = Shelf.new()
   for memo in take memos { shelf.add(Memo { ..memo, check: none }, memo.need(Map())) }
@@ -39,7 +92,8 @@ pub fn Memory.save(self, checker: Fingerprint) -> Saved {
 
 // Remembers a job's answer, if the ledger has just taken it as verified.
 pub fn Memory.follow_answer(edit self, job: Job, ledger: Ledger) {
-  proved require @meanings.outlines.size == ledger.entries.size
+  proved require @meanings.describes(ledger.entries)
+  claim @meanings.describes(ledger.entries) and @is_after_answer(old self, job, ledger.entries)
 
   if ledger.entries.get(job.block) is some(entry) and entry.verdict == job.verdict(true) {
     @display(job.block, entry.used, job.check, ledger.entries)
@@ -49,16 +103,19 @@ pub fn Memory.follow_answer(edit self, job: Job, ledger: Ledger) {
 // Shelves the answers that an edit has dropped, and returns those that it has made fit. They count
 // as displayed from now on.
 pub fn Memory.follow_edit(edit self, ledger: Ledger) -> Recalls {
-  claim ledger.can_take(result) and @meanings.outlines.size == ledger.entries.size
-
-  lacks = @meanings.follow(ledger)
-  for block in @displayed.filter_map((id, _) => if ledger.has_verdict(id) { none } else { id }) {
-    if @displayed.swap_remove(block) is some(memo) { @shelf.add(memo, memo.need(lacks)) }
+  proved require @meanings.can_follow(ledger)
+  claim ledger.can_take(result) and @meanings.describes(ledger.entries)
+  claim (old self).can_give(result, @meanings.outlines, ledger.entries)
+  claim @has_nothing_new(old self, result, ledger.entries) and @shelf.items.size <= 50_000
+  claim every id: BlockId {
+    @displayed.has(id) == (result.has(id) or ((old @displayed).has(id) and ledger.has_verdict(id)))
   }
 
+  lacks = @meanings.follow(ledger)
+  @shelve_dropped(lacks, ledger)
   woken = @wake(ledger)
   recalls = if woken.is_empty() { Recalls() } else { @recall(woken, ledger) }
-  for block, recall in recalls { @display(block, recall.used, recall.check, ledger.entries) }
+  @display_all(recalls, ledger)
 
   @shelf.trim(shelf_limit)
   if @meanings.table.size >= @sweep_size { @sweep() }
@@ -67,6 +124,9 @@ pub fn Memory.follow_edit(edit self, ledger: Ledger) -> Recalls {
 
 // Forgets every answer but those that a recheck has left on display.
 pub fn Memory.follow_recheck(edit self, ledger: Ledger) {
+  proved require @meanings.can_follow(ledger)
+  claim @meanings.describes(ledger.entries) and @is_after_recheck(old self, ledger)
+
   @meanings.follow(ledger)
   @displayed.retain((id, _) => ledger.has_verdict(id))
   @shelf = Shelf.new()
@@ -76,6 +136,10 @@ pub fn Memory.follow_recheck(edit self, ledger: Ledger) {
 // This goes through every answer, so the next time is put off until as many meanings have been
 // added.
 fn Memory.sweep(edit self) {
+  claim every file: File {
+    if (old @meanings).describes(file) { @meanings.describes(file) }
+  }
+
   var listed = List<MeaningId>()
   for _, memo in @displayed { listed.extend(memo.listed) }
   for _, item in @shelf.items { listed.extend(item.memo.listed) }
@@ -83,13 +147,72 @@ fn Memory.sweep(edit self) {
   @sweep_size = 2 * @meanings.table.size + @displayed.size + @shelf.items.size
 }
 
+fn Memory.shelve_dropped(edit self, lacks: Lacks, ledger: Ledger) {
+  claim @has_nothing_new(old self, Recalls(), ledger.entries)
+  claim every id: BlockId {
+    @displayed.has(id) == ((old @displayed).has(id) and ledger.has_verdict(id))
+  }
+
+  dropped = @displayed.filter((id, _) => not ledger.has_verdict(id))
+  if dropped.is_empty() { return }
+
+  @displayed.retain((id, _) => not dropped.has(id))
+  for _, memo in dropped {
+    invariant every _, item in @shelf.items { (old self).has(item.memo) }
+
+    @shelf.add(memo, memo.need(lacks))
+  }
+}
+
+fn Memory.display_all(edit self, recalls: Recalls, ledger: Ledger) {
+  proved require @meanings.describes(ledger.entries) and ledger.can_take(recalls)
+  claim @meanings.describes(ledger.entries)
+    and identical(@meanings.outlines, old @meanings.outlines)
+  claim identical(@shelf, old @shelf) and @has_nothing_new(old self, recalls, ledger.entries)
+  claim every id: BlockId {
+    @displayed.has(id) == (recalls.has(id) or (old @displayed).has(id))
+  }
+
+  for block, recall in recalls {
+    invariant @meanings.describes(ledger.entries)
+    invariant every id: BlockId {
+      @displayed.has(id) == ((recalls.has(id) and not _rest.has(id)) or (old @displayed).has(id))
+    }
+
+    invariant every id, memo in @displayed {
+      if recalls.get(id) is some(done) and not _rest.has(id) {
+        memo.check == done.check and memo.is_about(ledger.entries[id].block)
+      } else {
+        (old @displayed).get(id) == memo
+      }
+    }
+
+    @display(block, recall.used, recall.check, ledger.entries)
+  }
+}
+
 fn Memory.display(edit self, id: BlockId, used: [BlockId], check: CheckId?, file: File) {
-  proved require @meanings.outlines.size == file.size and file.has(id)
+  proved require @meanings.describes(file) and file.has(id)
   proved require every other in used { file.has(other) }
+  claim @meanings.describes(file) and identical(@meanings.outlines, old @meanings.outlines)
+  claim keeps_statements(old @meanings.table, @meanings.table)
+  claim every other: BlockId {
+    other == id or @displayed.get(other) == (old @displayed).get(other)
+  }
+
+  claim @displayed.get(id) is some(memo)
+    and memo.check == check
+    and memo.records(id, used, @meanings.table, file)
 
   @meanings.learn(id, used, file)
   var listed = List<MeaningId>()
-  for other in used { listed.push(@meanings.of(other, file)) }
+  for done, other in used {
+    invariant @meanings.describes(file) and keeps_statements(old @meanings.table, @meanings.table)
+    invariant listed.size == done
+      and every at, each in listed { names_statement(@meanings.table, each, file, used[at]) }
+
+    listed.push(@meanings.of(other, file))
+  }
 
   block = file[id].block
   @displayed[id] = Memo {
@@ -103,6 +226,7 @@ fn Memory.display(edit self, id: BlockId, used: [BlockId], check: CheckId?, file
 // Returns the answers that the last edit may have made fit, with the latest to be displayed first.
 fn Memory.wake(edit self, ledger: Ledger) -> List<Number> {
   proved require @meanings.outlines.size == ledger.entries.size
+  claim identical(@shelf.items, old @shelf.items)
 
   var woken = List<Number>()
   for position in 0..ledger.entries.size {
@@ -124,13 +248,19 @@ fn Memory.wake(edit self, ledger: Ledger) -> List<Number> {
 
 // Takes from the shelf the answers that fit, and has the others wait again.
 fn Memory.recall(edit self, woken: [Number], ledger: Ledger) -> Recalls {
-  proved require @meanings.outlines.size == ledger.entries.size
-  claim ledger.can_take(result)
+  proved require @meanings.describes(ledger.entries)
+  claim ledger.can_take(result) and (old self).can_give(result, @meanings.outlines, ledger.entries)
+  claim @meanings.describes(ledger.entries)
+    and identical(@meanings.outlines, old @meanings.outlines)
+  claim @shelf.is_part_of(old @shelf)
 
   listed = woken.flat_map(number => copy @shelf.get(number).listed)
   fitting = Fitting.new(listed, @meanings, ledger.entries)
   var recalls = Recalls()
   for number in woken {
+    invariant ledger.can_take(recalls) and @shelf.is_part_of(old @shelf)
+    invariant (old self).can_give(recalls, @meanings.outlines, ledger.entries)
+
     memo = @shelf.get(number)
     if fitting.fit(memo, @meanings, ledger.entries) is some(fit)
         and ledger.can_bring_back(fit.block)
@@ -144,7 +274,12 @@ fn Memory.recall(edit self, woken: [Number], ledger: Ledger) -> Recalls {
 
   // A lemma that's due for a check gets back what was known of its meaning, or its users' answers
   // would be tied to all that's above it from now on.
-  for each in fitting.sightings(@meanings, ledger.entries) { @meanings.adopt(each, ledger.entries) }
+  for each in fitting.sightings(@meanings, ledger.entries) {
+    invariant @meanings.describes(ledger.entries)
+      and keeps_statements(old @meanings.table, @meanings.table)
+
+    @meanings.adopt(each, ledger.entries)
+  }
 
   recalls
 }

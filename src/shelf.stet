@@ -12,9 +12,18 @@ pub data Shelved { memo: Memo, need: Digest }
 pub type Shelf {
   pub readonly items: Map<Number, Shelved> = Map(),
   waiting: Map<Digest, Set<Number>> = Map(),
-  // No answer has a lower number than this.
   oldest: Number = 0,
   next: Number = 0,
+}
+  claim @oldest <= @next and every number, _ in @items { @oldest <= number < @next }
+
+pub spec fn Shelf.has(self, memo: Memo) -> Bool {
+  any _, item in @items { item.memo == memo }
+}
+
+// Each answer was on the shelf before, under the same number.
+pub spec fn Shelf.is_part_of(self, before: Shelf) -> Bool {
+  every number, item in @items { before.items.get(number)?.memo == item.memo }
 }
 
 pub fn Shelf.new() -> Shelf { Shelf {} }
@@ -54,7 +63,16 @@ pub fn Shelf.remove(edit self, number: Number) {
 
 // Forgets those that left the display longest ago, until no more than `limit` are left.
 pub fn Shelf.trim(edit self, limit: Size) {
+  claim @items.size == min(old @items.size, limit) and @is_part_of(old self)
+  claim every gone, _ in old @items {
+    @items.has(gone) or every kept, _ in @items { gone < kept }
+  }
+
   while @items.size > limit {
+    invariant @is_part_of(old self)
+      and min(old @items.size, limit) <= @items.size <= old @items.size
+    invariant every gone, _ in old @items { @items.has(gone) or gone < @oldest }
+
     @remove(@oldest)
     @oldest += 1
   }
