@@ -15,7 +15,7 @@ fn fit_of(then: [(Block, List<Int>?)], now: [Block]) -> Fit? {
   }
 
   last = then[then.size - 1].0
-  listed = used.map(id => meanings.of(id, ledger.entries))
+  listed = used.map(id => meanings.as_used(id, last.id, ledger.entries))
   memo = Memo { statement: last.copy_statement(), proof: last.proof_text(), listed, check: none }
   ledger.apply(reports.Edit { start: 0, end: then.size, blocks: now })
   meanings.follow(ledger)

@@ -49,6 +49,8 @@ pub type Meanings {
   // A block keeps one meaning until it's restated. So what a check shows about that meaning also
   // serves the answers that listed the block before then.
   current: Map<BlockId, MeaningId> = Map(),
+  // For each statement that blocks with no name share, this has the position of the second.
+  twins: Map<Digest, Size> = Map(),
   next_id: Int = 0,
 }
 
@@ -110,11 +112,24 @@ pub fn Meanings.follow(edit self, ledger: Ledger) -> ignorable Lacks {
   claim @describes(ledger.entries) and identical(@table, old @table)
 
   @outlines = digests.of_outlines(ledger.entries)
+  @twins = find_twins(ledger.entries)
   ended = @current.filter((block, _) => not ledger.has_kept_statement(block))
   if ended.is_empty() { return Lacks() }
 
   @current.retain((block, _) => not ended.has(block))
   @find_lacks(ended.into_list(), ledger.entries)
+}
+
+fn find_twins(file: File) -> Map<Digest, Size> {
+  var seen = Set<Digest>(), twins = Map<Digest, Size>()
+  for position in 0..file.size {
+    block = file.value_at(position).block
+    if not block.names.is_empty() { continue }
+    statement = digests.of_statement_in(block)
+    if not seen.add(statement) and not twins.has(statement) { twins[statement] = position }
+  }
+
+  twins
 }
 
 // This spares a keystroke from trying the answers that it drops, and all that's behind them.
@@ -138,26 +153,45 @@ pub fn Meanings.is_current(self, id: MeaningId, block: BlockId) -> Bool {
   @current.get(block) == id
 }
 
+// Adds a meaning for a block, which rests on all that's above it.
+fn Meanings.add(edit self, block: BlockId, file: File) -> MeaningId {
+  proved require file.has(block) and @describes(file)
+  claim @describes(file) and identical(@outlines, old @outlines)
+  claim names_statement(@table, result, file, block) and keeps_statements(old @table, @table)
+
+  // The numbers of meanings that were loaded are skipped.
+  while @table.has(MeaningId(@next_id)) { @next_id += 1 }
+  id = MeaningId(@next_id)
+  outline = @outlines[file.position(block) else never]
+  @table[id] = Meaning { statement: file[block].block.copy_statement(), ground: :outline(outline) }
+  id
+}
+
 // Returns what a block of the file means.
-pub fn Meanings.of(edit self, block: BlockId, file: File) -> MeaningId {
+fn Meanings.of(edit self, block: BlockId, file: File) -> MeaningId {
   proved require file.has(block) and @describes(file)
   claim @describes(file) and identical(@outlines, old @outlines)
   claim names_statement(@table, result, file, block) and keeps_statements(old @table, @table)
 
   if @current.get(block) is some(id) { return id }
-
-  position = file.position(block) else never
-
-  // The numbers of meanings that were loaded are skipped.
-  while @table.has(MeaningId(@next_id)) { @next_id += 1 }
-  id = MeaningId(@next_id)
-  @table[id] = Meaning {
-    statement: file[block].block.copy_statement(),
-    ground: :outline(@outlines[position]),
-  }
-
+  id = @add(block, file)
   @current[block] = id
   id
+}
+
+// Returns what a block means to a user. If two above that have no name and the same statement, only
+// their outlines say which one it used.
+pub fn Meanings.as_used(edit self, block: BlockId, user: BlockId, file: File) -> MeaningId {
+  proved require file.has(block) and @describes(file)
+  claim @describes(file) and identical(@outlines, old @outlines)
+  claim names_statement(@table, result, file, block) and keeps_statements(old @table, @table)
+
+  used = file[block].block
+  has_twin = used.names.is_empty()
+    and @twins.get(digests.of_statement_in(used)) is some(second)
+    and file.position(user) is some(position)
+    and second < position
+  if has_twin { @add(block, file) } else { @of(block, file) }
 }
 
 // Notes that a check of a block has passed, having used these blocks. A definition may rest on any
@@ -173,7 +207,7 @@ pub fn Meanings.learn(edit self, block: BlockId, used: [BlockId], file: File) {
     invariant @describes(file) and keeps_statements(old @table, @table)
 
     if file[block].block.is_definition() or file[other].block.is_definition() {
-      parts.push(@of(other, file))
+      parts.push(@as_used(other, block, file))
     }
   }
 

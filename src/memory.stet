@@ -211,7 +211,7 @@ fn Memory.display(edit self, id: BlockId, used: [BlockId], check: CheckId?, file
     invariant listed.size == done
       and every at, each in listed { names_statement(@meanings.table, each, file, used[at]) }
 
-    listed.push(@meanings.of(other, file))
+    listed.push(@meanings.as_used(other, id, file))
   }
 
   block = file[id].block

@@ -149,6 +149,18 @@ test "an answer comes back only below its lemma, and while the name means that l
   expect editor.statuses()[3] == :checking
 }
 
+test "an answer that used one of two nameless twins doesn't come back for the other" {
+  var editor = Editor { scheduler: Scheduler.new(4) }
+  _ = editor.splice(0, 0, [Block { ..d(id: 4), names: [] }, Block { ..d(), names: [] }, l(), u()])
+  for _ in 0..2 { editor.answer(0, :verified([])) }
+  (at, id) = each((0, 4), (1, 0))
+  editor.answer(0, :verified([BlockId(id)]))
+  expect editor.settle() == "U"
+
+  _ = editor.put(Size(at), Block { ..d(1, id), names: [] })
+  expect editor.statuses()[2..] == [:checking, :checking]
+}
+
 test "removing a clash brings back the answers that it had dropped" {
   var editor = Editor.new()
   _ = editor.splice(0, 0, [d(1, id: 4)])
