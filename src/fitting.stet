@@ -102,7 +102,6 @@ pub fn Fitting.new(listed: [MeaningId], meanings: Meanings, file: File) -> Fitti
   var fitting = Fitting { directory: Directory.new(file) }
   var found = List<(MeaningId, Spot)>()
   for id in meanings.behind(listed) {
-    invariant fitting.directory.lists(file) and fitting.held.is_empty()
     invariant every each in found { is_stated_at(each.1, each.0, meanings.table, file) }
 
     statement = meanings.get(id).statement

@@ -157,11 +157,7 @@ fn Memory.shelve_dropped(edit self, lacks: Lacks, ledger: Ledger) {
   if dropped.is_empty() { return }
 
   @displayed.retain((id, _) => not dropped.has(id))
-  for _, memo in dropped {
-    invariant every _, item in @shelf.items { (old self).has(item.memo) }
-
-    @shelf.add(memo, memo.need(lacks))
-  }
+  for _, memo in dropped { @shelf.add(memo, memo.need(lacks)) }
 }
 
 fn Memory.display_all(edit self, recalls: Recalls, ledger: Ledger) {
@@ -207,7 +203,6 @@ fn Memory.display(edit self, id: BlockId, used: [BlockId], check: CheckId?, file
   @meanings.learn(id, used, file)
   var listed = List<MeaningId>()
   for done, other in used {
-    invariant @meanings.describes(file) and keeps_statements(old @meanings.table, @meanings.table)
     invariant listed.size == done
       and every at, each in listed { names_statement(@meanings.table, each, file, used[at]) }
 

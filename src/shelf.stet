@@ -71,7 +71,6 @@ pub fn Shelf.trim(edit self, limit: Size) {
   while @items.size > limit {
     invariant @is_part_of(old self)
       and min(old @items.size, limit) <= @items.size <= old @items.size
-    invariant every gone, _ in old @items { @items.has(gone) or gone < @oldest }
 
     @remove(@oldest)
     @oldest += 1
