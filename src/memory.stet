@@ -9,7 +9,7 @@ import ./saving { Saved }
 import ./shelf { Number, Shelf }
 
 // How many answers are kept, besides those on display.
-pub const shelf_limit = 50_000
+const shelf_limit = 50_000
 
 pub type Memory {
   pub readonly meanings: Meanings = Meanings.new(),

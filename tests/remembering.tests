@@ -157,6 +157,10 @@ test "an answer that used one of two nameless twins doesn't come back for the ot
   editor.answer(0, :verified([BlockId(id)]))
   expect editor.settle() == "U"
 
+  // A recheck drops each meaning that no answer needs, and saving reads all the rest.
+  _ = editor.scheduler.report_recheck(4)
+  expect editor.reopened(editor.file).statuses() == [:loaded, :checking, :checking, :waiting]
+
   _ = editor.put(Size(at), Block { ..d(1, id), names: [] })
   expect editor.statuses()[2..] == [:checking, :checking]
 }
@@ -187,6 +191,47 @@ test "a brought-back user of an unchecked lemma rests only on the definitions be
   expect editor.statuses()[2..] == [:checking, :verified(CheckId(2))]
   _ = editor.put(1, d(1, id: 10))
   expect editor.statuses()[3] == :waiting
+}
+
+test "a user comes back resting on no more, though another was checked against the unchecked lemma" {
+  var editor = Editor.new()
+  editor.uses["X"] = ["L"]
+  _ = editor.splice(0, 4, [d(id: 10), l(proof: 1, id: 11), block(12, "X", :theorem(0, 1))])
+  editor.answer(0, :failed([]))
+  expect editor.settle() == "X"
+  _ = editor.splice(3, 3, [u()])
+  _ = editor.splice(0, 0, [block(13, "Y", :theorem(0, 0))])
+  expect editor.statuses()[4] == :verified(CheckId(2))
+}
+
+// Returns an editor in which L has never passed, and U is verified by check 2.
+fn with_unfinished_lemma() -> Editor {
+  var editor = Editor { scheduler: Scheduler.new(4) }
+  _ = editor.splice(0, 0, [d(), l(), u()])
+  editor.answer(1, :failed([]))
+  expect editor.settle() == "D U"
+  editor
+}
+
+test "what a lemma's first pass shows also serves the answers from before a reopening" {
+  var first = with_unfinished_lemma()
+  _ = first.put(2, u(proof: 1))
+  expect first.settle() == "U"
+
+  var editor = first.reopened(first.file)
+  expect editor.settle() == "L"
+  _ = editor.splice(0, 0, [x()])
+  _ = editor.put(3, u())
+  expect editor.statuses()[3] == :loaded
+}
+
+test "of two answers that fit, the one that was on display last comes back" {
+  var editor = with_unfinished_lemma()
+  _ = editor.splice(0, 0, [x()])
+  expect editor.settle() == "X L U"
+  _ = editor.splice(0, 4, [])
+  _ = editor.splice(0, 0, [d(), l(), u()])
+  expect editor.statuses() == verified_by([0, 4, 5])
 }
 
 test "a definition that only one of a lemma's proofs used doesn't matter to its users" {
