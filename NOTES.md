@@ -64,6 +64,8 @@ Wherever a block would be rechecked, a remembered answer that fits it is shown i
   used it fits only under those same statements.
 - The edit that makes an answer fit shows it, and cancels any check of that block, whose answer then
   changes no verdict. The block has the prerequisites that the answer listed.
+- An answer that used one of two nameless blocks with the same statement doesn't come back for the
+  other. If the two had a name, it does once that name can only mean the one that's left.
 - Of several answers that fit a block, the one that was on display last comes back.
 - A saved value has all that's remembered, including what's on display. Loading keeps it all until
   the first edit has brought back what fits. A loaded answer names no check.

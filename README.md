@@ -1,16 +1,18 @@
 # recheck
 
 Decides which definitions and proofs an editor should recheck after each edit. It starts near the
-cursor, and discards answers about outdated text. It's a Stet library that a Rust editor server
-calls. The server keeps the text, the checker and the worker threads.
+cursor, discards answers about outdated text, and brings earlier ones back after an undo, a paste or
+a reopening. It's a Stet library that a Rust editor server calls. The server keeps the text, the
+checker and the worker threads.
 
 ## Try it
 
     stet release recheck.stet --lib rust -o dist/rust
     cargo run --manifest-path hosts/rust/Cargo.toml
 
-That builds the crate, and plays a short session in a toy editor with real threads. Start your own
-server from hosts/rust/src/server.rs. `test/hosts.sh` runs the Rust tests.
+That builds the crate, and plays a short session in a toy editor with real threads, including an
+undo and a reopening. Start your own server from hosts/rust/src/server.rs. `test/hosts.sh` runs the
+Rust tests.
 
 ## Call it
 
@@ -38,6 +40,14 @@ fn main() -> Result<(), Box<dyn std::error::Error>> {
     let typed = scheduler.report_edit(&Edit { start: 0, end: 1, blocks }, &view)?;
     assert!(typed.check.len() == 1 && typed.check[0].block == BlockId(1));
     assert!(matches!(scheduler.status(BlockId(2))?, Some(Status::Verified(_))));
+
+    // Another run starts from the saved answers, so the file as it first was needs no check.
+    let checker_version = 7;
+    let saved = scheduler.save(checker_version)?;
+    let mut scheduler = Scheduler::load(&saved, 2, checker_version)?;
+    let blocks = vec![theorem(3, "lemma", 10, 11), theorem(4, "user", 20, 21)];
+    let reopened = scheduler.report_edit(&Edit { start: 0, end: 0, blocks }, &view)?;
+    assert!(reopened.check.is_empty() && reopened.display[1].status == Status::Loaded);
     Ok(())
 }
 ```
@@ -47,6 +57,7 @@ fn main() -> Result<(), Box<dyn std::error::Error>> {
 | `report_edit(edit, view)` | A range of blocks was replaced. The view is of the file after the edit. |
 | `report_view(view)` | The user scrolled, or moved the cursor. |
 | `report_answer(check, answer)` | A check ended: `Verified(used)`, `Failed(used)` or `Stopped`. |
+| `report_recheck(position)` | A notation or a hint has changed, so each block from there down needs a new check. |
 
 Each returns `Instructions`, which list the statuses to `display`, the checks to `cancel` and the
 blocks to `check`. The server has to:
@@ -62,13 +73,35 @@ blocks to `check`. The server has to:
   only through a listed block may be left out. Repeats are ignored.
 - Report the file's imports, if it has any, as a definition at the top that every answer lists, with
   a fingerprint of all that they bring in. An answer can't list a block of another file.
-- Give different texts different fingerprints, and keep a block's id while it's edited or moved. The
-  toy server gives out an edit's ids by position, so it rechecks the lines that shift within one.
+- Give different texts different fingerprints, and keep a block's id while it's edited or moved.
+  Fingerprints must stay the same between runs, or saved answers will be matched to the wrong text.
+  So hash the text with a fixed function, and not with a counter or Rust's `DefaultHasher`.
+- Report a recheck after a new notation or hint. Reporting blocks as new doesn't force a check.
+- Show `Loaded` as verified. It has no check to name, so it has no messages from this run.
 
 Each report goes through all of the file's blocks and their uses, and hundreds of workers slow it
-further. With 8 workers, and 10,000 blocks that each use 10 others, an edit takes about 5 ms and an
-answer about 1 ms. Taking in an answer for every block then adds up to about 10 s, and for 100,000
-blocks to several minutes.
+further. With 8 workers, and 10,000 blocks that each use 10 others, a keystroke takes 2 to 6 ms and
+an answer about 1 ms, even with the memory full. Taking in an answer for every block then adds up to
+about 10 s, and for 100,000 blocks to several minutes. Saving, loading, and an edit that drops or
+brings back all 10,000 each take up to about 50 ms.
+
+## Remembered answers
+
+Each answer that was shown as verified is remembered: those on display, and the last 50,000 to leave
+it. An edit that makes one fit again shows it at once, whatever the ids and positions. NOTES.md says
+when one fits.
+
+`save(checker)` returns them all as bytes to store, where `checker` is a fingerprint of the
+checker's version. `Scheduler::load(bytes, workers, checker)` starts from those, and the file is
+then opened as usual. Open it in one edit, since the answers beyond 50,000 that don't fit are
+forgotten after the first. If loading fails, with `OtherChecker`, `CutShort` or `Damaged`, start
+from `Scheduler::new`. The checksum finds accidents, and not forgery.
+
+There are two limits:
+- Where two blocks share a name or a whole statement, when an answer was given or now, they and
+  whatever rests on them may be checked instead.
+- A statement that has never passed, such as an unfinished lemma, rests on all that's above it. Its
+  users' answers come back only if the same statements are above it, in the same order.
 
 ## What's proved
 
@@ -77,13 +110,27 @@ These hold for any series of reports, taking fingerprints for text and the check
 
 **Verdicts**
 - A block is shown as verified only by a check that saw its current text, and the current statement
-  of each block that the answer listed.
+  of each block that the answer listed. For an answer that was brought back, read "the edit that
+  brought it back" for "check", here and in the next two points.
 - The same goes for the definitions behind those statements, to any depth. A theorem's statement is
   taken to rest on the definitions that all of its passing checks have listed, and a definition on
   every block that they have. One that has never passed is taken to rest on all that's above it.
 - A block doesn't stay verified once its name is declared again above it, or once the name of one of
   those statements or definitions is declared again above the block that uses it.
 - A failure is shown only for the block's current text, and the current statements above it.
+
+**Remembered answers**
+- An answer is remembered just when it's shown as verified, with its block's text and the statements
+  that it listed. Nothing else adds one, apart from loading. After an edit, at most 50,000 are kept
+  besides those on display.
+- An answer comes back only to a block with the same names, kind, statement and proof, and only if
+  each statement that it listed is above that block. So is each definition that was recorded behind
+  those, to any depth. None of them shares a name with another block above its user, and nor does
+  the block with one above it. That the right definitions were recorded is only tested.
+- The edit starts no check of that block, and cancels any that's under way. The block has the
+  prerequisites that the answer listed, and a status that names its check, or none if it was loaded.
+- A recheck leaves the blocks from its position down with no verdict and no prerequisites, and
+  outdates their checks. It forgets every answer but those on display above it.
 
 **Edits**
 - An edit that changes only the bodies of proofs leaves every other block's verdict on display. It
@@ -97,21 +144,22 @@ These hold for any series of reports, taking fingerprints for text and the check
   known prerequisites, then the rest, each from the cursor outward.
 - A block's known prerequisites are what its last verified answer listed, and what later answers
   have added, failed ones too. An answer adds nothing if its check was outdated, or if it lists a
-  block that's no longer above. Prerequisites outlast any edit that leaves them above the block.
-  Each is kept once, however often it was listed.
+  block that's no longer above. Prerequisites outlast any edit that leaves them above the block,
+  unless it brings back an answer. Each is kept once, however often it was listed.
 
 **Workers**
 - Running checks, counting canceled ones that haven't ended, never outnumber the workers. No worker
   is idle while a block is waiting for a check, and once none is running, every block has a verdict.
 - `cancel` names only running checks, and each only once. It has every check whose block an edit has
   changed or removed, or whose known prerequisites it has restated or taken from above it.
-- A check is outdated once its block has a verdict, or an edit has called for a new check, which the
-  proofs let any change to a statement above it do. Any other is canceled only when every worker is
-  busy, and blocks of a more urgent kind need its worker. Just as many give way as those need, and a
-  visible block's check never does.
+- A check is outdated once its block has a verdict, or a recheck or an edit has called for a new
+  check, which the proofs let any change to a statement above it do. Any other is canceled only when
+  every worker is busy, and blocks of a more urgent kind need its worker. Just as many give way as
+  those need, and a visible block's check never does.
 
 **Reports**
 - An edit or a view is refused just when it's outside the file, or would give two blocks one id.
+  A recheck is refused just when its position is past the end.
 - An answer is refused if its check isn't running. Otherwise it's accepted, if the blocks that it
   lists came earlier in the file that the check was given.
 - A refused report changes nothing.
@@ -125,10 +173,17 @@ Random sessions against a toy checker, and examples, test that:
   long as all that the block does use is verified too. Unless names clash, it doesn't discard the
   answer of a check above it. The proofs would allow needless rechecks of both, and NOTES.md lists
   the cases where the library does recheck to be safe.
+- An answer that's brought back or loaded is for the definitions that are now behind its statements.
+  For a statement that has never passed, a 64-bit hash stands for all that's above it.
+- Answers do come back. If no names are shared, a block that was verified is verified again when the
+  statements above it are the same, or when all that it used is, having been verified too. The
+  proofs would allow a library that never brought one back.
 - The checks come to an end once the edits stop. The proofs cover each step, but not their number.
 
 Only examples test that the newest check gives way first, that the upper of two blocks as near to
 the cursor goes first, the order in each list of instructions, and which problem a refusal names.
+The same goes for keeping the full 50,000 and forgetting the oldest first, and for refusing a value
+that's cut short, damaged or from another checker. The random sessions also save and load.
 
-The Rust caller is only tested too. Two lookups of stored ids and two counters are checked at run
-time. If one failed, the call would return an error and the scheduler would be closed.
+The Rust caller is only tested too. A few lookups of stored ids and a few counters are checked at
+run time. If one failed, the call would return an error and the scheduler would be closed.
