@@ -1,10 +1,11 @@
 # Notes
 
 ## Open questions
-- **Does a definition count as behind a statement if only some of its proofs have used it?** For a
-  remembered answer it doesn't, since other theorems' proofs don't matter. So if a lemma has passed
-  both with and without a definition, changing that definition rechecks the lemma, and its users
-  stay verified. The other way is to go by the lemma's latest proof, and recheck them.
+- **Should lowering the number of workers stop the checks that are over it?** It doesn't. Even a
+  canceled check holds its worker, so rule 4 lets no busy worker go at once, and rule 7 doesn't let
+  a check be canceled for that alone. So after going from eight to two, up to eight cores stay busy
+  until their checks end. Canceling the extra checks would save the battery sooner, but lose their
+  work, and rule 7 would have to allow it.
 
 ## Rules that must always hold
 1. A block is shown as verified only for its current text and the current statements it used. That
@@ -12,6 +13,7 @@
 2. Editing only the body of a proof never rechecks its users.
 3. Visible blocks and their prerequisites go first, starting near the cursor.
 4. Running checks never outnumber the workers. A canceled check counts until it has stopped.
+   When the number is lowered, a busy worker stays until its check has ended.
 5. Once I stop typing, every block gets an answer about the file as it now is.
 6. A valid report is accepted, and one that's refused changes nothing.
 7. Only a running check is canceled, and only once: when it's outdated, or when a more urgent block
@@ -21,6 +23,8 @@
 9. Within README.md's limits, undoing an edit, or saving and reopening the same file, shows every
    block that was verified as verified again, with no check of it.
 10. No answer from before a recheck comes back, unless it stayed on display then.
+11. Changing the number of workers never costs me a verdict or a remembered answer.
+12. However often I change it, every block gets its answer once I stop typing.
 
 ## Other rules that a user would notice
 
@@ -60,6 +64,8 @@ Wherever a block would be rechecked, a remembered answer that fits it is shown i
 - An answer fits a block that has the names, kind, statement and proof that its check saw, if each
   statement that it listed is above the block, with the same definitions behind it to any depth, and
   no name involved means another block or newly clashes. Ids and positions don't matter.
+- A definition that only some of a lemma's passing proofs have used isn't behind its statement. So
+  changing it may recheck the lemma, but the lemma's users stay verified.
 - A statement that had never passed rests on all that was above it, in that order. An answer that
   used it fits only under those same statements.
 - The edit that makes an answer fit shows it, and cancels any check of that block, whose answer then
@@ -82,3 +88,12 @@ Wherever a block would be rechecked, a remembered answer that fits it is shown i
   never gives way, so the block being typed in may wait for other visible blocks.
 - Typing in a proof may interrupt a hidden user's unfinished check, if no other worker is free.
 - A canceled check's answer still counts if it's about the current text.
+
+### The number of workers
+- It may be changed at any time, to any whole number from one up. The number that's already in use
+  gives empty instructions. The view and the prerequisites stay, and the number is never saved.
+- Waiting blocks start on added workers at once, in the usual order.
+- While more checks are running than the number, each that ends takes its worker with it. No check
+  starts until fewer are running than the number.
+- In that time, a more urgent block needs the extra checks gone as well as a worker of its own, so
+  that many give way, in the usual order. They do so even if it also has to wait for visible blocks.
