@@ -1,5 +1,6 @@
 // Undoes, pastes, rechecks and reopens, through the calls that a server makes.
 
+import codec
 import /recheck { Scheduler }
 import /src/instructions { Check, Instructions, Status }
 import /src/reports { Answer, Block, BlockId, CheckId, Content, Edit, View }
@@ -310,6 +311,20 @@ test "answers that are off the display are saved too, and can be saved again" {
   var second = editor.reopened([d(2), l(), u(), x()])
   expect second.settle() == "D L U"
   expect second.reopened([d(each(0, 1, 2)), l(), u(), x()]).running == []
+}
+
+test "a value from before the number of workers could be changed still loads" {
+  // `save` returned this for `Editor.new()`.
+  hex = concat([
+    "7e0000000000000092ceacb1cb176c2a830d584f62f3b707a40455859b9636af23c1e083c404",
+    "6a97d8f3016141440000400083c4046a97d8f30061414c000141000083c4046a97d8f3006141",
+    "55000241010083c4046a97d8f300614158000340640082df5b9b96c118fc4083c4046a97d8f3",
+    "01614144000182df5b9b96c118fc410083c4046a97d8f30061414c009dd715c5442f86d2",
+  ])
+  saved = codec.from_hex(hex) else panic("it's hex")
+  var editor = Editor { scheduler: Scheduler.load(saved, 2, checker) }
+  expect editor.splice(0, 0, [d(), l(), u(), x()]).check == []
+  expect editor.statuses() == [:loaded, :loaded, :loaded, :loaded]
 }
 
 test "loading is refused for another checker, and for a value that's cut short or damaged" {
