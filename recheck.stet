@@ -176,6 +176,13 @@ export fn Scheduler.report_recheck(edit self, position: Size) -> Instructions fa
   instruct(@ledger, @view, edit @workers, edit @shown)
 }
 
+// Reports how many workers to use from now on. If more checks than that are running, they carry on,
+// and none starts until fewer are.
+export fn Scheduler.report_workers(edit self, worker_count: WorkerCount) -> Instructions {
+  @workers.resize(worker_count)
+  instruct(@ledger, @view, edit @workers, edit @shown)
+}
+
 // Reports that a check has ended, and that its worker is free. An answer about outdated text is
 // discarded. If the report is refused, the check still counts as running.
 export fn Scheduler.report_answer(edit self, check: CheckId, answer: Answer) -> Instructions

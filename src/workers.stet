@@ -10,6 +10,9 @@ pub type WorkerCount = Int where it >= 1
 pub data Run { job: Job, is_canceled: Bool = false }
 
 pub type Workers {
+  // The number of workers that the server last asked for.
+  pub readonly target: WorkerCount,
+  // The number that there are. It's higher while busy ones are waiting to retire.
   pub readonly count: WorkerCount,
   // The oldest comes first.
   pub readonly runs: List<Run> = [],
@@ -19,6 +22,8 @@ pub type Workers {
 }
   // Running checks never outnumber the workers.
   claim @runs.size <= @count
+  // No idle worker is kept beyond the target.
+  claim @count == max(@target, @runs.size)
   // No id is given out twice, so an answer frees just the worker that it came from.
   claim @started.size == @next_check and every number, job in @started { Int(job.check) == number }
   claim every run in @runs { @has_started(run.job) }
@@ -55,7 +60,13 @@ pub spec fn are_canceled(checks: [CheckId], before: [Run], after: [Run]) -> Bool
 
 pub spec fn Workers.canceled_count(self) -> Int { @runs.count(run => run.is_canceled) }
 
-pub fn Workers.new(count: WorkerCount) -> Workers { Workers { count } }
+pub fn Workers.new(count: WorkerCount) -> Workers { Workers { target: count, count } }
+
+// Adds workers, or retires idle ones. A busy one can't retire until its check has ended.
+pub fn Workers.resize(edit self, target: WorkerCount) {
+  @target = target
+  @count = max(target, @runs.size)
+}
 
 pub fn Workers.has_room(self) -> Bool { @runs.size < @count }
 
@@ -82,6 +93,7 @@ pub fn Workers.release(edit self, index: Size) {
   require index < @runs.size
 
   _ = @runs.remove(index)
+  if @count > @target { @count -= 1 }
 }
 
 // Cancels the runs whose answers would be discarded, and returns their checks.

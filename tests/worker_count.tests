@@ -1,0 +1,146 @@
+// Changes the number of workers, through the calls that a server makes.
+
+import /recheck { Scheduler }
+import /src/instructions { Instructions, Status }
+import /src/reports { Block, BlockId, CheckId, Edit, View }
+import /src/samples { definition, failed, insertion, replacement, theorem, verified }
+
+const all_six = View { start: 0, end: 6, cursor: 0 }
+const nothing = Instructions { display: [], cancel: [], check: [] }
+const checker: u64 = 7
+
+fn six_theorems(proof: u64 = 0) -> List<Block> {
+  List.filled_by(6, id => theorem(id, proof: proof))
+}
+
+fn looking_at(position: Size) -> View {
+  View { start: position, end: position + 1, cursor: position }
+}
+
+fn Instructions.started(self) -> List<Int> { @check.map(check => Int(check.block)) }
+
+fn Instructions.shown(self) -> List<(Int, Status)> {
+  @display.map(display => (Int(display.block), display.status))
+}
+
+fn Scheduler.pass(edit self, check: Int) -> Instructions {
+  @report_answer(CheckId(check), verified())
+}
+
+fn Scheduler.statuses(self) -> List<Status> {
+  List.filled_by(6, id => @status(BlockId(id)) else panic("the file has six blocks"))
+}
+
+// The theorems are checked from the top, so at first each check has its block's number.
+fn opened(worker_count: Int, view: View = all_six) -> Scheduler {
+  var scheduler = Scheduler.new(worker_count)
+  told = scheduler.report_edit(insertion(0, six_theorems()), view)
+  expect told.started() == List.filled_by(worker_count, id => id)
+  scheduler
+}
+
+fn all_passed(worker_count: Int) -> Scheduler {
+  var scheduler = opened(worker_count)
+  for check in 0..6 { _ = scheduler.pass(check) }
+  scheduler
+}
+
+fn first_verdicts() -> List<Status> { List.filled_by(6, check => Status.verified(CheckId(check))) }
+
+test "waiting blocks start on added workers, and the same number again does nothing" {
+  var scheduler = opened(2)
+  raised = scheduler.report_workers(4)
+  expect raised.started() == [2, 3] and raised.cancel == []
+  expect raised.shown() == [(2, :checking), (3, :checking)]
+  expect scheduler.report_workers(4) == nothing
+}
+
+test "an added worker that has nothing to do is kept for later" {
+  var scheduler = opened(1)
+  expect scheduler.report_workers(10).started() == [1, 2, 3, 4, 5]
+  seventh = scheduler.report_edit(insertion(6, [theorem(6)]), View { ..all_six, end: 7 })
+  expect seventh.started() == [6]
+}
+
+test "idle workers go at once, and the verdicts stay" {
+  var scheduler = all_passed(4)
+  expect scheduler.report_workers(1) == nothing and scheduler.statuses() == first_verdicts()
+
+  var told = scheduler.report_edit(Edit { start: 0, end: 6, blocks: six_theorems(1) }, all_six)
+  for block in 0..6 {
+    expect told.started() == [block]
+    told = scheduler.report_answer(told.check[0].id, verified())
+  }
+
+  expect told.started() == []
+}
+
+test "added workers take a prerequisite first, and then the block that's nearest the cursor" {
+  var scheduler = Scheduler.new(1)
+  file = [definition(0), theorem(1), theorem(2), theorem(3)]
+  expect scheduler.report_edit(insertion(0, file), looking_at(3)).started() == [3]
+  _ = scheduler.report_answer(CheckId(0), verified([0]))
+  for check in 1..4 { _ = scheduler.pass(check) }
+
+  blocks = [definition(0, 1), theorem(1, proof: 1), theorem(2, proof: 1)]
+  expect scheduler.report_edit(Edit { start: 0, end: 3, blocks }, looking_at(3)).started() == [3]
+  expect scheduler.report_workers(3).started() == [0, 2]
+  expect scheduler.status(BlockId(1)) == :waiting
+}
+
+test "a failure stays on display, and an answer stays remembered" {
+  var scheduler = all_passed(2)
+  check = scheduler.report_edit(replacement(0, theorem(0, proof: 1)), all_six).check[0].id
+  _ = scheduler.report_answer(check, failed())
+  expect scheduler.report_workers(1) == nothing and scheduler.report_workers(5) == nothing
+  expect scheduler.status(BlockId(0)) == :failed(check)
+
+  expect scheduler.report_edit(replacement(0, theorem(0)), all_six).check == []
+  expect scheduler.statuses() == first_verdicts()
+}
+
+test "the number can be changed between loading and opening" {
+  var scheduler = Scheduler.load(all_passed(2).save(checker), 1, checker)
+  expect scheduler.report_workers(3) == nothing
+  expect scheduler.report_edit(insertion(0, six_theorems()), all_six).check == []
+  expect scheduler.statuses() == List.filled(6, Status.loaded)
+  expect scheduler.report_recheck(0).started() == [0, 1, 2]
+}
+
+test "a saved value says nothing about workers" {
+  var scheduler = all_passed(2)
+  saved = scheduler.save(checker)
+  _ = scheduler.report_workers(each(1, 8))
+  expect scheduler.save(checker) == saved
+}
+
+test "busy workers finish their checks before they go, and those answers count" {
+  var scheduler = opened(4, each(all_six, looking_at(0)))
+  expect scheduler.report_workers(2) == nothing and scheduler.report_workers(2) == nothing
+  expect scheduler.pass(3).started() == [] and scheduler.pass(0).started() == []
+  expect scheduler.pass(2).started() == [4] and scheduler.pass(1).started() == [5]
+  expect scheduler.statuses()[..4] == first_verdicts()[..4]
+}
+
+test "a worker that hasn't gone yet counts toward a higher number" {
+  var scheduler = opened(4)
+  _ = scheduler.report_workers(1)
+  expect scheduler.report_workers(3) == nothing and scheduler.report_workers(4) == nothing
+  expect scheduler.report_workers(5).started() == [4]
+}
+
+test "a canceled check holds its worker when the number is raised, and takes it when it's lowered" {
+  var scheduler = opened(2)
+  typed = scheduler.report_edit(replacement(0, theorem(0, proof: 1)), all_six)
+  expect typed.cancel == [CheckId(0)] and scheduler.report_workers(3).started() == [0]
+
+  expect scheduler.report_workers(2) == nothing
+  expect scheduler.report_answer(CheckId(0), :stopped) == nothing
+  expect scheduler.pass(1).started() == [2]
+}
+
+test "the largest number of workers can be used, and given up" {
+  var scheduler = opened(1)
+  expect scheduler.report_workers(Int.max_value()).started() == [1, 2, 3, 4, 5]
+  expect scheduler.report_workers(1) == nothing
+}
