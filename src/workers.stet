@@ -70,6 +70,11 @@ pub fn Workers.resize(edit self, target: WorkerCount) {
 
 pub fn Workers.has_room(self) -> Bool { @runs.size < @count }
 
+// Counts the workers that will be free once the canceled checks have stopped, and won't retire.
+fn Workers.on_their_way(self) -> Int {
+  max(@runs.count(run => run.is_canceled) - (@count - @target), 0)
+}
+
 pub fn Workers.is_checking(self, block: BlockId) -> Bool {
   @runs.any(run => run.job.block == block and not run.is_canceled)
 }
@@ -163,7 +168,7 @@ fn Workers.cancel_newest(
 
   var canceled = List<CheckId>()
   for index in reverse 0..@runs.size {
-    if @runs.count(run => run.is_canceled) >= needed { break }
+    if @on_their_way() >= needed { break }
     edit run = @runs[index]
     if run.is_canceled or agenda.tier_of(run.job.block, ledger) != tier { continue }
     run.is_canceled = true

@@ -144,3 +144,51 @@ test "the largest number of workers can be used, and given up" {
   expect scheduler.report_workers(Int.max_value()).started() == [1, 2, 3, 4, 5]
   expect scheduler.report_workers(1) == nothing
 }
+
+test "a visible block doesn't wait for hidden checks on workers that are about to go" {
+  var scheduler = opened(4, looking_at(0))
+  _ = scheduler.report_workers(2)
+
+  // Two of these take their workers with them, and the third frees one.
+  expect scheduler.report_view(looking_at(5)).cancel == [CheckId(3), CheckId(2), CheckId(1)]
+  expect scheduler.report_answer(CheckId(1), :stopped) == nothing
+  expect scheduler.report_answer(CheckId(3), :stopped) == nothing
+  freed = scheduler.report_answer(CheckId(2), :stopped)
+  expect freed.started() == [5] and freed.cancel == []
+}
+
+test "if the worker that a visible block was waiting for has to go, another check gives way" {
+  var scheduler = opened(4, looking_at(0))
+  expect scheduler.report_view(looking_at(5)).cancel == [CheckId(3)]
+  lowered = scheduler.report_workers(3)
+  expect lowered.cancel == [CheckId(2)] and lowered.shown() == [(2, :waiting)]
+  expect scheduler.report_workers(3) == nothing
+
+  // It was too far along to stop, so its answer counts.
+  expect scheduler.pass(3).shown() == [(3, :verified(CheckId(3)))]
+  expect scheduler.report_answer(CheckId(2), :stopped).started() == [5]
+}
+
+test "a visible block's check never gives way, however few workers are left" {
+  var scheduler = opened(4, View { start: 0, end: 2, cursor: 0 })
+  _ = scheduler.report_workers(1)
+  expect scheduler.report_view(View { start: 0, end: 3, cursor: 0 }) == nothing
+
+  typed = scheduler.report_edit(insertion(0, [theorem(6)]), View { start: 0, end: 4, cursor: 0 })
+  expect typed.cancel == [CheckId(3)]
+  expect scheduler.report_answer(CheckId(3), :stopped) == nothing
+  expect scheduler.pass(0).check == [] and scheduler.pass(1).check == []
+  expect scheduler.pass(2).started() == [6]
+}
+
+test "background checks give way before prerequisites, on workers that are about to go too" {
+  var scheduler = Scheduler.new(5)
+  expect scheduler.report_edit(insertion(0, six_theorems()), looking_at(5)).started()
+    == [5, 4, 3, 2, 1]
+  expect scheduler.report_answer(CheckId(0), verified([0, 1, 2])).started() == [0]
+  expect scheduler.report_workers(3) == nothing
+
+  // The checks of 4 and 3 are the oldest, and that of 0 is the newest.
+  typed = scheduler.report_edit(replacement(5, theorem(5, proof: 1)), looking_at(5))
+  expect typed.cancel == [CheckId(2), CheckId(1), CheckId(5)]
+}
