@@ -20,6 +20,8 @@ fn Task.block(self) -> BlockId { @file[@position].id }
 type Session {
   scheduler: Scheduler,
   worker_count: Int,
+  // The busy workers beyond that number, each of which goes when a check ends.
+  extra_workers: Int = 0,
   rng: random.Rng,
   name_count: Int = 12,
   file: List<Source> = [],
@@ -286,14 +288,33 @@ fn Session.reopen(edit self) {
   @loaded = @remembered
   @file = []
   @running = []
+  @extra_workers = 0
   @tasks.clear()
   @forgotten.clear()
   @splice(0, 0, file)
 }
 
+fn Session.verdicts(self) -> Map<BlockId, Status> {
+  @screen.filter((_, status) => status is not :waiting | :checking)
+}
+
+fn Session.change_workers(edit self) {
+  (count_before, verdicts, saved) = (@worker_count, @verdicts(), @scheduler.save(7))
+  @worker_count = 1 + @rng.below(6)
+  @extra_workers = max(@running.size - @worker_count, 0)
+  instructions = @scheduler.report_workers(@worker_count)
+  @obey(instructions)
+  expect @verdicts() == verdicts and @scheduler.save(7) == saved
+  if @worker_count >= count_before { expect instructions.cancel == [] }
+  if @worker_count == count_before {
+    expect instructions.display == [] and instructions.check == []
+  }
+}
+
 // Ends any one of the running checks. A canceled one may have been too far along to stop.
 fn Session.answer_one(edit self) {
   check = @running.remove(@rng.below(@running.size))
+  if @extra_workers > 0 { @extra_workers -= 1 }
   task = copy @tasks[check]
   answer: Answer = if task.is_canceled and @rng.below(2) == 0 {
     :stopped
@@ -350,7 +371,7 @@ fn Session.obey(edit self, instructions: Instructions) {
     @running.push(check.id)
   }
 
-  expect @running.size <= @worker_count
+  expect @running.size <= @worker_count + @extra_workers
   @expect_true_screen()
   @expect_answers_back()
   @expect_right_cancels(instructions.cancel)
@@ -416,10 +437,12 @@ fn Session.expect_right_cancels(self, canceled: [CheckId]) {
   for check in canceled {
     task = @tasks[check]
     if task.is_disturbed or @screen[task.block()] != :waiting { continue }
-    expect not @is_visible(task.position) and @running.size == @worker_count
+    expect not @is_visible(task.position) and @is_busy()
     expect @perhaps_needed().any(at => at != task.position and @screen[@file[at].id] == :waiting)
   }
 }
+
+fn Session.is_busy(self) -> Bool { @running.size == @worker_count + @extra_workers }
 
 fn Session.is_visible(self, position: Int) -> Bool { @view.start <= position < @view.end }
 
@@ -443,7 +466,7 @@ fn Session.expect_priorities(self, started: [Int]) {
   waiting = List
     .filled_by(@file.size, position => position)
     .filter(position => @screen[@file[position].id] == :waiting)
-  expect waiting.is_empty() or @running.size == @worker_count
+  expect waiting.is_empty() or @is_busy()
 
   perhaps_needed = @perhaps_needed()
   surely_needed = @reached((user, id) => @learned.has((@file[user].id, id)))
@@ -457,16 +480,22 @@ fn Session.expect_priorities(self, started: [Int]) {
   }
 
   // No visible block is left waiting for hidden work to finish.
-  if waiting.count(position => @is_visible(position)) > @running.size - @active_blocks().size {
+  coming_free = max(@running.size - @active_blocks().size - @extra_workers, 0)
+  if waiting.count(position => @is_visible(position)) > coming_free {
     expect @active_blocks().all(id => @file[@view.start..@view.end].any(source => source.id == id))
   }
 }
 
 // Lets the workers finish, with no more edits.
-fn Session.settle(edit self) {
+fn Session.settle(edit self, is_changing_workers: Bool = false) {
   // An outdated answer, or a check that gives way, costs a block another check.
-  for _ in 0..@worker_count + 3 * @file.size {
-    if not @running.is_empty() { @answer_one() }
+  for _ in 0..@worker_count + @extra_workers + 3 * @file.size {
+    if @running.is_empty() { break }
+    if is_changing_workers {
+      for _ in 0..2 { @change_workers() }
+    }
+
+    @answer_one()
   }
 
   expect @running.is_empty()
@@ -517,4 +546,22 @@ test "so it does through undos, pastes, rechecks and reopenings, which bring ans
   }
 
   session.settle()
+}
+
+test "so it does while the number of workers changes, even between every two answers" (seed: u32) {
+  set_time_limit(120s)
+  var session = Session.new(seed)
+  for _ in 0..150 {
+    match session.rng.below(40) {
+      0..=7 => session.change_workers()
+      8..=10 => session.undo()
+      11 => session.reopen()
+      12..=14 => session.recheck()
+      15 => session.settle(is_changing_workers: true)
+      else => session.take_step()
+    }
+  }
+
+  session.recheck()
+  session.settle(is_changing_workers: true)
 }
