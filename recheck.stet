@@ -45,6 +45,8 @@ pub type Scheduler {
       @workers.has_started(job)
     }
   }
+  // The number of workers to use is the last one that the server gave.
+  claim every pub method except [report_workers] { @workers.target == old @workers.target }
 
 // Starts with an empty file. To open one, report an edit that inserts all of its blocks.
 export fn Scheduler.new(worker_count: WorkerCount) -> Scheduler {
@@ -179,6 +181,21 @@ export fn Scheduler.report_recheck(edit self, position: Size) -> Instructions fa
 // Reports how many workers to use from now on. If more checks than that are running, they carry on,
 // and none starts until fewer are.
 export fn Scheduler.report_workers(edit self, worker_count: WorkerCount) -> Instructions {
+  claim @workers.target == worker_count and @view == old @view
+  claim if worker_count == old @workers.target {
+    identical(self, old self) and result == Instructions { display: [], cancel: [], check: [] }
+  } else {
+    @has_instructed(old self, result, old @workers.runs)
+  }
+
+  // It costs no verdict, prerequisite or remembered answer.
+  claim identical(@ledger, old @ledger) and identical(@memory, old @memory)
+  claim every id, status in old @shown {
+    status is :waiting | :checking or @shown.get(id) == status
+  }
+
+  if worker_count == @workers.target { return Instructions { display: [], cancel: [], check: [] } }
+
   @workers.resize(worker_count)
   instruct(@ledger, @view, edit @workers, edit @shown)
 }
@@ -316,6 +333,8 @@ spec fn Scheduler.has_instructed(
   running: [Run],
 ) -> Bool {
   @workers.runs.size == running.size + told.check.size
+    // Only checks that were already running can be over the number that the server asked for.
+    and (told.check.is_empty() or @workers.runs.size <= @workers.target)
     and are_started(told.check, @ledger, before.workers, @workers)
     and are_needed(told.check, @ledger, running)
     and are_most_urgent(told.check, @ledger, Agenda.new(@ledger, @view), running, @workers)

@@ -33,8 +33,7 @@ pub data Instructions {
 // The workers have gained just these checks, each of which reads the file as it is now, and is of a
 // block that has no verdict.
 pub spec fn are_started(checks: [Check], ledger: Ledger, before: Workers, after: Workers) -> Bool {
-  after.count == before.count
-    and after.started.size == before.started.size + checks.size
+  after.started.size == before.started.size + checks.size
     and before.started.is_prefix_of(after.started)
     and every index, check in checks {
       after.started[before.started.size + index]
@@ -106,7 +105,8 @@ spec fn has_its_turn(position: Int, checks: [Check], agenda: Agenda, workers: Wo
 }
 
 // A useful check is canceled if, and only if, blocks of a more urgent tier need its worker. They're
-// served by the checks that start, and by the workers whose checks are canceled.
+// served by the checks that start, and by the workers whose checks are canceled, unless those
+// retire.
 pub spec fn gives_way_as_needed(
   checks: [Check],
   ledger: Ledger,
@@ -114,7 +114,7 @@ pub spec fn gives_way_as_needed(
   running: [Run],
   after: Workers,
 ) -> Bool {
-  served = checks.size + after.canceled_count()
+  served = checks.size + after.coming_free()
   every index, run in running {
     if not run.is_canceled and ledger.wants(run.job) {
       agenda.tier_of(run.job.block, ledger) is some(tier)
@@ -123,7 +123,7 @@ pub spec fn gives_way_as_needed(
           more_urgent =
             needing_checks(ledger, running).count(position => agenda.is_above(tier, position))
           if now.is_canceled {
-            after.runs.size == after.count and served <= more_urgent
+            after.runs.size == after.count and checks.size < more_urgent and served <= more_urgent
           } else {
             more_urgent <= served
           }
@@ -179,6 +179,7 @@ pub fn instruct(
   require view.fits(ledger.entries.size)
   proved require every block, _ in shown { ledger.entries.has(block) }
   claim are_started(result.check, ledger, old workers, workers)
+  claim workers.has_same_size(old workers)
   claim workers.runs.size == old workers.runs.size + result.check.size
   claim has_no_revived_run(old workers, workers)
   claim are_most_urgent(result.check, ledger, Agenda.new(ledger, view), old workers.runs, workers)
@@ -285,7 +286,7 @@ fn start_checks(
   }
 
   claim every position in old waiting { has_its_turn(position, result, agenda, workers) }
-  claim are_started(result, ledger, old workers, workers)
+  claim are_started(result, ledger, old workers, workers) and workers.has_same_size(old workers)
   claim workers.runs.size == old workers.runs.size + result.size
   claim has_no_revived_run(old workers, workers)
 

@@ -33,8 +33,12 @@ pub type Workers {
 
 pub spec fn Workers.has_started(self, job: Job) -> Bool { @started.get(Int(job.check)) == job }
 
+pub spec fn Workers.has_same_size(self, before: Workers) -> Bool {
+  @target == before.target and @count == before.count
+}
+
 pub spec fn Workers.has_same_jobs(self, before: Workers) -> Bool {
-  @count == before.count
+  @has_same_size(before)
     and @started == before.started
     and @runs.size == before.runs.size
     and every index, run in @runs { run.job == before.runs[index].job }
@@ -60,6 +64,11 @@ pub spec fn are_canceled(checks: [CheckId], before: [Run], after: [Run]) -> Bool
 
 pub spec fn Workers.canceled_count(self) -> Int { @runs.count(run => run.is_canceled) }
 
+// How many checks could start if each canceled one stopped now.
+pub spec fn Workers.coming_free(self) -> Int {
+  min(@canceled_count(), max(@target - (@runs.size - @canceled_count()), 0))
+}
+
 pub fn Workers.new(count: WorkerCount) -> Workers { Workers { target: count, count } }
 
 // Adds workers, or retires idle ones. A busy one can't retire until its check has ended.
@@ -72,6 +81,8 @@ pub fn Workers.has_room(self) -> Bool { @runs.size < @count }
 
 // Counts the workers that will be free once the canceled checks have stopped, and won't retire.
 fn Workers.on_their_way(self) -> Int {
+  claim result == @coming_free()
+
   max(@runs.count(run => run.is_canceled) - (@count - @target), 0)
 }
 
@@ -134,9 +145,9 @@ pub fn Workers.make_way(
     if not (old @runs)[index].is_canceled and agenda.tier_of(run.job.block, ledger) is some(tier) {
       more_urgent = waiting.count(position => agenda.is_above(tier, position))
       if run.is_canceled {
-        0 < @canceled_count() <= more_urgent
+        0 < more_urgent and @coming_free() <= more_urgent
       } else {
-        more_urgent <= @canceled_count()
+        more_urgent <= @coming_free()
       }
     }
   }
@@ -157,10 +168,10 @@ fn Workers.cancel_newest(
   proved require agenda.tiers.size == ledger.entries.size
   claim @has_same_jobs(old self) and are_canceled(result, old @runs, @runs)
   claim @canceled_count() == (old self).canceled_count() + result.size
-  claim result.is_empty() or @canceled_count() <= needed
+  claim result.is_empty() or (0 < needed and @coming_free() <= needed)
   claim every index, run in @runs {
     if agenda.tier_of(run.job.block, ledger) == tier {
-      run.is_canceled or needed <= @canceled_count()
+      run.is_canceled or needed <= @coming_free()
     } else {
       run == (old @runs)[index]
     }
