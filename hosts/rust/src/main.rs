@@ -36,7 +36,22 @@ fn main() -> Result<()> {
     show("Close the file, and open it again", &mut server)?;
 
     server.recheck_from(3)?;
-    show("Recheck its last two lines", &mut server)
+    show("Recheck its last two lines", &mut server)?;
+
+    server.recheck_from(0)?;
+    show_running("Recheck all of it, with two workers", &server);
+    server.use_workers(4)?;
+    show_running("Plug in, and use four", &server);
+    server.use_workers(1)?;
+    show_running("Unplug, and use one", &server);
+    while server.take_answer()? {
+        show_running("  A check ends", &server);
+    }
+    show("Done", &mut server)
+}
+
+fn show_running(title: &str, server: &Server) {
+    println!("{title}. Running: {}", server.thread_count());
 }
 
 fn show(title: &str, server: &mut Server) -> Result<()> {

@@ -96,6 +96,14 @@ impl Server {
         Ok(())
     }
 
+    /// Each check has its own thread, so there's no pool to resize. If the number goes down, the
+    /// threads that are running are left to end, and their answers are reported as usual.
+    pub fn use_workers(&mut self, worker_count: i64) -> Result<()> {
+        let instructions = self.scheduler.report_workers(worker_count)?;
+        self.obey(instructions);
+        Ok(())
+    }
+
     /// Waits for a check to end, and reports it. Returns false if none is running.
     pub fn take_answer(&mut self) -> Result<bool> {
         if self.workers.is_empty() {

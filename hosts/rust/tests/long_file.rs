@@ -104,3 +104,19 @@ fn a_long_file_comes_back_after_an_undo_or_a_reopening() -> Result<()> {
     assert!(opened.display.iter().all(|shown| shown.status == Status::Loaded));
     Ok(())
 }
+
+#[test]
+fn a_long_file_goes_from_a_worker_for_each_block_to_one() -> Result<()> {
+    let mut scheduler = Scheduler::new(2)?;
+    let blocks = (0..SIZE).map(|position| theorem(position, 0, 0)).collect();
+    scheduler.report_edit(&Edit { start: 0, end: 0, blocks }, &VIEW)?;
+    assert_eq!(within_a_second("eight", || scheduler.report_workers(8))?.check.len(), 6);
+    assert_eq!(scheduler.report_workers(i64::MAX)?.check.len(), SIZE - 8);
+    assert!(scheduler.report_workers(1)?.cancel.is_empty());
+
+    // The block that's typed in needs every hidden check gone.
+    let blocks = vec![theorem(SIZE - 1, 0, 1)];
+    let typed = scheduler.report_edit(&Edit { start: SIZE - 1, end: SIZE, blocks }, &VIEW)?;
+    assert_eq!(typed.cancel.len(), 1 + VIEW.start);
+    Ok(())
+}

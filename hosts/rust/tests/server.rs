@@ -2,7 +2,7 @@
 
 use std::collections::HashSet;
 use std::time::Duration;
-use stet_recheck::{stet, Answer, CheckId, LoadProblem, Problem, Scheduler, Status, View};
+use stet_recheck::{stet, Answer, CheckId, Edit, LoadProblem, Problem, Scheduler, Status, View};
 use toy_editor::checker;
 use toy_editor::server::{Result, Server};
 
@@ -138,8 +138,70 @@ fn scrolling_interrupts_a_slow_hidden_check() -> Result<()> {
     Ok(())
 }
 
+/// Opens six theorems that use nothing. All are visible, and the cursor is on the first.
+fn six_theorems(worker_count: i64) -> Result<Server> {
+    let texts = [0, 1, 2, 3, 4, 5].map(|n| format!("theorem t{n} 1 = 1 by compute"));
+    let mut server = Server::new(worker_count, Duration::ZERO)?;
+    server.edit(
+        0..0,
+        &texts.each_ref().map(String::as_str),
+        View { start: 0, end: 6, cursor: 0 },
+    )?;
+    Ok(server)
+}
+
+#[test]
+fn added_workers_start_at_once_and_extra_ones_go_as_their_checks_end() -> Result<()> {
+    let mut server = six_theorems(2)?;
+    server.use_workers(4)?;
+    assert_eq!(server.started, ["t0", "t1", "t2", "t3"]);
+
+    server.use_workers(1)?;
+    let mut counts = vec![server.thread_count()];
+    while server.take_answer()? {
+        counts.push(server.thread_count());
+    }
+    assert_eq!(counts, [4, 3, 2, 1, 1, 1, 0]);
+    assert_eq!(server.started, ["t0", "t1", "t2", "t3", "t4", "t5"]);
+    assert!(statuses(&server).iter().all(|status| matches!(status, Status::Verified(_))));
+    Ok(())
+}
+
+#[test]
+fn fewer_than_one_worker_is_refused_and_changes_nothing() -> Result<()> {
+    let mut scheduler = Scheduler::new(2)?;
+    let blocks = six_theorems(1)?.file().iter().map(checker::Line::block).collect();
+    let all_six = View { start: 0, end: 6, cursor: 0 };
+    let opened = scheduler.report_edit(&Edit { start: 0, end: 0, blocks }, &all_six)?;
+    for count in [0, -1, i64::MIN] {
+        for refused in [Scheduler::new(count).err(), scheduler.report_workers(count).err()] {
+            assert!(refused.is_some_and(|error| error.kind == stet::ErrorKind::InvalidArgument));
+        }
+    }
+
+    let next = scheduler.report_answer(opened.check[0].id, &Answer::Verified(vec![]))?;
+    assert!(next.check.len() == 1 && next.check[0].position == 2);
+    Ok(())
+}
+
 #[test]
 fn the_screen_stays_true_while_edits_race_with_the_workers() -> Result<()> {
+    race(|_| Ok(()))
+}
+
+#[test]
+fn the_screen_stays_true_while_the_number_of_workers_changes_too() -> Result<()> {
+    let mut counts = [1, 4, 2, 2, 3, 1, 4].into_iter().cycle();
+    race(|server| {
+        let (count, running) = (counts.next().unwrap(), server.thread_count());
+        server.use_workers(count)?;
+        assert!(server.thread_count() <= running.max(count as usize));
+        Ok(())
+    })
+}
+
+/// Makes random edits while up to four threads are checking.
+fn race(mut before_answer: impl FnMut(&mut Server) -> Result<()>) -> Result<()> {
     let mut seed = 1u64;
     let mut below = |limit: usize| {
         seed = seed.wrapping_mul(6364136223846793005).wrapping_add(1442695040888963407);
@@ -159,6 +221,7 @@ fn the_screen_stays_true_while_edits_race_with_the_workers() -> Result<()> {
         server.edit(line..line + 1, &[&text], looking_at(line))?;
         assert_screen_is_true(&server);
         for _ in 0..below(12) {
+            before_answer(&mut server)?;
             server.take_answer()?;
             assert_screen_is_true(&server);
         }
