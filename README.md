@@ -11,8 +11,8 @@ checker and the worker threads.
     cargo run --manifest-path hosts/rust/Cargo.toml
 
 That builds the crate, and plays a short session in a toy editor with real threads, including an
-undo and a reopening. Start your own server from hosts/rust/src/server.rs. `test/hosts.sh` runs the
-Rust tests.
+undo, a reopening, and the number of workers going up and down. Start your own server from
+hosts/rust/src/server.rs. `test/hosts.sh` runs the Rust tests.
 
 ## Call it
 
@@ -58,6 +58,7 @@ fn main() -> Result<(), Box<dyn std::error::Error>> {
 | `report_view(view)` | The user scrolled, or moved the cursor. |
 | `report_answer(check, answer)` | A check ended: `Verified(used)`, `Failed(used)` or `Stopped`. |
 | `report_recheck(position)` | A notation or a hint has changed, so each block from there down needs a new check. |
+| `report_workers(count)` | The user wants another number of workers. It may come at any time, even before a file is opened. |
 
 Each returns `Instructions`, which list the statuses to `display`, the checks to `cancel` and the
 blocks to `check`. The server has to:
@@ -84,6 +85,21 @@ further. With 8 workers, and 10,000 blocks that each use 10 others, a keystroke 
 an answer about 1 ms, even with the memory full. Taking in an answer for every block then adds up to
 about 10 s, and for 100,000 blocks to several minutes. Saving, loading, and an edit that drops or
 brings back all 10,000 each take up to about 50 ms.
+
+## Changing the number of workers
+
+After `report_workers(count)`, the server has to:
+- Have any added workers ready for that report's instructions, since waiting blocks start at once.
+- Let busy workers carry on when the number goes down, and report their answers as usual. Retire
+  idle ones first, and then each whose check ends, until `count` are left. No check starts until
+  fewer than `count` are running, so after going from eight to two, up to eight may run for a while.
+- Carry out `cancel` as ever. Lowering the number cancels no check by itself. But a visible block or
+  a prerequisite that's waiting needs the extra checks gone too, so several may give way to it.
+- Keep the number itself, and pass it to the next `new` or `load`. It isn't in the saved value.
+
+A number below one is refused with `InvalidArgument`, as `Scheduler::new` refuses it, and the
+scheduler carries on as it was. The number that's already in use gives empty instructions. With
+10,000 blocks, going from two workers to eight takes about 1 ms, and from two to 10,000 about 0.1 s.
 
 ## Remembered answers
 
@@ -150,12 +166,16 @@ These hold for any series of reports, taking fingerprints for text and the check
 **Workers**
 - Running checks, counting canceled ones that haven't ended, never outnumber the workers. No worker
   is idle while a block is waiting for a check, and once none is running, every block has a verdict.
+- There are as many workers as the server last asked for, apart from busy ones left from a higher
+  number. No check starts that would leave more running than it asked for.
+- Changing the number leaves the view, the verdicts, the prerequisites and the remembered answers as
+  they were. Giving the number that's in use changes nothing, and its instructions are empty.
 - `cancel` names only running checks, and each only once. It has every check whose block an edit has
   changed or removed, or whose known prerequisites it has restated or taken from above it.
 - A check is outdated once its block has a verdict, or a recheck or an edit has called for a new
   check, which the proofs let any change to a statement above it do. Any other is canceled only when
   every worker is busy, and blocks of a more urgent kind need its worker. Just as many give way as
-  those need, and a visible block's check never does.
+  those need, not counting a worker that will retire as freed. A visible block's check never does.
 
 **Reports**
 - An edit or a view is refused just when it's outside the file, or would give two blocks one id.
@@ -178,12 +198,15 @@ Random sessions against a toy checker, and examples, test that:
 - Answers do come back. If no names are shared, a block that was verified is verified again when the
   statements above it are the same, or when all that it used is, having been verified too. The
   proofs would allow a library that never brought one back.
-- The checks come to an end once the edits stop. The proofs cover each step, but not their number.
+- The checks come to an end once the edits stop, even if the number of workers changes between every
+  two answers. The proofs cover each step, but not their number.
+- Raising the number of workers cancels nothing, and no change to it alters what's saved.
 
 Only examples test that the newest check gives way first, that the upper of two blocks as near to
 the cursor goes first, the order in each list of instructions, and which problem a refusal names.
 The same goes for keeping the full 50,000 and forgetting the oldest first, and for refusing a value
-that's cut short, damaged or from another checker. The random sessions also save and load.
+that's cut short, damaged or from another checker, for loading one that an earlier version saved,
+and for refusing fewer than one worker. The random sessions also save and load.
 
 The Rust caller is only tested too. A few lookups of stored ids and a few counters are checked at
 run time. If one failed, the call would return an error and the scheduler would be closed.
