@@ -124,27 +124,37 @@ There are two limits:
 These hold for any series of reports, taking fingerprints for text and the checker at its word.
 "Verified" means right given the statements used. A lemma that was used may itself have failed.
 
+The proofs only know the names that the server reports and the blocks that answers list. They don't
+cover a block that hides an imported name, unless the imports' block has that name too. Nor do they
+cover a notation or a hint that no answer lists. If one is added, moved or removed, even while the
+file is closed, the blocks that it affects can stay verified until the server reports a recheck.
+
 **Verdicts**
-- A block is shown as verified only by a check that saw its current text, and the current statement
-  of each block that the answer listed. For an answer that was brought back, read "the edit that
-  brought it back" for "check", here and in the next two points.
-- The same goes for the definitions behind those statements, to any depth. A theorem's statement is
-  taken to rest on the definitions that all of its passing checks have listed, and a definition on
-  every block that they have. One that has never passed is taken to rest on all that's above it.
+- A block is shown as verified only by a check of it, or by a remembered answer that fitted it. Its
+  text, and each statement that the answer listed, are as they were when that check began or that
+  answer came back.
+- So are the definitions behind those statements, to any depth. Behind a theorem's statement are the
+  definitions that all of its passing checks listed. Behind a definition are the blocks of either
+  kind that all of its passing checks listed. Behind a block that has never passed is everything
+  above it.
 - A block doesn't stay verified once its name is declared again above it, or once the name of one of
   those statements or definitions is declared again above the block that uses it.
 - A failure is shown only for the block's current text, and the current statements above it.
 
 **Remembered answers**
-- An answer is remembered just when it's shown as verified, with its block's text and the statements
-  that it listed. Nothing else adds one, apart from loading. After an edit, at most 50,000 are kept
-  besides those on display.
-- An answer comes back only to a block with the same names, kind, statement and proof, and only if
-  each statement that it listed is above that block. So is each definition that was recorded behind
-  those, to any depth. None of them shares a name with another block above its user, and nor does
-  the block with one above it. That the right definitions were recorded is only tested.
-- The edit starts no check of that block, and cancels any that's under way. The block has the
-  prerequisites that the answer listed, and a status that names its check, or none if it was loaded.
+
+These rules go by the library's record of each answer. It's proved that the record starts with the
+right text and listed statements. It's only tested that it has the right definitions behind them,
+and that it stays right through later edits, through coming back, and through saving and loading.
+- An answer is remembered just when it's shown as verified. Nothing else adds one, apart from
+  loading. After an edit, at most 50,000 are kept besides those on display.
+- An answer comes back only to a block with the recorded names, kind, statement and proof. Each
+  recorded statement has to be above that block, with its recorded definitions above it in turn.
+- It doesn't come back if its block shares a name with one above it, or if one of those statements
+  or definitions shares a name with another block above its user.
+- The edit that brings an answer back starts no check of its block, and cancels any that's under
+  way. The recorded statements become the block's prerequisites. Its status names the original
+  check, or is `Loaded`.
 - A recheck leaves the blocks from its position down with no verdict and no prerequisites, and
   outdates their checks. It forgets every answer but those on display above it.
 
@@ -172,10 +182,12 @@ These hold for any series of reports, taking fingerprints for text and the check
   they were. Giving the number that's in use changes nothing, and its instructions are empty.
 - `cancel` names only running checks, and each only once. It has every check whose block an edit has
   changed or removed, or whose known prerequisites it has restated or taken from above it.
-- A check is outdated once its block has a verdict, or a recheck or an edit has called for a new
-  check, which the proofs let any change to a statement above it do. Any other is canceled only when
-  every worker is busy, and blocks of a more urgent kind need its worker. Just as many give way as
-  those need, not counting a worker that will retire as freed. A visible block's check never does.
+- A check is canceled when it's outdated: its block already has a verdict, or a recheck or an edit
+  has called for a new check. As far as the proofs go, any change to a statement above the block may
+  call for one.
+- Any other check is canceled only to give way to blocks of a more urgent kind, when every worker is
+  busy. Just enough give way for those blocks to start, which takes more while there are extra
+  workers to retire. A visible block's check never gives way.
 
 **Reports**
 - An edit or a view is refused just when it's outside the file, or would give two blocks one id.
@@ -193,8 +205,9 @@ Random sessions against a toy checker, and examples, test that:
   long as all that the block does use is verified too. Unless names clash, it doesn't discard the
   answer of a check above it. The proofs would allow needless rechecks of both, and NOTES.md lists
   the cases where the library does recheck to be safe.
-- An answer that's brought back or loaded is for the definitions that are now behind its statements.
-  For a statement that has never passed, a 64-bit hash stands for all that's above it.
+- An answer that's brought back or loaded is for the block's current text, the current statements
+  that its check used, and the definitions that are now behind them. For a statement that has never
+  passed, a 64-bit hash stands for all that's above it.
 - Answers do come back. If no names are shared, a block that was verified is verified again when the
   statements above it are the same, or when all that it used is, having been verified too. The
   proofs would allow a library that never brought one back.
