@@ -1,0 +1,46 @@
+//! Tries the toy checker's own verdicts.
+
+use std::time::Duration;
+use stet_recheck::{stet, LoadProblem, Status, View};
+use toy_editor::server::{Result, Server};
+
+/// Opens a file with only its last line visible, and says which lines end up verified.
+fn verdicts(texts: &[impl AsRef<str>]) -> Result<Vec<bool>> {
+    let texts: Vec<_> = texts.iter().map(AsRef::as_ref).collect();
+    let last = texts.len() - 1;
+    let mut server = Server::new(8, Duration::ZERO)?;
+    server.edit(0..0, &texts, View { start: last, end: last + 1, cursor: last })?;
+    server.settle()?;
+    let is_verified = |line| matches!(server.status(line), Status::Verified(_));
+    Ok(server.file().iter().map(is_verified).collect())
+}
+
+#[test]
+fn a_false_theorem_fails_with_a_tab_after_its_name() -> Result<()> {
+    assert_eq!(verdicts(&["theorem e\t1+ 1 = 1 by compute"])?, [false]);
+    Ok(())
+}
+
+#[test]
+fn a_true_theorem_passes_with_odd_spacing() -> Result<()> {
+    for theorem in [
+        "  theorem a two = 2 by compute",
+        "theorem  a two = 2 by compute",
+        "theorem a two = 2\tby compute",
+        "theorem\ta\ttwo\t=\t2\tby\tcompute",
+    ] {
+        assert_eq!(verdicts(&["def two = 2", theorem])?, [true, true], "{theorem:?}");
+    }
+    Ok(())
+}
+
+#[test]
+fn a_false_verdict_that_the_first_checker_saved_is_refused() {
+    // It saved this after verifying "theorem e\t1+ 1 = 1 by compute".
+    let saved = b"\x32\x00\x00\x00\x00\x00\x00\x00\xb7\x57\x91\x3c\xa5\xcd\x0a\xf3\x83\x0d\x58\x4f\
+        \x62\xf3\xb7\x01\xa1\x04\x55\x85\x9b\x96\x36\xaf\x23\xc1\x1f\xd8\x79\x2d\x72\x7a\xa9\xc7\
+        \x1f\x83\xc4\x04\x6a\x97\xd8\xf3\x00\x61\x41\x65\x1f\xec\x82\x80\x1b\x56\x68\xba\x0c\x00\
+        \x40\x60\x20\xe3\x12\x41\xae\xb5\x81\xc0";
+    let refusal = Server::load(saved, 8, Duration::ZERO).err().expect("it's refused");
+    assert!(matches!(refusal.downcast_ref(), Some(stet::Error::Failed(LoadProblem::OtherChecker))));
+}
