@@ -1,5 +1,7 @@
 //! Tries the toy checker's own verdicts.
 
+mod dice;
+
 use std::time::Duration;
 use stet_recheck::{stet, LoadProblem, Status, View};
 use toy_editor::server::{Result, Server};
@@ -43,4 +45,27 @@ fn a_false_verdict_that_the_first_checker_saved_is_refused() {
         \x40\x60\x20\xe3\x12\x41\xae\xb5\x81\xc0";
     let refusal = Server::load(saved, 8, Duration::ZERO).err().expect("it's refused");
     assert!(matches!(refusal.downcast_ref(), Some(stet::Error::Failed(LoadProblem::OtherChecker))));
+}
+
+#[test]
+fn a_theorem_passes_just_when_it_is_true_however_the_file_is_spaced() -> Result<()> {
+    let mut below = dice::seeded(1);
+    for _ in 0..500 {
+        let [a, b, c, total] = [2, 2, 2, 4].map(&mut below);
+        let file = [
+            format!("def d = {a} + {b}"),
+            format!("theorem t {c}+ d = {total} by compute"),
+            format!("theorem u {total} = d + {c} by t"),
+            format!("theorem v {c}+ d = {total} by"),
+        ];
+        let mut gap =
+            |least| -> String { (0..least + below(3)).map(|_| [' ', '\t'][below(2)]).collect() };
+        let spaced = file.map(|line| {
+            let mut words = line.split(' ');
+            let first = gap(0) + words.next().unwrap();
+            words.fold(first, |text, word| text + &gap(1) + word) + &gap(0)
+        });
+        assert_eq!(verdicts(&spaced)?, [true, a + b + c == total, true, false], "{spaced:?}");
+    }
+    Ok(())
 }

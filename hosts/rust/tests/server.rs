@@ -1,5 +1,7 @@
 //! Drives the built library through the toy server and its threads.
 
+mod dice;
+
 use std::collections::HashSet;
 use std::time::Duration;
 use stet_recheck::{stet, Answer, CheckId, Edit, LoadProblem, Problem, Scheduler, Status, View};
@@ -202,12 +204,7 @@ fn the_screen_stays_true_while_the_number_of_workers_changes_too() -> Result<()>
 
 /// Makes random edits while up to four threads are checking.
 fn race(mut before_answer: impl FnMut(&mut Server) -> Result<()>) -> Result<()> {
-    let mut seed = 1u64;
-    let mut below = |limit: usize| {
-        seed = seed.wrapping_mul(6364136223846793005).wrapping_add(1442695040888963407);
-        (seed >> 33) as usize % limit
-    };
-
+    let mut below = dice::seeded(1);
     let mut server = Server::new(4, Duration::from_micros(100))?;
     server.edit(0..0, &["def d0 = 1"; 20], looking_at(0))?;
     for _ in 0..3000 {
