@@ -25,6 +25,7 @@
 10. No answer from before a recheck comes back, unless it stayed on display then.
 11. Changing the number of workers never costs me a verdict or a remembered answer.
 12. However often I change it, every block gets its answer once I stop typing.
+13. Spacing between words never changes a verdict of the small caller.
 
 ## Other rules that a user would notice
 
@@ -97,3 +98,8 @@ Wherever a block would be rechecked, a remembered answer that fits it is shown i
   starts until fewer are running than the number.
 - In that time, a more urgent block needs the extra checks gone as well as a worker of its own, so
   that many give way, in the usual order. They do so even if it also has to wait for visible blocks.
+
+### The small Rust caller
+- Any run of spaces and tabs reads as one space, and those at either end of a line as none. A line
+  that's respaced is checked again like any other edit, and gets the same verdict.
+- Its checker's version goes up whenever a verdict could change, so older saved values are refused.

@@ -5,11 +5,13 @@
 //! theorem double two + two = 4 by compute
 //! theorem flipped 4 = two + two by double
 //! ```
+//!
+//! Any run of spaces and tabs reads as one space, and those at either end of a line as none.
 
 use stet_recheck::{Answer, Block, BlockId, Content};
 
 /// Saved answers are only loaded by the same version. A real checker might hash its own binary.
-pub const VERSION: u64 = 1;
+pub const VERSION: u64 = 2;
 
 #[derive(Clone)]
 pub struct Line {
@@ -33,15 +35,16 @@ impl Line {
     /// Splits the line at the word `by`. The proof may be empty, as it is before it's typed.
     fn statement_and_proof(&self) -> (&str, &str) {
         self.text
-            .match_indices(" by")
+            .match_indices("by")
             .map(|(at, keyword)| (&self.text[..at], &self.text[at + keyword.len()..]))
+            .filter(|(statement, _)| statement.ends_with(char::is_whitespace))
             .find(|(_, proof)| proof.chars().next().is_none_or(char::is_whitespace))
             .unwrap_or((&self.text, ""))
     }
 
     /// Returns the two sides of the `=` that follows the name.
     fn sides(&self) -> Option<(&str, &str)> {
-        self.statement_and_proof().0.splitn(3, ' ').nth(2)?.split_once('=')
+        after_word(after_word(self.statement_and_proof().0)?)?.split_once('=')
     }
 
     /// Describes this line to the scheduler, which never sees its text.
@@ -54,6 +57,10 @@ impl Line {
         };
         Block { id: self.id, names: vec![self.name().into()], content }
     }
+}
+
+fn after_word(text: &str) -> Option<&str> {
+    Some(text.trim_start().split_once(char::is_whitespace)?.1)
 }
 
 /// This is FNV-1a. Fingerprints are saved, and std's hashers may change from one build to the next.
