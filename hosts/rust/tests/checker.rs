@@ -2,7 +2,7 @@
 
 mod dice;
 
-use std::time::Duration;
+use std::time::{Duration, Instant};
 use stet_recheck::{stet, LoadProblem, Status, View};
 use toy_editor::server::{Result, Server};
 
@@ -67,5 +67,25 @@ fn a_theorem_passes_just_when_it_is_true_however_the_file_is_spaced() -> Result<
         });
         assert_eq!(verdicts(&spaced)?, [true, a + b + c == total, true, false], "{spaced:?}");
     }
+    Ok(())
+}
+
+#[test]
+fn a_long_chain_of_definitions_is_verified() -> Result<()> {
+    let mut file = vec!["def d0 = 0".to_string()];
+    file.extend((1..2000).map(|n| format!("def d{n} = d{} + 1", n - 1)));
+    file.push("theorem t d1999 = 1999 by compute".into());
+    assert_eq!(verdicts(&file)?, [true; 2001]);
+    Ok(())
+}
+
+#[test]
+fn definitions_that_each_add_the_two_before_are_verified_at_once() -> Result<()> {
+    let mut file = vec!["def f0 = 1".to_string(), "def f1 = 1".to_string()];
+    file.extend((2..60).map(|n| format!("def f{n} = f{} + f{}", n - 1, n - 2)));
+    file.push("theorem t f59 = 1548008755920 by compute".into());
+    let began = Instant::now();
+    assert_eq!(verdicts(&file)?, [true; 61]);
+    assert!(began.elapsed() < Duration::from_secs(1));
     Ok(())
 }
