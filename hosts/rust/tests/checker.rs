@@ -2,8 +2,11 @@
 
 mod dice;
 
+use std::sync::mpsc::channel;
+use std::thread;
 use std::time::{Duration, Instant};
-use stet_recheck::{stet, LoadProblem, Status, View};
+use stet_recheck::{stet, Answer, BlockId, LoadProblem, Status, View};
+use toy_editor::checker::{self, Line};
 use toy_editor::server::{Result, Server};
 
 /// Opens a file with only its last line visible, and says which lines end up verified.
@@ -87,5 +90,39 @@ fn definitions_that_each_add_the_two_before_are_verified_at_once() -> Result<()>
     let began = Instant::now();
     assert_eq!(verdicts(&file)?, [true; 61]);
     assert!(began.elapsed() < Duration::from_secs(1));
+    Ok(())
+}
+
+/// An answer that listed all that's behind a line would slow every later report.
+#[test]
+fn a_check_takes_little_stack_and_time_and_lists_little_whatever_is_behind_it() -> Result<()> {
+    let mut below = dice::seeded(1);
+    for _ in 0..20 {
+        // Each definition adds up to three earlier ones, and a number that keeps its value small.
+        let (most_terms, reach) = (1 + below(3), [1, 2, 10, 10_000][below(4)]);
+        let (mut texts, mut values) = (vec!["def d0 = 0".to_string()], vec![0]);
+        for n in 1..9_999 {
+            let value = below(100) as i64;
+            let (mut terms, mut rest) = (String::new(), value);
+            for _ in 0..=below(most_terms) {
+                let used = n - 1 - below(reach.min(n));
+                terms += &format!("d{used} + ");
+                rest -= values[used];
+            }
+            texts.push(format!("def d{n} = {terms}{rest}"));
+            values.push(value);
+        }
+
+        let error = below(2) as i64;
+        texts.push(format!("theorem t d9998 = {} by compute", values[9998] + error));
+        let file: Vec<_> =
+            (0..).zip(texts).map(|(id, text)| Line { id: BlockId(id), text }).collect();
+        let (sender, answers) = channel();
+        thread::Builder::new()
+            .stack_size(64 * 1024)
+            .spawn(move || sender.send(checker::check(&file, 9_999)).is_ok())?;
+        let expected = if error == 0 { Answer::Verified } else { Answer::Failed };
+        assert_eq!(answers.recv_timeout(Duration::from_secs(5))?, expected(vec![BlockId(9998)]));
+    }
     Ok(())
 }
