@@ -8,6 +8,7 @@
 //!
 //! Any run of spaces and tabs reads as one space, and those at either end of a line as none.
 
+use std::collections::{HashMap, HashSet};
 use stet_recheck::{Answer, Block, BlockId, Content};
 
 /// Saved answers are only loaded by the same version. A real checker might hash its own binary.
@@ -47,6 +48,17 @@ impl Line {
         after_word(after_word(self.statement_and_proof().0)?)?.split_once('=')
     }
 
+    /// Returns the names in those sides.
+    fn mentions(&self) -> impl Iterator<Item = &str> {
+        let sides = self.sides().into_iter().flat_map(<[&str; 2]>::from);
+        sides.flat_map(terms).filter(|term| term.parse::<i64>().is_err())
+    }
+
+    /// Returns the name of the lemma that's given as the proof, unless that's `compute`.
+    fn lemma(&self) -> Option<&str> {
+        Some(self.statement_and_proof().1.trim()).filter(|proof| *proof != "compute")
+    }
+
     /// Describes this line to the scheduler, which never sees its text.
     pub fn block(&self) -> Block {
         let (statement, proof) = self.statement_and_proof();
@@ -63,6 +75,10 @@ fn after_word(text: &str) -> Option<&str> {
     Some(text.trim_start().split_once(char::is_whitespace)?.1)
 }
 
+fn terms(sum: &str) -> impl Iterator<Item = &str> {
+    sum.split('+').map(str::trim)
+}
+
 /// This is FNV-1a. Fingerprints are saved, and std's hashers may change from one build to the next.
 fn fingerprint(text: &str) -> u64 {
     text.bytes().fold(0xcbf2_9ce4_8422_2325, |hash, byte| {
@@ -72,60 +88,84 @@ fn fingerprint(text: &str) -> u64 {
 
 /// Checks one line against the statements above it.
 pub fn check(file: &[Line], position: usize) -> Answer {
-    let mut checker = Checker { file, used: Vec::new() };
-    match checker.is_right(position) {
+    let line = &file[position];
+    let mut checker = Checker::default();
+    for above in lines_behind(line, &file[..position]) {
+        let meaning = checker.meaning(above);
+        checker.scope.insert(above.name(), (above.id, meaning));
+    }
+
+    // The answer lists only what this line names. The scheduler knows what's behind those.
+    checker.used.clear();
+    match checker.is_right(line) {
         Some(true) => Answer::Verified(checker.used),
         _ => Answer::Failed(checker.used),
     }
 }
 
+/// Returns the lines that one rests on, from the top. A chain may be too long for recursion.
+fn lines_behind<'a>(line: &'a Line, above: &'a [Line]) -> Vec<&'a Line> {
+    let lemma = line.lemma().filter(|_| line.is_theorem());
+    let mut wanted: HashSet<_> = line.mentions().chain(lemma).collect();
+    let mut behind = Vec::new();
+    for other in above.iter().rev() {
+        if wanted.is_empty() {
+            break;
+        }
+        if wanted.remove(other.name()) {
+            wanted.extend(other.mentions());
+            behind.push(other);
+        }
+    }
+
+    behind.reverse();
+    behind
+}
+
+#[derive(Clone, Copy)]
+enum Meaning {
+    Value(i64),
+    Equation(i64, i64),
+}
+
+#[derive(Default)]
 struct Checker<'a> {
-    file: &'a [Line],
+    /// The last line so far with each name, and its meaning if it has one.
+    scope: HashMap<&'a str, (BlockId, Option<Meaning>)>,
     used: Vec<BlockId>,
 }
 
 impl Checker<'_> {
-    fn is_right(&mut self, position: usize) -> Option<bool> {
-        let line = &self.file[position];
-        if !line.is_theorem() {
-            return self.value_of_definition(position).map(|_| true);
+    fn is_right(&mut self, line: &Line) -> Option<bool> {
+        let Meaning::Equation(left, right) = self.meaning(line)? else { return Some(true) };
+        let Some(lemma) = line.lemma() else { return Some(left == right) };
+        let Meaning::Equation(one, other) = self.look_up(lemma)? else { return None };
+        Some((one, other) == (left, right) || (one, other) == (right, left))
+    }
+
+    fn look_up(&mut self, name: &str) -> Option<Meaning> {
+        let &(id, meaning) = self.scope.get(name)?;
+        self.used.push(id);
+        meaning
+    }
+
+    fn meaning(&mut self, line: &Line) -> Option<Meaning> {
+        let (left, right) = line.sides()?;
+        match line.word(0) {
+            "def" => Some(Meaning::Value(self.sum(right)?)),
+            "theorem" => Some(Meaning::Equation(self.sum(left)?, self.sum(right)?)),
+            _ => None,
         }
-
-        let (left, right) = self.equation(position)?;
-        match line.statement_and_proof().1.trim() {
-            "compute" => Some(left == right),
-            name => {
-                let lemma = self.look_up(name, position)?;
-                let known = self.equation(lemma)?;
-                Some(known == (left, right) || known == (right, left))
-            }
-        }
     }
 
-    fn look_up(&mut self, name: &str, user: usize) -> Option<usize> {
-        let position = self.file[..user].iter().rposition(|line| line.name() == name)?;
-        self.used.push(self.file[position].id);
-        Some(position)
+    fn sum(&mut self, sum: &str) -> Option<i64> {
+        terms(sum).try_fold(0i64, |total, term| total.checked_add(self.value(term)?))
     }
 
-    fn equation(&mut self, position: usize) -> Option<(i64, i64)> {
-        let (left, right) = Some(&self.file[position]).filter(|line| line.is_theorem())?.sides()?;
-        Some((self.sum(left, position)?, self.sum(right, position)?))
-    }
-
-    fn value_of_definition(&mut self, position: usize) -> Option<i64> {
-        let (_, value) =
-            Some(&self.file[position]).filter(|line| line.word(0) == "def")?.sides()?;
-        self.sum(value, position)
-    }
-
-    fn sum(&mut self, terms: &str, user: usize) -> Option<i64> {
-        terms.split('+').map(str::trim).try_fold(0i64, |total, term| {
-            let value = term.parse().ok().or_else(|| {
-                let definition = self.look_up(term, user)?;
-                self.value_of_definition(definition)
-            })?;
-            total.checked_add(value)
+    fn value(&mut self, term: &str) -> Option<i64> {
+        term.parse().ok().or_else(|| match self.look_up(term)? {
+            Meaning::Value(value) => Some(value),
+            Meaning::Equation(..) => None,
         })
     }
 }
