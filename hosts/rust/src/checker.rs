@@ -4,8 +4,11 @@
 //! def two = 1 + 1
 //! theorem double two + two = 4 by compute
 //! theorem flipped 4 = two + two by double
+//! notation base 2
+//! theorem binary two + two = 100 by compute
 //! ```
 //!
+//! A notation sets the base, from 2 to 10, of the numbers below it. No answer lists one.
 //! Any run of spaces and tabs reads as one space, and those at either end of a line as none.
 
 use std::collections::{HashMap, HashSet};
@@ -33,6 +36,17 @@ impl Line {
         self.word(0) == "theorem"
     }
 
+    pub fn is_notation(&self) -> bool {
+        self.word(0) == "notation"
+    }
+
+    /// Returns the base that this line sets, if it's a well-formed notation.
+    fn base(&self) -> Option<u32> {
+        let words: Vec<_> = self.text.split_whitespace().collect();
+        let ["notation", "base", base] = words[..] else { return None };
+        base.parse().ok().filter(|base| (2..=10).contains(base))
+    }
+
     /// Splits the line at the word `by`. The proof may be empty, as it is before it's typed.
     fn statement_and_proof(&self) -> (&str, &str) {
         self.text
@@ -51,7 +65,7 @@ impl Line {
     /// Returns the names in those sides.
     fn mentions(&self) -> impl Iterator<Item = &str> {
         let sides = self.sides().into_iter().flat_map(<[&str; 2]>::from);
-        sides.flat_map(terms).filter(|term| term.parse::<i64>().is_err())
+        sides.flat_map(terms).filter(|term| !is_number(term))
     }
 
     /// Returns the name of the lemma that's given as the proof, unless that's `compute`.
@@ -67,7 +81,8 @@ impl Line {
         } else {
             Content::Definition(fingerprint(&self.text))
         };
-        Block { id: self.id, names: vec![self.name().into()], content }
+        let names = if self.is_notation() { vec![] } else { vec![self.name().into()] };
+        Block { id: self.id, names, content }
     }
 }
 
@@ -77,6 +92,10 @@ fn after_word(text: &str) -> Option<&str> {
 
 fn terms(sum: &str) -> impl Iterator<Item = &str> {
     sum.split('+').map(str::trim)
+}
+
+fn is_number(term: &str) -> bool {
+    term.parse::<i64>().is_ok()
 }
 
 /// This is FNV-1a. Fingerprints are saved, and std's hashers may change from one build to the next.
@@ -89,10 +108,9 @@ fn fingerprint(text: &str) -> u64 {
 /// Checks one line against the statements above it.
 pub fn check(file: &[Line], position: usize) -> Answer {
     let line = &file[position];
-    let mut checker = Checker::default();
+    let mut checker = Checker { scope: HashMap::new(), base: 10, used: Vec::new() };
     for above in lines_behind(line, &file[..position]) {
-        let meaning = checker.meaning(above);
-        checker.scope.insert(above.name(), (above.id, meaning));
+        checker.read(above);
     }
 
     // The answer lists only what this line names. The scheduler knows what's behind those.
@@ -109,10 +127,9 @@ fn lines_behind<'a>(line: &'a Line, above: &'a [Line]) -> Vec<&'a Line> {
     let mut wanted: HashSet<_> = line.mentions().chain(lemma).collect();
     let mut behind = Vec::new();
     for other in above.iter().rev() {
-        if wanted.is_empty() {
-            break;
-        }
-        if wanted.remove(other.name()) {
+        if other.is_notation() {
+            behind.push(other);
+        } else if !wanted.is_empty() && wanted.remove(other.name()) {
             wanted.extend(other.mentions());
             behind.push(other);
         }
@@ -128,15 +145,28 @@ enum Meaning {
     Equation(i64, i64),
 }
 
-#[derive(Default)]
 struct Checker<'a> {
     /// The last line so far with each name, and its meaning if it has one.
     scope: HashMap<&'a str, (BlockId, Option<Meaning>)>,
+    base: u32,
     used: Vec<BlockId>,
 }
 
-impl Checker<'_> {
+impl<'a> Checker<'a> {
+    fn read(&mut self, line: &'a Line) {
+        if line.is_notation() {
+            self.base = line.base().unwrap_or(self.base);
+        } else {
+            let meaning = self.meaning(line);
+            self.scope.insert(line.name(), (line.id, meaning));
+        }
+    }
+
     fn is_right(&mut self, line: &Line) -> Option<bool> {
+        if line.is_notation() {
+            return Some(line.base().is_some());
+        }
+
         let Meaning::Equation(left, right) = self.meaning(line)? else { return Some(true) };
         let Some(lemma) = line.lemma() else { return Some(left == right) };
         let Meaning::Equation(one, other) = self.look_up(lemma)? else { return None };
@@ -163,9 +193,11 @@ impl Checker<'_> {
     }
 
     fn value(&mut self, term: &str) -> Option<i64> {
-        term.parse().ok().or_else(|| match self.look_up(term)? {
-            Meaning::Value(value) => Some(value),
-            Meaning::Equation(..) => None,
-        })
+        if is_number(term) {
+            return i64::from_str_radix(term, self.base).ok();
+        }
+
+        let Meaning::Value(value) = self.look_up(term)? else { return None };
+        Some(value)
     }
 }

@@ -71,6 +71,10 @@ impl Server {
             lines.push(Line { id, text: text.to_string() });
         }
 
+        let is_new = |line: &Line| self.file.iter().all(|old| old.text != line.text);
+        let new_notation = lines.iter().position(|line| line.is_notation() && is_new(line));
+        let recheck = new_notation.filter(|_| !self.file.is_empty()).map(|at| range.start + at);
+
         let blocks = lines.iter().map(Line::block).collect();
         let edit = Edit { start: range.start, end: range.end, blocks };
         let instructions = self.scheduler.report_edit(&edit, &view)?;
@@ -81,7 +85,7 @@ impl Server {
         // The text has to change before the new checks read it.
         Arc::make_mut(&mut self.file).splice(range, lines);
         self.obey(instructions);
-        Ok(())
+        recheck.map_or(Ok(()), |line| self.recheck_from(line))
     }
 
     pub fn scroll(&mut self, view: View) -> Result<()> {

@@ -126,3 +126,19 @@ fn a_check_takes_little_stack_and_time_and_lists_little_whatever_is_behind_it() 
     }
     Ok(())
 }
+
+#[test]
+fn a_notation_sets_the_base_of_the_numbers_below_it() -> Result<()> {
+    let file = [
+        "def ten = 10",
+        "notation base 2",
+        "theorem a ten = 1010 by compute",
+        "theorem b 2 = 2 by compute",
+        "notation base 11",
+        "theorem c 1 + 1 = 10 by compute",
+        "notation\tbase  3",
+        "theorem d 101 = ten by a",
+    ];
+    assert_eq!(verdicts(&file)?, [true, true, true, false, false, true, true, true]);
+    Ok(())
+}
