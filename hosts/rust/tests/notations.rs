@@ -1,7 +1,11 @@
 //! Moves and changes notations, which no answer lists, while a file is open and while it's closed.
 
+mod dice;
+
+use std::collections::HashSet;
 use std::time::Duration;
-use stet_recheck::{Status, View};
+use stet_recheck::{Answer, Status, View};
+use toy_editor::checker;
 use toy_editor::server::{Result, Server};
 
 const N: &str = "notation base 2";
@@ -61,6 +65,91 @@ fn a_reopened_theorem_is_checked_just_when_the_notations_above_it_have_changed()
 
     for texts in [&[T][..], &["notation base 3", T], &[N, "notation base 3", T]] {
         assert_is_checked_and_fails(reopened(&first, texts)?, texts.len() - 1)?;
+    }
+    Ok(())
+}
+
+/// A line's text, after those of the notations above it.
+type Reading = Vec<String>;
+
+fn reading(server: &Server, position: usize) -> Reading {
+    let file = server.file();
+    let notations = file[..position].iter().filter(|line| line.text.starts_with("notation"));
+    notations.chain([&file[position]]).map(|line| line.text.clone()).collect()
+}
+
+/// Call this after each report. `checked` has the readings of all the checks that have started.
+fn assert_no_stale_verdict(server: &Server, checked: &mut HashSet<Reading>) {
+    for (position, status) in statuses(server).into_iter().enumerate() {
+        let reading = reading(server, position);
+        let is_right = matches!(checker::check(server.file(), position), Answer::Verified(_));
+        match status {
+            Status::Checking => _ = checked.insert(reading),
+            Status::Failed(_) => assert!(!is_right, "{reading:?}"),
+            Status::Waiting => {}
+            _ => assert!(is_right && checked.contains(&reading), "{reading:?}"),
+        }
+    }
+}
+
+/// Reports just the lines that differ.
+fn change_to(server: &mut Server, texts: &[&str]) -> Result<()> {
+    let is_same = |(line, text): &(&checker::Line, &&str)| line.text == **text;
+    let file = server.file();
+    let start = file.iter().zip(texts).take_while(is_same).count();
+    let tails = file[start..].iter().rev().zip(texts[start..].iter().rev());
+    let kept = tails.take_while(is_same).count();
+    server.edit(start..file.len() - kept, &texts[start..texts.len() - kept], all_of(texts.len()))
+}
+
+#[test]
+fn no_line_is_verified_under_other_notations_than_it_was_checked_under() -> Result<()> {
+    let notations = [N, N, "notation base 3", "notation base 10", "notation half typed"];
+    let others = [
+        "def two = 1 + 1",
+        "def base = 10",
+        T,
+        "theorem a two = base by compute",
+        "theorem b base = two by a",
+        "theorem c 10 = 1 + 1 by t",
+        "theorem d 1 = 1 by compute",
+    ];
+    let mut below = dice::seeded(1);
+    for _ in 0..100 {
+        let (mut texts, mut checked) = ([&[N], &others[..]].concat(), HashSet::new());
+        let mut server = Server::new(1 + below(8) as i64, Duration::ZERO)?;
+        for _ in 0..30 {
+            // Take out a line, put in one that's missing or a notation, or both.
+            if below(3) > 0 && !texts.is_empty() {
+                texts.remove(below(texts.len()));
+            }
+            let missing = others.into_iter().find(|text| !texts.contains(text));
+            let notation = notations.get(below(2 * notations.len())).copied();
+            if let Some(text) = missing.filter(|_| below(4) > 0).or(notation) {
+                texts.insert(below(texts.len() + 1), text);
+            }
+
+            if below(4) == 0 {
+                server = reopened(&server, &texts)?;
+            } else {
+                change_to(&mut server, &texts)?;
+            }
+            assert_no_stale_verdict(&server, &mut checked);
+            for _ in 0..below(12) {
+                server.take_answer()?;
+                assert_no_stale_verdict(&server, &mut checked);
+            }
+
+            // An unchanged file reopens with all that was verified.
+            for (before, after) in
+                statuses(&server).iter().zip(statuses(&reopened(&server, &texts)?))
+            {
+                assert!(
+                    after == Status::Loaded
+                        || !matches!(before, Status::Verified(_) | Status::Loaded)
+                );
+            }
+        }
     }
     Ok(())
 }
