@@ -26,6 +26,8 @@
 11. Changing the number of workers never costs me a verdict or a remembered answer.
 12. However often I change it, every block gets its answer once I stop typing.
 13. Spacing between words never changes a verdict of the small caller.
+14. If the server does the duties in README.md, no block is shown as verified under notations or
+    hints other than those it was checked under.
 
 ## Other rules that a user would notice
 
@@ -34,8 +36,8 @@
 - A theorem is verified even while a lemma that it uses has a broken proof. The whole file is right
   only when every block is verified.
 - Checks run in any order, and side by side. A prerequisite needn't be checked before its user.
-- A block is affected by one that it didn't use only through a clash of names. After a new notation
-  or hint, the server reports a recheck from there.
+- A block is affected by one that it didn't use only through a clash of names, or through the
+  notations and hints above it, which the server makes part of its statement.
 - A theorem's statement takes its meaning only from definitions. If it takes it from a theorem, as
   in "the x that T says exists", each check that reads that statement has to list T.
 - The checker can't say that a statement is well formed though its proof fails.
@@ -103,3 +105,4 @@ Wherever a block would be rechecked, a remembered answer that fits it is shown i
 - Any run of spaces and tabs reads as one space, and those at either end of a line as none. A line
   that's respaced is checked again like any other edit, and gets the same verdict.
 - Its checker's version goes up whenever a verdict could change, so older saved values are refused.
+- `notation base N`, for N from 2 to 10, sets the base of the numbers below it. It has no name.

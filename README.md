@@ -57,7 +57,7 @@ fn main() -> Result<(), Box<dyn std::error::Error>> {
 | `report_edit(edit, view)` | A range of blocks was replaced. The view is of the file after the edit. |
 | `report_view(view)` | The user scrolled, or moved the cursor. |
 | `report_answer(check, answer)` | A check ended: `Verified(used)`, `Failed(used)` or `Stopped`. |
-| `report_recheck(position)` | A notation or a hint has changed, so each block from there down needs a new check. |
+| `report_recheck(position)` | Each block from there down needs a new check, though no fingerprint has changed. |
 | `report_workers(count)` | The user wants another number of workers. It may come at any time, even before a file is opened. |
 
 Each returns `Instructions`, which list the statuses to `display`, the checks to `cancel` and the
@@ -70,14 +70,17 @@ blocks to `check`. The server has to:
   panicked to do it. As `Failed`, it would leave a right block shown as failed. Report any other
   crash, or a timeout, as `Failed`, since a `Stopped` check is started again.
 - List in `used` every earlier block that the checked block's own statement or proof refers to, even
-  if a lemma that it uses does too, or its statement was cached. A definition that the check reached
-  only through a listed block may be left out. Repeats are ignored.
+  if a lemma that it uses does too, or its statement was cached. That includes a block that it uses
+  through a notation or a hint. A definition that the check reached only through a listed block may
+  be left out. Repeats are ignored.
 - Report the file's imports, if it has any, as a definition at the top that every answer lists, with
   a fingerprint of all that they bring in. An answer can't list a block of another file.
 - Give different texts different fingerprints, and keep a block's id while it's edited or moved.
   Fingerprints must stay the same between runs, or saved answers will be matched to the wrong text.
   So hash the text with a fixed function, and not with a counter or Rust's `DefaultHasher`.
-- Report a recheck after a new notation or hint. Reporting blocks as new doesn't force a check.
+- Make the notations and hints above a block part of its statement: hash their texts, in order, into
+  the fingerprint of each definition and of each theorem's statement. An edit that changes them has
+  to include every block whose fingerprint it changes. The next section has the cost and the limits.
 - Show `Loaded` as verified. It has no check to name, so it has no messages from this run.
 
 Each report goes through all of the file's blocks and their uses, and hundreds of workers slow it
@@ -85,6 +88,24 @@ further. With 8 workers, and 10,000 blocks that each use 10 others, a keystroke 
 an answer about 1 ms, even with the memory full. Taking in an answer for every block then adds up to
 about 10 s, and for 100,000 blocks to several minutes. Saving, loading, and an edit that drops or
 brings back all 10,000 each take up to about 50 ms.
+
+## Notations and hints
+
+These are whatever acts on later blocks without being listed in their answers, such as a notation, a
+hint, an instance, an option, or a line that opens or closes a scope. Of a hint that's also a
+theorem, hash the statement and leave out the proof. hosts/rust/src/server.rs follows the rule.
+
+The cost is that adding, removing or changing one rechecks every block below it, even those that it
+doesn't affect. So may moving one. A block that's moved past one is rechecked, along with its users.
+An undo still brings the answers back, reopening an unchanged file needs no check, and there's no
+need to report a recheck.
+
+There are three limits:
+- The scheduler can't tell if the server overlooks one. When in doubt, count it.
+- The hash only has their text. If a block that one of them names is changed, that reaches just the
+  blocks whose answers list it.
+- Answers that were saved before the server followed this rule don't say which notations they were
+  checked under. So change `checker` once when you adopt it, which costs one check of each block.
 
 ## Changing the number of workers
 
@@ -125,9 +146,9 @@ These hold for any series of reports, taking fingerprints for text and the check
 "Verified" means right given the statements used. A lemma that was used may itself have failed.
 
 The proofs only know the names that the server reports and the blocks that answers list. They don't
-cover a block that hides an imported name, unless the imports' block has that name too. Nor do they
-cover a notation or a hint that no answer lists. If one is added, moved or removed, even while the
-file is closed, the blocks that it affects can stay verified until the server reports a recheck.
+cover a block that hides an imported name, unless the imports' block has that name too. They know of
+notations and hints only as part of a statement's fingerprint. That a server which puts them there
+shows no stale verdict is only tested, by random sessions of the Rust caller.
 
 **Verdicts**
 - A block is shown as verified only by a check of it, or by a remembered answer that fitted it. Its

@@ -159,9 +159,9 @@ export fn Scheduler.report_view(edit self, view: View) -> Instructions fails Pro
   instruct(@ledger, @view, edit @workers, edit @shown)
 }
 
-// Reports that each block from a position down has to be checked afresh, as after a new notation or
-// hint. The position may be the end of the file. It forgets every answer but those on display above
-// it.
+// Reports that each block from a position down has to be checked afresh, though no fingerprint has
+// changed. The position may be the end of the file. It forgets every answer but those on display
+// above it.
 export fn Scheduler.report_recheck(edit self, position: Size) -> Instructions fails Problem {
   claim succeeds == (position <= old @ledger.entries.size)
   claim if fails { identical(self, old self) }

@@ -15,7 +15,7 @@ use std::collections::{HashMap, HashSet};
 use stet_recheck::{Answer, Block, BlockId, Content};
 
 /// Saved answers are only loaded by the same version. A real checker might hash its own binary.
-pub const VERSION: u64 = 2;
+pub const VERSION: u64 = 3;
 
 #[derive(Clone)]
 pub struct Line {
@@ -73,7 +73,7 @@ impl Line {
         Some(self.statement_and_proof().1.trim()).filter(|proof| *proof != "compute")
     }
 
-    /// Describes this line to the scheduler, which never sees its text.
+    /// Describes this line's own text. The server mixes in the notations above it.
     pub fn block(&self) -> Block {
         let (statement, proof) = self.statement_and_proof();
         let content = if self.is_theorem() {
@@ -99,7 +99,7 @@ fn is_number(term: &str) -> bool {
 }
 
 /// This is FNV-1a. Fingerprints are saved, and std's hashers may change from one build to the next.
-fn fingerprint(text: &str) -> u64 {
+pub fn fingerprint(text: &str) -> u64 {
     text.bytes().fold(0xcbf2_9ce4_8422_2325, |hash, byte| {
         (hash ^ u64::from(byte)).wrapping_mul(0x100_0000_01b3)
     })

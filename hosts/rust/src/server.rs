@@ -1,6 +1,6 @@
 //! Keeps the text and the worker threads, and does what the scheduler says.
 
-use crate::checker::{self, Line};
+use crate::checker::{self, fingerprint, Line};
 use std::collections::HashMap;
 use std::error::Error;
 use std::ops::Range;
@@ -9,7 +9,9 @@ use std::sync::mpsc::{channel, Receiver, RecvTimeoutError, Sender};
 use std::sync::Arc;
 use std::thread::{self, JoinHandle};
 use std::time::Duration;
-use stet_recheck::{Answer, BlockId, CheckId, Edit, Instructions, Scheduler, Status, View};
+use stet_recheck::{
+    Answer, Block, BlockId, CheckId, Content, Edit, Instructions, Scheduler, Status, View,
+};
 
 pub type Result<T> = std::result::Result<T, Box<dyn Error>>;
 
@@ -71,12 +73,13 @@ impl Server {
             lines.push(Line { id, text: text.to_string() });
         }
 
-        let is_new = |line: &Line| self.file.iter().all(|old| old.text != line.text);
-        let new_notation = lines.iter().position(|line| line.is_notation() && is_new(line));
-        let recheck = new_notation.filter(|_| !self.file.is_empty()).map(|at| range.start + at);
-
-        let blocks = lines.iter().map(Line::block).collect();
-        let edit = Edit { start: range.start, end: range.end, blocks };
+        // Other notations change every fingerprint below them, so the edit has to reach the end.
+        let above = notations_after(0, &self.file[..range.start]);
+        let is_same =
+            notations_after(above, &self.file[range.clone()]) == notations_after(above, &lines);
+        let end = if is_same { range.end } else { self.file.len() };
+        let blocks = describe(above, lines.iter().chain(&self.file[range.end..end]));
+        let edit = Edit { start: range.start, end, blocks };
         let instructions = self.scheduler.report_edit(&edit, &view)?;
         for removed in old_ids {
             self.screen.remove(&removed);
@@ -85,7 +88,7 @@ impl Server {
         // The text has to change before the new checks read it.
         Arc::make_mut(&mut self.file).splice(range, lines);
         self.obey(instructions);
-        recheck.map_or(Ok(()), |line| self.recheck_from(line))
+        Ok(())
     }
 
     pub fn scroll(&mut self, view: View) -> Result<()> {
@@ -172,4 +175,25 @@ impl Server {
         });
         self.workers.insert(check, Worker { thread, keep_going: Some(keep_going) });
     }
+}
+
+/// Carries the hash of the notations so far past some lines. It's 0 at the top of the file.
+fn notations_after<'a>(hash: u64, lines: impl IntoIterator<Item = &'a Line>) -> u64 {
+    let notations = lines.into_iter().filter(|line| line.is_notation());
+    notations.fold(hash, |hash, line| fingerprint(&format!("{hash} {}", line.text)))
+}
+
+/// No answer lists a notation, so each statement's fingerprint takes in all those above it.
+/// `notations` is the hash of those above the first line.
+pub fn describe<'a>(mut notations: u64, lines: impl IntoIterator<Item = &'a Line>) -> Vec<Block> {
+    let mut blocks = Vec::new();
+    for line in lines {
+        let mut block = line.block();
+        let (Content::Definition(statement) | Content::Theorem { statement, .. }) =
+            &mut block.content;
+        *statement = fingerprint(&format!("{notations} {statement}"));
+        blocks.push(block);
+        notations = notations_after(notations, [line]);
+    }
+    blocks
 }

@@ -4,9 +4,9 @@ mod dice;
 
 use std::collections::HashSet;
 use std::time::Duration;
-use stet_recheck::{Answer, Status, View};
+use stet_recheck::{Answer, Edit, Scheduler, Status, View};
 use toy_editor::checker;
-use toy_editor::server::{Result, Server};
+use toy_editor::server::{describe, Result, Server};
 
 const N: &str = "notation base 2";
 
@@ -49,6 +49,23 @@ fn a_theorem_that_is_moved_above_a_notation_is_checked() -> Result<()> {
     assert_is_checked_and_fails(server, 0)
 }
 
+/// The toy server leaves ids in their places, where a real one moves them with their blocks.
+#[test]
+fn a_theorem_that_takes_its_id_above_a_notation_is_checked() -> Result<()> {
+    let file = with_both_verified()?.file().to_vec();
+    let mut scheduler = Scheduler::new(8)?;
+    let opening = Edit { start: 0, end: 0, blocks: describe(0, &file) };
+    for check in scheduler.report_edit(&opening, &all_of(2))?.check {
+        scheduler.report_answer(check.id, &Answer::Verified(vec![]))?;
+    }
+
+    let swap = Edit { start: 0, end: 2, blocks: describe(0, file.iter().rev()) };
+    let checks = scheduler.report_edit(&swap, &all_of(2))?.check;
+    assert!(checks.len() == 1 && checks[0].block == file[1].id);
+    assert_eq!(scheduler.status(file[1].id)?, Some(Status::Checking));
+    Ok(())
+}
+
 #[test]
 fn a_theorem_that_is_cut_and_pasted_above_a_notation_is_checked() -> Result<()> {
     let mut server = with_both_verified()?;
@@ -66,6 +83,20 @@ fn a_reopened_theorem_is_checked_just_when_the_notations_above_it_have_changed()
     for texts in [&[T][..], &["notation base 3", T], &[N, "notation base 3", T]] {
         assert_is_checked_and_fails(reopened(&first, texts)?, texts.len() - 1)?;
     }
+    Ok(())
+}
+
+#[test]
+fn a_new_notation_rechecks_only_the_lines_below_it_and_an_undo_none() -> Result<()> {
+    let mut server = with_both_verified()?;
+    server.edit(0..0, &["def one = 1"], all_of(3))?;
+    server.settle()?;
+    let before = statuses(&server);
+    server.edit(2..2, &["notation base 3"], all_of(4))?;
+    server.settle()?;
+    server.edit(2..3, &[], all_of(3))?;
+    assert_eq!(server.started, ["base", "t", "one", "base", "t"]);
+    assert_eq!(statuses(&server), before);
     Ok(())
 }
 
