@@ -2,7 +2,7 @@
 
 use std::collections::VecDeque;
 use std::time::{Duration, Instant};
-use stet_recheck::{Answer, Block, BlockId, Content, Edit, Scheduler, Status, View};
+use stet_recheck::{Answer, Block, BlockId, Content, Edit, Instructions, Scheduler, Status, View};
 use toy_editor::server::Result;
 
 const SIZE: usize = 10_000;
@@ -118,5 +118,59 @@ fn a_long_file_goes_from_a_worker_for_each_block_to_one() -> Result<()> {
     let blocks = vec![theorem(SIZE - 1, 0, 1)];
     let typed = scheduler.report_edit(&Edit { start: SIZE - 1, end: SIZE, blocks }, &VIEW)?;
     assert_eq!(typed.cancel.len(), 1 + VIEW.start);
+    Ok(())
+}
+
+/// The imports, then two definitions, and then theorems that all have this proof.
+fn file_with_imports(size: usize, name_count: usize, proof: u64) -> Vec<Block> {
+    let names = (0..name_count).map(|n| format!("Library.imported_{n}")).collect();
+    let mut blocks = vec![Block { names, ..definition(0, 0) }, definition(1, 0), definition(2, 0)];
+    blocks.extend((3..size).map(|position| theorem(position, 0, proof)));
+    blocks
+}
+
+/// Lets every check pass. Each block lists the imports, and whichever others `uses` gives for it.
+fn pass_all(
+    scheduler: &mut Scheduler,
+    told: Instructions,
+    mut uses: impl FnMut(i64) -> Vec<i64>,
+) -> Result<()> {
+    let mut running = VecDeque::from(told.check);
+    while let Some(check) = running.pop_front() {
+        let at = check.position as i64;
+        let used = [0].into_iter().chain(uses(at)).filter(|&used| used < at).map(BlockId).collect();
+        running.extend(scheduler.report_answer(check.id, &Answer::Verified(used))?.check);
+    }
+    Ok(())
+}
+
+#[test]
+fn second_proofs_do_not_slow_an_undo_or_a_reopening_under_many_imported_names() -> Result<()> {
+    let view = View { start: 0, end: 40, cursor: 0 };
+    let mut scheduler = Scheduler::new(8)?;
+    for (proof, end, definitions) in [(0, 0, &[1][..]), (1, SIZE, &[1, 2])] {
+        let edit = Edit { start: 0, end, blocks: file_with_imports(SIZE, 200_000, proof) };
+        let told = scheduler.report_edit(&edit, &view)?;
+        pass_all(&mut scheduler, told, |at| match at {
+            ..=2 => vec![],
+            3 => definitions.to_vec(),
+            _ => [definitions, &[at - 1]].concat(),
+        })?;
+    }
+
+    let second_becomes = |text| Edit { start: 1, end: 2, blocks: vec![definition(1, text)] };
+    within_a_second("typo", || scheduler.report_edit(&second_becomes(1), &view))?;
+    let undone = within_a_second("undo", || scheduler.report_edit(&second_becomes(0), &view))?;
+    assert!(undone.check.is_empty());
+    for id in 0..SIZE as i64 {
+        assert!(matches!(scheduler.status(BlockId(id))?, Some(Status::Verified(_))));
+    }
+
+    let saved = scheduler.save(7)?;
+    let mut scheduler = within_a_second("load", || Scheduler::load(&saved, 8, 7))?;
+    let opening = Edit { start: 0, end: 0, blocks: file_with_imports(SIZE, 200_000, 1) };
+    let opened = within_a_second("reopen", || scheduler.report_edit(&opening, &view))?;
+    assert!(opened.check.is_empty() && opened.display.len() == SIZE);
+    assert!(opened.display.iter().all(|shown| shown.status == Status::Loaded));
     Ok(())
 }
