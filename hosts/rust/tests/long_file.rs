@@ -1,5 +1,7 @@
 //! Checks a long file from end to end, and prints how long each kind of report takes.
 
+mod dice;
+
 use std::collections::VecDeque;
 use std::time::{Duration, Instant};
 use stet_recheck::{Answer, Block, BlockId, Content, Edit, Instructions, Scheduler, Status, View};
@@ -172,5 +174,48 @@ fn second_proofs_do_not_slow_an_undo_or_a_reopening_under_many_imported_names() 
     let opened = within_a_second("reopen", || scheduler.report_edit(&opening, &view))?;
     assert!(opened.check.is_empty() && opened.display.len() == SIZE);
     assert!(opened.display.iter().all(|shown| shown.status == Status::Loaded));
+    Ok(())
+}
+
+/// Plays a random session in which one of the first blocks has these names, and any answer may list
+/// it. Returns how long each step took, along with its answers.
+fn step_times(seed: u64, name_count: usize) -> Result<Vec<Duration>> {
+    let (size, view) = (500, View { start: 0, end: 0, cursor: 0 });
+    let mut below = dice::seeded(seed);
+    let mut blocks = file_with_imports(size, name_count, 0);
+    let names = std::mem::replace(&mut blocks[0].names, vec!["imports".into()]);
+    blocks[seed as usize % 4].names = names;
+
+    let (mut scheduler, mut end, mut times) = (Scheduler::new(8)?, 0, Vec::new());
+    for _ in 0..12 {
+        let began = Instant::now();
+        let told = scheduler.report_edit(&Edit { start: 0, end, blocks: blocks.clone() }, &view)?;
+        pass_all(&mut scheduler, told, |at| {
+            [1, 2, 3, at - 1].into_iter().filter(|&used| used > 0 && below(2) == 0).collect()
+        })?;
+
+        // With only a few texts, many of these edits are undos.
+        end = size;
+        match below(5) {
+            0 => (scheduler, end) = (Scheduler::load(&scheduler.save(7)?, 8, 7)?, 0),
+            1 | 2 => blocks[below(3)].content = Content::Definition(below(2) as u64),
+            _ => {
+                let content = Content::Theorem { statement: 0, proof: below(3) as u64 };
+                blocks[3..].iter_mut().for_each(|block| block.content = content.clone());
+            }
+        }
+        times.push(began.elapsed());
+    }
+    Ok(times)
+}
+
+/// An edit may go through the names a few times, but not once for each block or answer.
+#[test]
+fn a_block_with_many_names_costs_nothing_for_each_of_its_users() -> Result<()> {
+    for seed in 0..8 {
+        for (few, many) in step_times(seed, 1)?.into_iter().zip(step_times(seed, 200_000)?) {
+            assert!(many < 2 * few + Duration::from_secs(1), "seed {seed}: {many:?}, not {few:?}");
+        }
+    }
     Ok(())
 }
