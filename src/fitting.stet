@@ -104,10 +104,9 @@ pub fn Fitting.new(listed: [MeaningId], meanings: Meanings, file: File) -> Fitti
   for id in meanings.behind(listed) {
     invariant every each in found { is_stated_at(each.1, each.0, meanings.table, file) }
 
-    statement = meanings.get(id).statement
-    match fitting.directory.find(statement, file) {
+    match fitting.directory.find(meanings.get(id).statement, file) {
       some(spot) => found.push((id, spot))
-      none => fitting.lacks[id] = digests.of_statement(statement)
+      none => fitting.lacks[id] = meanings.statement_digest(id)
     }
   }
 

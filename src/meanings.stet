@@ -44,6 +44,8 @@ pub fn Ground.lack(self, lacks: Lacks) -> Digest? {
 
 pub type Meanings {
   pub readonly table: Table,
+  // A statement may have all the names of the imports, so it's hashed once, and not for each user.
+  statement_digests: Map<MeaningId, Digest>,
   // The digest of the file's outline, down to each block.
   pub readonly outlines: List<Digest> = [],
   // A block keeps one meaning until it's restated. So what a check shows about that meaning also
@@ -53,6 +55,9 @@ pub type Meanings {
   twins: Map<Digest, Size> = Map(),
   next_id: Int = 0,
 }
+  claim every id, meaning in @table {
+    @statement_digests.get(id) == digests.of_statement(meaning.statement)
+  }
 
 // The meaning has the statement of this block.
 pub spec fn names_statement(table: Table, id: MeaningId, file: File, block: BlockId) -> Bool {
@@ -77,10 +82,21 @@ pub spec fn keeps_statements(before: Table, after: Table) -> Bool {
   every id, meaning in before { after.get(id)?.statement == meaning.statement }
 }
 
-pub fn Meanings.new(take table: Table = Map()) -> Meanings { Meanings { table } }
+pub fn Meanings.new(take table: Table = Map()) -> Meanings {
+  var statement_digests = Map<MeaningId, Digest>()
+  for id, meaning in table {
+    statement_digests[id] = digests.of_statement(meaning.statement)
+  }
+
+  Meanings { table, statement_digests }
+}
 
 pub fn Meanings.get(self, id: MeaningId) -> read Meaning {
   @table.get(id) else panic("a meaning is kept while anything refers to it")
+}
+
+pub fn Meanings.statement_digest(self, id: MeaningId) -> Digest {
+  @statement_digests.get(id) else panic("a meaning is kept while anything refers to it")
 }
 
 // Returns these meanings and all that are behind them. A chain may be too long for recursion.
@@ -104,6 +120,7 @@ pub fn Meanings.keep_only(edit self, listed: [MeaningId]) {
 
   kept = @behind(@current.values() + listed)
   @table.retain((id, _) => kept.has(id))
+  @statement_digests.retain((id, _) => kept.has(id))
 }
 
 // Call this after each edit. Returns what's lacking for most of the meanings that it has ended.
@@ -140,9 +157,8 @@ fn Meanings.find_lacks(self, take ended: List<(BlockId, MeaningId)>, file: File)
   ended.sort_by_int(((block, _)) => file.position(block) else -1)
   var lacks = Lacks()
   for (_, id) in ended {
-    meaning = @get(id)
-    statement = digests.of_statement(meaning.statement)
-    lack = if statements.has(statement) { meaning.ground.lack(lacks) } else { statement }
+    statement = @statement_digest(id)
+    lack = if statements.has(statement) { @get(id).ground.lack(lacks) } else { statement }
     if lack is some(digest) { lacks[id] = digest }
   }
 
@@ -163,7 +179,9 @@ fn Meanings.add(edit self, block: BlockId, file: File) -> MeaningId {
   while @table.has(MeaningId(@next_id)) { @next_id += 1 }
   id = MeaningId(@next_id)
   outline = @outlines[file.position(block) else never]
-  @table[id] = Meaning { statement: file[block].block.copy_statement(), ground: :outline(outline) }
+  statement = file[block].block.copy_statement()
+  @statement_digests[id] = digests.of_statement(statement)
+  @table[id] = Meaning { statement, ground: :outline(outline) }
   id
 }
 
@@ -214,8 +232,8 @@ pub fn Meanings.learn(edit self, block: BlockId, used: [BlockId], file: File) {
   // What any check of this statement has passed without was only there for a proof.
   id = @of(block, file)
   if @get(id).ground is :parts(known) and known != parts {
-    needed = Set.of(known.map(each => digests.of_statement(@get(each).statement)))
-    parts.retain(each => needed.has(digests.of_statement(@get(each).statement)))
+    needed = Set.of(known.map(each => @statement_digest(each)))
+    parts.retain(each => needed.has(@statement_digest(each)))
   }
 
   @table[id].ground = :parts(parts)
