@@ -4,6 +4,7 @@ import codec
 import /recheck { Scheduler }
 import /src/instructions { Check, Instructions, Status }
 import /src/reports { Answer, Block, BlockId, CheckId, Content, Edit, View }
+import /src/workers { WorkerCount }
 
 fn block(id: Int, name: Str, content: Content) -> Block {
   Block { id: BlockId(id), names: [name], content }
@@ -16,6 +17,8 @@ fn l(statement: u64 = 0, proof: u64 = 0, id: Int = 1) -> Block {
 }
 
 fn u(proof: u64 = 0, id: Int = 2) -> Block { block(id, "U", :theorem(0, proof)) }
+
+fn e(text: u64 = 0, id: Int = 4) -> Block { block(id, "E", :definition(text)) }
 
 fn x(id: Int = 3) -> Block { block(id, "X", :theorem(0, 0)) }
 
@@ -80,8 +83,8 @@ fn Editor.statuses(self) -> List<Status> { @file.filter_map(shown => @scheduler.
 const checker: u64 = 7
 
 // Returns a second editor, which has loaded what this one remembers and opened a file with new ids.
-fn Editor.reopened(self, blocks: [Block]) -> Editor {
-  var editor = Editor { scheduler: Scheduler.load(@scheduler.save(checker), 2, checker) }
+fn Editor.reopened(self, blocks: [Block], worker_count: WorkerCount = 2) -> Editor {
+  var editor = Editor { scheduler: Scheduler.load(@scheduler.save(checker), worker_count, checker) }
   _ = editor.splice(0, 0, blocks.map(each => Block { ..each, id: BlockId(Int(each.id) + 100) }))
   editor
 }
@@ -243,6 +246,61 @@ test "a definition that only one of a lemma's proofs used doesn't matter to its 
   expect editor.settle() == "E L"
   _ = editor.put(0, block(4, "E", :definition(1)))
   expect editor.settle() == "E L"
+}
+
+// Returns an editor in which L has passed twice below E. Its first proof listed these names, and
+// its second lists E.
+fn with_second_proof(first_uses: [Text]) -> Editor {
+  var editor = Editor { scheduler: Scheduler.new(8) }
+  editor.uses["L"] = first_uses
+  _ = editor.splice(0, 0, [e(), l()])
+  expect editor.settle() == "E L"
+  editor.uses["L"] = ["E"]
+  _ = editor.put(1, l(proof: 1))
+  expect editor.settle() == "L"
+  editor
+}
+
+type Interruption = reopening | undone_typo | changed_definition
+
+fn Editor.interrupt(edit self, interruption: Interruption) {
+  match interruption {
+    :reopening => self = Editor { ..@reopened(@file, 8), uses: @uses }
+    :undone_typo => {
+      _ = @put(1, l(statement: 1, proof: 1))
+      _ = @put(1, l(proof: 1))
+      @answer(0, :stopped)
+    }
+    :changed_definition => {
+      _ = @put(0, e(1))
+      expect @settle() == "E L"
+    }
+  }
+}
+
+// Adds U at the end, and then gives the first block a new text. Returns the names of the blocks
+// that this rechecks.
+fn Editor.checks_with_new_user(edit self) -> Text {
+  _ = @splice(@file.size, @file.size, [u()])
+  check = @running[0].id
+  expect @settle() == "U"
+  _ = @put(0, Block { ..@file[0], content: :definition(9) })
+  is_spared = @scheduler.status(u().id) == :verified(check)
+  names = @settle()
+  expect is_spared == not names.contains("U")
+  names
+}
+
+test "nor does it matter to a user that's added after a reopening, a typo or a change to it" {
+  var editor = with_second_proof([])
+  editor.interrupt(each(Interruption.all))
+  expect editor.checks_with_new_user() == "E L"
+}
+
+test "a definition that both of a lemma's proofs used still matters to such a user" {
+  var editor = with_second_proof(["E"])
+  editor.interrupt(each(Interruption.all))
+  expect editor.checks_with_new_user() == "E L U"
 }
 
 test "after a recheck, only the answers that stayed on display come back" {
