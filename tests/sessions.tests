@@ -39,6 +39,8 @@ type Session {
   past: List<List<Source>> = [],
   // Blocks that were verified, each spelled out with enough that its answer has to come back.
   owed: Set<Text> = Set(),
+  // The meanings of the statements for which answers have shown just what they need, to any depth.
+  understood: Set<Text> = Set(),
   // The readings of the answers that have been on display since the last recheck, and of those that
   // had been when the scheduler was loaded.
   remembered: Set<Text> = Set(),
@@ -268,6 +270,7 @@ fn Session.recheck(edit self) {
 
   @learned = Set.of(@learned.keys().filter(((user, _)) => above.has(user)))
   @owed.clear()
+  @understood.clear()
   @remembered.clear()
   before = copy @screen
   @obey(@scheduler.report_recheck(position))
@@ -420,11 +423,30 @@ fn Session.expect_answers_back(edit self) {
     surroundings = toy.surroundings(@file, position)
     if is_shown { @owed.add(surroundings) } else { expect not @owed.has(surroundings) }
 
+    @expect_proofs_not_to_matter(position, is_shown)
     cone = toy.cone(@file, position) else continue
     texts = "{source.statement.name}: {toy.texts_at(@file, cone)}"
     if cone.all(at => is_verified(@screen[@file[at].id])) { @owed.add(texts) }
     expect is_shown or not @owed.has(texts)
   }
+}
+
+// Once a statement has passed with no more than it needs, what its other proofs use never costs a
+// user its answer.
+fn Session.expect_proofs_not_to_matter(edit self, position: Int, is_shown: Bool) {
+  :verified(used) = toy.check(@file, position) else return
+  reading = toy.reading(@file, position)
+  expect is_shown or not @owed.has(reading)
+  if not is_shown { return }
+
+  if @are_understood(used.filter_map(id => @position(id))) { @owed.add(reading) }
+  if toy.plain_grounds(@file, position) is some(grounds) and @are_understood(grounds) {
+    @understood.add(toy.meaning(@file, position))
+  }
+}
+
+fn Session.are_understood(self, positions: [Int]) -> Bool {
+  positions.all(at => @understood.has(toy.meaning(@file, at)))
 }
 
 fn Session.expect_right_cancels(self, canceled: [CheckId]) {
@@ -564,4 +586,26 @@ test "so it does while the number of workers changes, even between every two ans
 
   session.recheck()
   session.settle(is_changing_workers: true)
+}
+
+test "so it does while lemmas get other proofs, and their users come and go" (seed: u32) {
+  set_time_limit(120s)
+  var session = Session.new(seed)
+  session.name_count = 200
+  while session.file.size < 6 { session.edit_something() }
+  for _ in 0..80 {
+    if session.rng.below(4) > 0 { session.settle() }
+    if session.file.is_empty() { session.edit_something() }
+    at = session.rng.below(session.file.size)
+    match session.rng.below(12) {
+      0..=5 => session.edit_body(at)
+      6 => for _ in 0..2 { session.reword(at) }
+      7 => session.reopen()
+      8 => session.undo()
+      9 => session.cut_and_paste()
+      else => session.edit_something()
+    }
+  }
+
+  session.settle()
 }

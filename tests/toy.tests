@@ -34,7 +34,7 @@ pub fn check(file: [Source], position: Int) -> Answer {
 }
 
 // Spells out what a block states, with each definition behind it unfolded.
-fn meaning(file: [Source], position: Int) -> Text {
+pub fn meaning(file: [Source], position: Int) -> Text {
   source = file[position]
   if source.statement.is_definition { return reading(file, position) }
 
@@ -84,6 +84,19 @@ pub fn cone(file: [Source], position: Int) -> List<Int>? {
   }
 
   reached
+}
+
+// Returns the positions of the blocks that a statement takes its meaning from, if its check passes,
+// and lists no other definition. Such an answer shows just what the statement needs.
+pub fn plain_grounds(file: [Source], position: Int) -> List<Int>? {
+  source = file[position]
+  if check(file, position) is not :verified(_) { return none }
+
+  mentioned = source.statement.mentions.filter_map(name => resolve(file, position, name))
+  cited = source.body.cites.filter_map(name => resolve(file, position, name))
+  if source.statement.is_definition { return mentioned + cited }
+  if cited.any(at => file[at].statement.is_definition and not mentioned.has(at)) { return none }
+  mentioned
 }
 
 // Spells out those blocks, in any order and without their ids.
