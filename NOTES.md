@@ -28,6 +28,8 @@
 13. Spacing between words never changes a verdict of the small caller.
 14. If the server does the duties in README.md, no block is shown as verified under notations or
     hints other than those it was checked under.
+15. A check is never spared at the price of a stale verdict: changing a definition that a lemma's
+    statement needs still rechecks the lemma's users.
 
 ## Other rules that a user would notice
 
@@ -68,7 +70,10 @@ Wherever a block would be rechecked, a remembered answer that fits it is shown i
   statement that it listed is above the block, with the same definitions behind it to any depth, and
   no name involved means another block or newly clashes. Ids and positions don't matter.
 - A definition that only some of a lemma's passing proofs have used isn't behind its statement. So
-  changing it may recheck the lemma, but the lemma's users stay verified.
+  changing it may recheck the lemma, but the lemma's users stay verified, even those added later.
+- What a lemma's proofs have shown of its statement is kept, and saved, with their answers. It counts
+  wherever the statement and the definitions still behind it are the same, with no clash of names.
+  If one of those has changed, the next passing proof starts afresh, with all that it lists.
 - A statement that had never passed rests on all that was above it, in that order. An answer that
   used it fits only under those same statements.
 - The edit that makes an answer fit shows it, and cancels any check of that block, whose answer then

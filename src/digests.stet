@@ -24,6 +24,9 @@ pub fn of_statement_in(block: Block) -> Digest {
 
 pub fn of_text(statement: Digest, proof: Fingerprint?) -> Digest { joined(statement, proof else 0) }
 
+// Stands for a block's coming to have this statement, or to mean something else by it.
+pub fn of_restating(statement: Digest) -> Digest { joined(0, statement) }
+
 // Returns a digest for each block, of its statement and all those above it, in order.
 pub fn of_outlines(file: File) -> List<Digest> {
   claim result.size == file.size

@@ -13,6 +13,13 @@ pub data Memo {
   listed: List<MeaningId>,
   // This is none if it was loaded.
   check: CheckId?,
+  // For a theorem, this is what its own statement meant, as all of its proofs so far have shown.
+  own: MeaningId? = none,
+}
+
+// Returns the meanings that have to be kept for as long as this answer is.
+pub fn Memo.meanings(self) -> List<MeaningId> {
+  if @own is some(id) { @listed + [id] } else { @listed }
 }
 
 // Returns the digest of a statement, an outline or a text. Until an edit touches a block that has

@@ -51,6 +51,9 @@ pub type Meanings {
   // A block keeps one meaning until it's restated. So what a check shows about that meaning also
   // serves the answers that listed the block before then.
   current: Map<BlockId, MeaningId> = Map(),
+  // The meanings that theorems had before, by what each waits for. Like an answer on the shelf, one
+  // is tried when an edit may have made it true again.
+  waiting: Map<Digest, Set<MeaningId>> = Map(),
   // For each statement that blocks with no name share, this has the position of the second.
   twins: Map<Digest, Size> = Map(),
   next_id: Int = 0,
@@ -121,6 +124,8 @@ pub fn Meanings.keep_only(edit self, listed: [MeaningId]) {
   kept = @behind(@current.values() + listed)
   @table.retain((id, _) => kept.has(id))
   @statement_digests.retain((id, _) => kept.has(id))
+  for _, edit ids in @waiting { ids.retain(id => kept.has(id)) }
+  @waiting.retain((_, ids) => not ids.is_empty())
 }
 
 // Call this after each edit. Returns what's lacking for most of the meanings that it has ended.
@@ -134,7 +139,29 @@ pub fn Meanings.follow(edit self, ledger: Ledger) -> ignorable Lacks {
   if ended.is_empty() { return Lacks() }
 
   @current.retain((block, _) => not ended.has(block))
-  @find_lacks(ended.into_list(), ledger.entries)
+  ids = ended.values()
+  lacks = @find_lacks(ended.into_list(), ledger.entries)
+  @wait(ids, lacks)
+  lacks
+}
+
+// Sets aside those that say what a theorem's statement rests on, unless a block has them now.
+pub fn Meanings.wait(edit self, ids: [MeaningId], lacks: Lacks) {
+  in_use = Set.of(@current.values())
+  for id in ids {
+    meaning = @get(id)
+    if in_use.has(id) or meaning.statement.is_definition or meaning.ground is :outline(_) {
+      continue
+    }
+
+    need = lacks.get(id) else digests.of_restating(@statement_digest(id))
+    @waiting.get_or_insert(need, Set()).add(id)
+  }
+}
+
+// Collects the meanings that wait for this. Each has to be tried, and then passed to `wait` again.
+pub fn Meanings.wake(edit self, need: Digest, edit woken: List<MeaningId>) {
+  if @waiting.swap_remove(need) is some(ids) { woken.append(ids.into_list()) }
 }
 
 fn find_twins(file: File) -> Map<Digest, Size> {
@@ -169,20 +196,32 @@ pub fn Meanings.is_current(self, id: MeaningId, block: BlockId) -> Bool {
   @current.get(block) == id
 }
 
+fn Meanings.insert(edit self, take meaning: Meaning) -> MeaningId {
+  claim not (old @table).has(result) and @table.get(result) == old meaning
+  claim keeps_statements(old @table, @table)
+
+  // The numbers of meanings that were loaded are skipped.
+  while @table.has(MeaningId(@next_id)) { @next_id += 1 }
+  id = MeaningId(@next_id)
+  @statement_digests[id] = digests.of_statement(meaning.statement)
+  @table[id] = meaning
+  id
+}
+
+// Adds a meaning for a theorem's statement, going only by what one of its answers listed.
+pub fn Meanings.infer(edit self, statement: Statement, listed: [MeaningId]) -> MeaningId {
+  parts = listed.filter(id => @get(id).statement.is_definition)
+  @insert(Meaning { statement, ground: :parts(parts) })
+}
+
 // Adds a meaning for a block, which rests on all that's above it.
 fn Meanings.add(edit self, block: BlockId, file: File) -> MeaningId {
   proved require file.has(block) and @describes(file)
   claim @describes(file) and identical(@outlines, old @outlines)
   claim names_statement(@table, result, file, block) and keeps_statements(old @table, @table)
 
-  // The numbers of meanings that were loaded are skipped.
-  while @table.has(MeaningId(@next_id)) { @next_id += 1 }
-  id = MeaningId(@next_id)
   outline = @outlines[file.position(block) else never]
-  statement = file[block].block.copy_statement()
-  @statement_digests[id] = digests.of_statement(statement)
-  @table[id] = Meaning { statement, ground: :outline(outline) }
-  id
+  @insert(Meaning { statement: file[block].block.copy_statement(), ground: :outline(outline) })
 }
 
 // Returns what a block of the file means.
@@ -213,8 +252,13 @@ pub fn Meanings.as_used(edit self, block: BlockId, user: BlockId, file: File) ->
 }
 
 // Notes that a check of a block has passed, having used these blocks. A definition may rest on any
-// of them, and a theorem's statement on any that's a definition.
-pub fn Meanings.learn(edit self, block: BlockId, used: [BlockId], file: File) {
+// of them, and a theorem's statement on any that's a definition. Returns the block's meaning.
+pub fn Meanings.learn(
+  edit self,
+  block: BlockId,
+  used: [BlockId],
+  file: File,
+) -> ignorable MeaningId {
   proved require file.has(block) and @describes(file)
   proved require every other in used { file.has(other) }
   claim @describes(file) and identical(@outlines, old @outlines)
@@ -237,6 +281,7 @@ pub fn Meanings.learn(edit self, block: BlockId, used: [BlockId], file: File) {
   }
 
   @table[id].ground = :parts(parts)
+  id
 }
 
 // Adds what an earlier meaning says to the one that its block has now. Do this for its parts first.

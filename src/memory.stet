@@ -78,15 +78,26 @@ pub fn Memory.load(take saved: Saved) -> Memory {
   claim result.shelf.items.size == (old saved).memos.size
   claim every _, item in result.shelf.items { item.memo.check is none }
 
-  Saved { memos, meanings, .. } = take saved
-  var shelf = Shelf.new()
-  for memo in take memos { shelf.add(Memo { ..memo, check: none }, memo.need(Map())) }
-  Memory { meanings: Meanings.new(meanings), shelf }
+  Saved { memos, meanings: table, .. } = take saved
+  var meanings = Meanings.new(table), shelf = Shelf.new(), owns = List<MeaningId>()
+  for memo in take memos {
+    // Earlier versions didn't save what a theorem's own statement meant.
+    var own = memo.own
+    if own is none and not memo.statement.is_definition {
+      own = meanings.infer(memo.statement, memo.listed)
+    }
+
+    if own is some(id) { owns.push(id) }
+    shelf.add(Memo { ..memo, check: none, own }, memo.need(Map()))
+  }
+
+  meanings.wait(owns, Map())
+  Memory { meanings, shelf }
 }
 
 pub fn Memory.save(self, checker: Fingerprint) -> Saved {
   memos = @shelf.oldest_first() + @displayed.values()
-  needed = @meanings.behind(memos.flat_map(memo => copy memo.listed))
+  needed = @meanings.behind(memos.flat_map(memo => memo.meanings()))
   Saved { checker, memos, meanings: @meanings.table.filter((id, _) => needed.has(id)) }
 }
 
@@ -140,10 +151,10 @@ fn Memory.sweep(edit self) {
     if (old @meanings).describes(file) { @meanings.describes(file) }
   }
 
-  var listed = List<MeaningId>()
-  for _, memo in @displayed { listed.extend(memo.listed) }
-  for _, item in @shelf.items { listed.extend(item.memo.listed) }
-  @meanings.keep_only(listed)
+  var needed = List<MeaningId>()
+  for _, memo in @displayed { needed.append(memo.meanings()) }
+  for _, item in @shelf.items { needed.append(item.memo.meanings()) }
+  @meanings.keep_only(needed)
   @sweep_size = 2 * @meanings.table.size + @displayed.size + @shelf.items.size
 }
 
@@ -200,7 +211,7 @@ fn Memory.display(edit self, id: BlockId, used: [BlockId], check: CheckId?, file
     and memo.check == check
     and memo.records(id, used, @meanings.table, file)
 
-  @meanings.learn(id, used, file)
+  own = @meanings.learn(id, used, file)
   var listed = List<MeaningId>()
   for done, other in used {
     invariant listed.size == done
@@ -215,44 +226,59 @@ fn Memory.display(edit self, id: BlockId, used: [BlockId], check: CheckId?, file
     proof: block.proof_text(),
     listed,
     check,
+    own: if block.is_definition() { none } else { own },
   }
 }
 
-// Returns the answers that the last edit may have made fit, with the latest to be displayed first.
-fn Memory.wake(edit self, ledger: Ledger) -> List<Number> {
-  proved require @meanings.outlines.size == ledger.entries.size
-  claim identical(@shelf.items, old @shelf.items)
+// The answers that an edit may have made fit, with the latest to be displayed first, and the
+// earlier meanings of theorems that it may have made true.
+data Woken { answers: List<Number> = [], meanings: List<MeaningId> = [] }
 
-  var woken = List<Number>()
+fn Woken.is_empty(self) -> Bool { @answers.is_empty() and @meanings.is_empty() }
+
+fn Memory.wake(edit self, ledger: Ledger) -> Woken {
+  proved require @meanings.describes(ledger.entries)
+  claim identical(@shelf.items, old @shelf.items)
+    and identical(@meanings.table, old @meanings.table)
+  claim @meanings.describes(ledger.entries)
+
+  var woken = Woken {}
   for position in 0..ledger.entries.size {
     entry = ledger.entries.value_at(position)
     if not ledger.has_touched(entry) { continue }
 
     statement = digests.of_statement_in(entry.block)
-    @shelf.wake(statement, edit woken)
-    @shelf.wake(@meanings.outlines[position], edit woken)
+    for need in [statement, @meanings.outlines[position]] {
+      @shelf.wake(need, edit woken.answers)
+      @meanings.wake(need, edit woken.meanings)
+    }
+
     if entry.verdict is none {
-      @shelf.wake(digests.of_text(statement, entry.block.proof_text()), edit woken)
+      @shelf.wake(digests.of_text(statement, entry.block.proof_text()), edit woken.answers)
+    }
+
+    if not ledger.has_kept_statement(entry.block.id) {
+      @meanings.wake(digests.of_restating(statement), edit woken.meanings)
     }
   }
 
-  woken.sort()
-  woken.reverse()
+  woken.answers.sort()
+  woken.answers.reverse()
   woken
 }
 
 // Takes from the shelf the answers that fit, and has the others wait again.
-fn Memory.recall(edit self, woken: [Number], ledger: Ledger) -> Recalls {
+fn Memory.recall(edit self, woken: Woken, ledger: Ledger) -> Recalls {
   proved require @meanings.describes(ledger.entries)
   claim ledger.can_take(result) and (old self).can_give(result, @meanings.outlines, ledger.entries)
   claim @meanings.describes(ledger.entries)
     and identical(@meanings.outlines, old @meanings.outlines)
   claim @shelf.is_part_of(old @shelf)
 
-  listed = woken.flat_map(number => copy @shelf.get(number).listed)
-  fitting = Fitting.new(listed, @meanings, ledger.entries)
+  listed = woken.answers.flat_map(number => copy @shelf.get(number).listed)
+  fitting = Fitting.new(listed + woken.meanings, @meanings, ledger.entries)
   var recalls = Recalls()
-  for number in woken {
+  for number in woken.answers {
     invariant ledger.can_take(recalls) and @shelf.is_part_of(old @shelf)
     invariant (old self).can_give(recalls, @meanings.outlines, ledger.entries)
 
@@ -267,8 +293,8 @@ fn Memory.recall(edit self, woken: [Number], ledger: Ledger) -> Recalls {
     }
   }
 
-  // A lemma that's due for a check gets back what was known of its meaning, or its users' answers
-  // would be tied to all that's above it from now on.
+  // A lemma gets back what was known of its meaning, or its users' answers would be tied from now
+  // on to all that its next proof uses, and until then to all that's above it.
   for each in fitting.sightings(@meanings, ledger.entries) {
     invariant @meanings.describes(ledger.entries)
       and keeps_statements(old @meanings.table, @meanings.table)
@@ -276,5 +302,6 @@ fn Memory.recall(edit self, woken: [Number], ledger: Ledger) -> Recalls {
     @meanings.adopt(each, ledger.entries)
   }
 
+  @meanings.wait(woken.meanings, fitting.lacks)
   recalls
 }

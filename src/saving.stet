@@ -58,7 +58,7 @@ fn checked(piece: [u8]) -> [u8]? {
 
 // Says whether it has each meaning that it refers to.
 fn Saved.is_complete(self) -> Bool {
-  @memos.all(memo => memo.listed.all(id => @meanings.has(id)))
+  @memos.all(memo => memo.meanings().all(id => @meanings.has(id)))
     and @meanings.all((_, meaning) => match meaning.ground {
       :outline(_) => true
       :parts(parts) => parts.all(id => @meanings.has(id))

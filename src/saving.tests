@@ -2,15 +2,16 @@ import ./meanings { Meaning, MeaningId }
 import ./samples { definition, theorem }
 
 fn sample() -> Saved {
-  (first, second) = (MeaningId(0), MeaningId(1))
+  (first, second, own) = (MeaningId(0), MeaningId(1), MeaningId(2))
   Saved {
     checker: 7,
     memos: [
-      Memo { statement: theorem(2).copy_statement(), proof: 1, listed: [second], check: none },
+      Memo { statement: theorem(2).copy_statement(), proof: 1, listed: [second], check: none, own },
     ],
     meanings: Map.of_pairs([
       (first, Meaning { statement: definition(0).copy_statement(), ground: :outline(5) }),
       (second, Meaning { statement: theorem(1).copy_statement(), ground: :parts([first]) }),
+      (own, Meaning { statement: theorem(2).copy_statement(), ground: :parts([]) }),
     ]),
   }
 }
@@ -41,6 +42,6 @@ test "a value with any one byte changed in any way, or one added, is refused" {
 
 test "a value that lacks a meaning that it refers to is refused" {
   var saved = sample()
-  saved.meanings.swap_remove(MeaningId(each(0, 1)))
+  saved.meanings.swap_remove(MeaningId(each(0..3)))
   expect decode(saved.encode(), 7) fails :damaged
 }

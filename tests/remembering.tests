@@ -303,6 +303,50 @@ test "a definition that both of a lemma's proofs used still matters to such a us
   expect editor.checks_with_new_user() == "E L U"
 }
 
+test "what a lemma's proofs have shown outlasts a change to what each used, even in a closed file" {
+  var editor = Editor { scheduler: Scheduler.new(8) }
+  _ = editor.splice(0, 0, [e(), d(), l()])
+  expect editor.settle() == "E D L"
+  editor.uses["L"] = ["E"]
+  _ = editor.put(2, l(proof: 1))
+  expect editor.settle() == "L"
+
+  editor = Editor { ..editor.reopened([e(1), d(1), l(proof: 2)], 8), uses: editor.uses }
+  expect editor.settle() == "E D L" and editor.checks_with_new_user() == "E L"
+}
+
+test "it no longer counts once the statement may need more, for a new meaning or after a recheck" {
+  var editor = Editor { scheduler: Scheduler.new(8) }
+  _ = editor.splice(0, 0, [e(), d(), l()])
+  expect editor.settle() == "E D L"
+  editor.uses["L"] = ["D", "E"]
+  _ = editor.put(2, l(proof: 1))
+  expect editor.settle() == "L"
+
+  _ = match each(0..3) {
+    0 => editor.put(1, d(1))
+    1 => editor.put(0, Block { ..e(), names: ["E", "D"] })
+    else => editor.obey(editor.scheduler.report_recheck(2))
+  }
+
+  _ = editor.settle()
+  expect editor.checks_with_new_user().ends_with("L U")
+}
+
+test "a value that has only the answers for a lemma's two proofs shows as much" {
+  // An earlier version's `save` returned this for `with_second_proof([])`.
+  hex = concat([
+    "5700000000000000193231078a2575a3830d584f62f3b707a30455859b9636af23c10083c404",
+    "6a97d8f30061414c000140e083c4046a97d8f3016141450000400183c4046a97d8f30061414c",
+    "00024100620082df5b9b96c118fc4083c4046a97d8f30161414500d8c137eb6e4fcf1a",
+  ])
+  saved = codec.from_hex(hex) else panic("it's hex")
+  var editor = Editor { scheduler: Scheduler.load(saved, 8, checker) }
+  editor.uses["L"] = ["E"]
+  expect editor.splice(0, 0, [e(), l(proof: 1)]).check == []
+  expect editor.checks_with_new_user() == "E L"
+}
+
 test "after a recheck, only the answers that stayed on display come back" {
   var editor = Editor.new()
   _ = editor.put(1, l(proof: 1))
