@@ -1,11 +1,7 @@
 # Notes
 
 ## Open questions
-- **Should lowering the number of workers stop the checks that are over it?** It doesn't. Even a
-  canceled check holds its worker, so rule 4 lets no busy worker go at once, and rule 7 doesn't let
-  a check be canceled for that alone. So after going from eight to two, up to eight cores stay busy
-  until their checks end. Canceling the extra checks would save the battery sooner, but lose their
-  work, and rule 7 would have to allow it.
+None.
 
 ## Rules that must always hold
 1. A block is shown as verified only for its current text and the current statements it used. That
@@ -35,6 +31,8 @@
 
 ### The checker and the file
 - The checker lists every block that the checked text refers to, on every check.
+- The imports' block lists every name that the imports bring in.
+- With namespaces, a block lists every name by which it can be meant, short ones too.
 - A theorem is verified even while a lemma that it uses has a broken proof. The whole file is right
   only when every block is verified.
 - Checks run in any order, and side by side. A prerequisite needn't be checked before its user.
@@ -71,9 +69,9 @@ Wherever a block would be rechecked, a remembered answer that fits it is shown i
   no name involved means another block or newly clashes. Ids and positions don't matter.
 - A definition that only some of a lemma's passing proofs have used isn't behind its statement. So
   changing it may recheck the lemma, but the lemma's users stay verified, even those added later.
-- What a lemma's proofs have shown of its statement is kept, and saved, with their answers. It counts
-  wherever the statement and the definitions still behind it are the same, with no clash of names.
-  If one of those has changed, the next passing proof starts afresh, with all that it lists.
+- What a lemma's proofs have shown of its statement is kept, and saved, with their answers. It
+  counts wherever the statement and the definitions still behind it are the same, with no clash of
+  names. If one of those has changed, the next passing proof starts afresh, with all that it lists.
 - A statement that had never passed rests on all that was above it, in that order. An answer that
   used it fits only under those same statements.
 - The edit that makes an answer fit shows it, and cancels any check of that block, whose answer then
@@ -101,6 +99,7 @@ Wherever a block would be rechecked, a remembered answer that fits it is shown i
 - It may be changed at any time, to any whole number from one up. The number that's already in use
   gives empty instructions. The view and the prerequisites stay, and the number is never saved.
 - Waiting blocks start on added workers at once, in the usual order.
+- Lowering the number stops no check, so the extra cores stay busy until their checks end.
 - While more checks are running than the number, each that ends takes its worker with it. No check
   starts until fewer are running than the number.
 - In that time, a more urgent block needs the extra checks gone as well as a worker of its own, so

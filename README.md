@@ -75,6 +75,9 @@ blocks to `check`. The server has to:
   be left out. Repeats are ignored.
 - Report the file's imports, if it has any, as a definition at the top that every answer lists, with
   a fingerprint of all that they bring in. An answer can't list a block of another file.
+- List among the names of the imports' block every name that the imports bring in.
+- With namespaces, list every name by which a block can be meant, short ones too, as in `N.foo` and
+  `foo`. "Shared names" says what it costs when two blocks then have one name.
 - Give different texts different fingerprints, and keep a block's id while it's edited or moved.
   Fingerprints must stay the same between runs, or saved answers will be matched to the wrong text.
   So hash the text with a fixed function, and not with a counter or Rust's `DefaultHasher`.
@@ -87,7 +90,9 @@ Each report goes through all of the file's blocks and their uses, and hundreds o
 further. With 8 workers, and 10,000 blocks that each use 10 others, a keystroke takes 2 to 6 ms and
 an answer about 1 ms, even with the memory full. Taking in an answer for every block then adds up to
 about 10 s, and for 100,000 blocks to several minutes. Saving, loading, and an edit that drops or
-brings back all 10,000 each take up to about 50 ms.
+brings back all 10,000 each take up to about 50 ms. With 200,000 imported names, a keystroke takes
+about 15 ms, an undo about 60 ms and a reopening about 0.15 s. A keystroke in a definition that only
+some of a lemma's proofs used costs about as much as an undo.
 
 ## Notations and hints
 
@@ -106,6 +111,18 @@ There are three limits:
   blocks whose answers list it.
 - Answers that were saved before the server followed this rule don't say which notations they were
   checked under. So change `checker` once when you adopt it, which costs one check of each block.
+
+## Shared names
+
+Two blocks share a name if both list it, as `M.foo` and `N.foo` do `foo`. The scheduler can't tell
+which one a user meant, so it checks:
+- Declaring the name again rechecks the lower block, and the users of either from there down.
+- While it's shared, no answer comes back to the lower block, to a user of either below it, or to a
+  block that has one of those behind a statement that it used. They're checked at each reopening,
+  even of an unchanged file, and after an undo. They may also be rechecked for a definition that
+  only a lemma's proof used.
+- Every answer lists the imports. So if a block shares a name with them, all of that goes for every
+  block from there down.
 
 ## Changing the number of workers
 
@@ -126,13 +143,14 @@ scheduler carries on as it was. The number that's already in use gives empty ins
 
 Each answer that was shown as verified is remembered: those on display, and the last 50,000 to leave
 it. An edit that makes one fit again shows it at once, whatever the ids and positions. NOTES.md says
-when one fits.
+when one fits. So reporting blocks as new doesn't force a check, and only a recheck does.
 
 `save(checker)` returns them all as bytes to store, where `checker` is a fingerprint of the
 checker's version. `Scheduler::load(bytes, workers, checker)` starts from those, and the file is
 then opened as usual. Open it in one edit, since the answers beyond 50,000 that don't fit are
 forgotten after the first. If loading fails, with `OtherChecker`, `CutShort` or `Damaged`, start
-from `Scheduler::new`. The checksum finds accidents, and not forgery.
+from `Scheduler::new`. The checksum finds accidents, and not forgery. A value from an earlier
+version of the library loads, but an earlier version may refuse a later one's as `Damaged`.
 
 There are two limits:
 - Where two blocks share a name or a whole statement, when an answer was given or now, they and
@@ -146,9 +164,9 @@ These hold for any series of reports, taking fingerprints for text and the check
 "Verified" means right given the statements used. A lemma that was used may itself have failed.
 
 The proofs only know the names that the server reports and the blocks that answers list. They don't
-cover a block that hides an imported name, unless the imports' block has that name too. They know of
-notations and hints only as part of a statement's fingerprint. That a server which puts them there
-shows no stale verdict is only tested, by random sessions of the Rust caller.
+cover a block that hides an imported or a short name, unless both blocks list that name. They know
+of notations and hints only as part of a statement's fingerprint. That a server which puts them
+there shows no stale verdict is only tested, by random sessions of the Rust caller.
 
 **Verdicts**
 - A block is shown as verified only by a check of it, or by a remembered answer that fitted it. Its
@@ -232,6 +250,9 @@ Random sessions against a toy checker, and examples, test that:
 - Answers do come back. If no names are shared, a block that was verified is verified again when the
   statements above it are the same, or when all that it used is, having been verified too. The
   proofs would allow a library that never brought one back.
+- A lemma's users stay verified when a definition that only some of its proofs used is changed, even
+  after a reopening or an undo, and are rechecked for one that its statement needs. The users that
+  are spared have their answers brought back, so this rests on the library's record.
 - The checks come to an end once the edits stop, even if the number of workers changes between every
   two answers. The proofs cover each step, but not their number.
 - Raising the number of workers cancels nothing, and no change to it alters what's saved.
@@ -242,5 +263,6 @@ The same goes for keeping the full 50,000 and forgetting the oldest first, and f
 that's cut short, damaged or from another checker, for loading one that an earlier version saved,
 and for refusing fewer than one worker. The random sessions also save and load.
 
-The Rust caller is only tested too. A few lookups of stored ids and a few counters are checked at
-run time. If one failed, the call would return an error and the scheduler would be closed.
+The Rust caller is only tested too, and so are the times above. A few lookups of stored ids and a
+few counters are checked at run time. If one failed, the call would return an error and the
+scheduler would be closed.

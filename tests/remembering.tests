@@ -176,6 +176,29 @@ test "removing a clash brings back the answers that it had dropped" {
   expect editor.splice(0, 1, []).check == [] and editor.statuses() == verified_by([0, 1, 2, 3])
 }
 
+test "a block that hides an imported name, or a short one, has the users of that name checked" {
+  names: (List<Text>, List<Text>) = each((["imports", "foo"], ["foo"]), (["foo"], ["N.foo", "foo"]))
+  (upper, hider) = names
+  var editor = Editor { scheduler: Scheduler.new(8) }
+  editor.uses["U"] = ["foo"]
+  _ = editor.splice(0, 0, [Block { ..d(), names: upper }, u()])
+  _ = editor.settle()
+  _ = editor.splice(1, 1, [Block { ..e(), names: hider }])
+  expect editor.statuses() == [:verified(CheckId(0)), :checking, :checking]
+}
+
+test "a shared name costs a reopening the lower block, and what rests on either from there down" {
+  var editor = Editor { scheduler: Scheduler.new(8) }
+  editor.uses["Y"] = ["D"]
+  (upper, lower) = (Block { ..d(), names: ["D", "foo"] }, Block { ..e(), names: ["E", "foo"] })
+  editor.uses["L"] = [each("D", "E")]
+  _ = editor.splice(0, 0, [upper, block(5, "Y", :theorem(0, 0)), lower, l(), u(), x()])
+  _ = editor.settle()
+
+  var second = editor.reopened(editor.file, 8)
+  expect second.settle() == "E L U"
+}
+
 test "an answer from before its lemma had passed rests on what the lemma's check later listed" {
   var editor = Editor { scheduler: Scheduler.new(4) }
   _ = editor.splice(0, 0, [d(), l(), u(), x()])
