@@ -153,7 +153,7 @@ test "an answer comes back only below its lemma, and while the name means that l
   expect editor.statuses()[3] == :checking
 }
 
-test "an answer that used one of two nameless twins doesn't come back for the other" {
+test "changing the nameless twin that an answer used rechecks its block, though the other is left" {
   var editor = Editor { scheduler: Scheduler.new(4) }
   _ = editor.splice(0, 0, [Block { ..d(id: 4), names: [] }, Block { ..d(), names: [] }, l(), u()])
   for _ in 0..2 { editor.answer(0, :verified([])) }
@@ -481,4 +481,84 @@ test "a recheck before the file is opened forgets all that was loaded" {
   _ = editor.scheduler.report_recheck(0)
   _ = editor.splice(0, 0, [d(), l(), u(), x()])
   expect editor.settle() == "D L U X"
+}
+
+test "a value that was saved before a recheck brings its answers back, and a later one doesn't" {
+  var editor = Editor { scheduler: Scheduler.new(8) }
+  _ = editor.splice(0, 0, [x()])
+  expect editor.settle() == "X"
+  saved_before = editor.reopened([x()], 8)
+  _ = editor.obey(editor.scheduler.report_recheck(0))
+  editor.answer(0, :failed([]))
+
+  expect saved_before.statuses() == [:loaded] and saved_before.running == []
+  expect editor.reopened([x()], 8).statuses() == [:checking]
+}
+
+test "a failed block is checked again under a new id, and not if it's reported as it was" {
+  var editor = Editor { scheduler: Scheduler.new(8) }
+  _ = editor.splice(0, 0, [x()])
+  editor.answer(0, :failed([]))
+  expect editor.put(0, x()) == Instructions { display: [], cancel: [], check: [] }
+  expect editor.statuses() == [:failed(CheckId(0))]
+  _ = editor.put(0, x(id: 10))
+  expect editor.settle() == "X"
+}
+
+test "a lemma's earlier pass still serves a new user, after a reopening with its proof broken" {
+  var first = Editor { scheduler: Scheduler.new(8) }
+  first.uses["L"] = []
+  _ = first.splice(0, 0, [d(), l()])
+  expect first.settle() == "D L"
+  _ = first.put(1, l(proof: 1))
+  first.answer(0, :failed([]))
+
+  var editor = first.reopened(first.file, 8)
+  expect editor.statuses() == [:loaded, :checking]
+  editor.answer(0, :failed([]))
+  expect editor.checks_with_new_user() == "D L"
+}
+
+test "a lemma that has never passed spreads any change above it, through a definition that used it" {
+  var editor = Editor { scheduler: Scheduler.new(8) }
+  editor.uses = Map.of_pairs([("D", ["L"]), ("U", ["D"]), ("V", ["U"])])
+  _ = editor.splice(0, 0, [x(), l(), d(), u(), block(5, "V", :theorem(0, 0))])
+  (answer, rechecked) = each((Answer.failed([]), "X L D U V"), (Answer.verified([]), "X"))
+  editor.answer(1, answer)
+  expect editor.settle() == "X D U V"
+  _ = editor.put(0, block(3, "X", :theorem(1, 0)))
+  expect editor.settle() == rechecked
+}
+
+test "an answer that used a nameless twin comes back for the other only if that takes its place" {
+  var editor = Editor { scheduler: Scheduler.new(8) }
+  are_adjacent = each(true, false)
+  between: List<Block> = if are_adjacent { [] } else { [e()] }
+  (upper, lower) = (Block { ..d(), names: [] }, Block { ..d(id: 10), names: [] })
+  _ = editor.splice(0, 0, [upper] + between + [lower, u()])
+  while editor.running.size > 1 { editor.answer(0, :verified([])) }
+  first_check = editor.running[0].id
+  editor.answer(0, :verified([upper.id]))
+
+  started = editor.splice(0, 1, []).check.map(check => check.block)
+  if are_adjacent {
+    expect started == [] and editor.scheduler.status(u().id) == :verified(first_check)
+  } else {
+    expect started == [u().id]
+  }
+}
+
+test "a block that's pasted higher up and then cut gets its answer back only if it has a name" {
+  var editor = Editor { scheduler: Scheduler.new(8) }
+  names: List<Text> = each([], ["D"])
+  _ = editor.splice(0, 0, [Block { ..d(), names }])
+  editor.answer(0, :verified([]))
+  copy_check = editor.splice(0, 0, [Block { ..d(id: 10), names }]).check[0].id
+
+  canceled = editor.splice(1, 2, []).cancel
+  if names.is_empty() {
+    expect editor.statuses() == [:checking] and canceled == []
+  } else {
+    expect editor.statuses() == verified_by([0]) and canceled.has(copy_check)
+  }
 }

@@ -100,6 +100,25 @@ fn a_new_notation_rechecks_only_the_lines_below_it_and_an_undo_none() -> Result<
     Ok(())
 }
 
+#[test]
+fn respacing_a_notation_rechecks_from_there_down_with_the_same_verdicts() -> Result<()> {
+    let file = ["def two = 2", N, "theorem a two = 10 by compute", "theorem b two = 11 by compute"];
+    let mut server = Server::new(8, Duration::ZERO)?;
+    server.edit(0..0, &file, all_of(4))?;
+    server.settle()?;
+    let before = statuses(&server);
+
+    server.edit(1..2, &["notation  base 2"], all_of(4))?;
+    assert_eq!(statuses(&server)[1..], vec![Status::Checking; 3]);
+    server.settle()?;
+    assert_eq!(statuses(&server)[0], before[0]);
+    for verdicts in [before, statuses(&server)] {
+        use Status::{Failed, Verified};
+        assert!(matches!(verdicts[..], [Verified(_), Verified(_), Verified(_), Failed(_)]));
+    }
+    Ok(())
+}
+
 /// A line's text, after those of the notations above it.
 type Reading = Vec<String>;
 
