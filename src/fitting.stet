@@ -5,6 +5,7 @@ import ./directory { Directory, Spot, has_names_to_itself }
 import ./ledger { File }
 import ./meanings { Lacks, MeaningId, Meanings, Sighting, Table, first_lack, names_statement }
 import ./reports { Block, BlockId, CheckId, Fingerprint, Statement }
+import ./waiting { Need }
 
 // An answer that was shown as verified: the text that its check saw, and what it listed.
 pub data Memo {
@@ -22,10 +23,9 @@ pub fn Memo.meanings(self) -> List<MeaningId> {
   if @own is some(id) { @listed + [id] } else { @listed }
 }
 
-// Returns the digest of a statement, an outline or a text. Until an edit touches a block that has
-// it, there's no use in trying this answer.
-pub fn Memo.need(self, lacks: Lacks) -> Digest {
-  first_lack(@listed, lacks) else digests.of_text(digests.of_statement(@statement), @proof)
+// Until an edit meets this need, there's no use in trying the answer.
+pub fn Memo.need(self, lacks: Lacks) -> Need {
+  first_lack(@listed, lacks) else :text(digests.of_text(digests.of_statement(@statement), @proof))
 }
 
 // A block that an answer fits, and the blocks that it listed.
@@ -113,7 +113,7 @@ pub fn Fitting.new(listed: [MeaningId], meanings: Meanings, file: File) -> Fitti
 
     match fitting.directory.find(meanings.get(id).statement, file) {
       some(spot) => found.push((id, spot))
-      none => fitting.lacks[id] = meanings.statement_digest(id)
+      none => fitting.lacks[id] = :statement(meanings.statement_digest(id))
     }
   }
 
@@ -146,11 +146,7 @@ fn Fitting.judge(edit self, id: MeaningId, spot: Spot, meanings: Meanings, file:
     :parts(parts) => @are_seen_from(spot.position, parts)
   }
 
-  if is_held {
-    @held[id] = spot
-  } else if ground.lack(@lacks) is some(digest) {
-    @lacks[id] = digest
-  }
+  if is_held { @held[id] = spot } else if ground.lack(@lacks) is some(need) { @lacks[id] = need }
 }
 
 fn Fitting.are_seen_from(self, user: Size, ids: [MeaningId]) -> Bool {

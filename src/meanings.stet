@@ -4,6 +4,7 @@
 import ./digests { Digest }
 import ./ledger { File, Ledger }
 import ./reports { BlockId, Statement }
+import ./waiting { Need }
 
 pub type MeaningId = distinct Int
 
@@ -27,20 +28,23 @@ pub spec fn Sighting.is_in(self, table: Table, file: File) -> Bool {
 
 pub type Table = Map<MeaningId, Meaning>
 
-// For a meaning that isn't true of the file, the digest of a statement or an outline that it needs.
-pub type Lacks = Map<MeaningId, Digest>
+// For a meaning that isn't true of the file, this has a statement or an outline that it needs.
+pub type Lacks = Map<MeaningId, Need>
 
-pub fn first_lack(ids: [MeaningId], lacks: Lacks) -> Digest? {
+pub fn first_lack(ids: [MeaningId], lacks: Lacks) -> Need? {
   lacks.get(try ids.first_where(id => lacks.has(id)))
 }
 
 // Returns what's most likely to be lacking, if this ground isn't found under its statement.
-pub fn Ground.lack(self, lacks: Lacks) -> Digest? {
+pub fn Ground.lack(self, lacks: Lacks) -> Need? {
   match self {
-    :outline(digest) => digest
+    :outline(digest) => :outline(digest)
     :parts(parts) => first_lack(parts, lacks)
   }
 }
+
+// The meanings that an edit has taken from their blocks, and what's lacking for most of them.
+pub data Ended { ids: List<MeaningId> = [], lacks: Lacks = Map() }
 
 pub type Meanings {
   pub readonly table: Table,
@@ -51,9 +55,6 @@ pub type Meanings {
   // A block keeps one meaning until it's restated. So what a check shows about that meaning also
   // serves the answers that listed the block before then.
   current: Map<BlockId, MeaningId> = Map(),
-  // The meanings that theorems had before, by what each waits for. Like an answer on the shelf, one
-  // is tried when an edit may have made it true again.
-  waiting: Map<Digest, Set<MeaningId>> = Map(),
   // For each statement that blocks with no name share, this has the position of the second.
   twins: Map<Digest, Size> = Map(),
   next_id: Int = 0,
@@ -124,44 +125,38 @@ pub fn Meanings.keep_only(edit self, listed: [MeaningId]) {
   kept = @behind(@current.values() + listed)
   @table.retain((id, _) => kept.has(id))
   @statement_digests.retain((id, _) => kept.has(id))
-  for _, edit ids in @waiting { ids.retain(id => kept.has(id)) }
-  @waiting.retain((_, ids) => not ids.is_empty())
 }
 
-// Call this after each edit. Returns what's lacking for most of the meanings that it has ended.
-pub fn Meanings.follow(edit self, ledger: Ledger) -> ignorable Lacks {
+// Call this after each edit. Returns the meanings that it has taken from their blocks.
+pub fn Meanings.follow(edit self, ledger: Ledger) -> ignorable Ended {
   proved require @can_follow(ledger)
   claim @describes(ledger.entries) and identical(@table, old @table)
 
   @outlines = digests.of_outlines(ledger.entries)
   @twins = find_twins(ledger.entries)
   ended = @current.filter((block, _) => not ledger.has_kept_statement(block))
-  if ended.is_empty() { return Lacks() }
+  if ended.is_empty() { return Ended {} }
 
   @current.retain((block, _) => not ended.has(block))
   ids = ended.values()
-  lacks = @find_lacks(ended.into_list(), ledger.entries)
-  @wait(ids, lacks)
-  lacks
+  Ended { ids, lacks: @find_lacks(ended.into_list(), ledger.entries) }
 }
 
-// Sets aside those that say what a theorem's statement rests on, unless a block has them now.
-pub fn Meanings.wait(edit self, ids: [MeaningId], lacks: Lacks) {
+// Returns those of these that are worth waiting for: each says what a theorem's statement rests on,
+// and no block has it now.
+pub fn Meanings.dormant_among(self, ids: [MeaningId]) -> List<MeaningId> {
+  if ids.is_empty() { return [] }
+
   in_use = Set.of(@current.values())
-  for id in ids {
+  ids.filter(id => {
     meaning = @get(id)
-    if in_use.has(id) or meaning.statement.is_definition or meaning.ground is :outline(_) {
-      continue
-    }
-
-    need = lacks.get(id) else digests.of_restating(@statement_digest(id))
-    @waiting.get_or_insert(need, Set()).add(id)
-  }
+    not in_use.has(id) and not meaning.statement.is_definition and meaning.ground is :parts(_)
+  })
 }
 
-// Collects the meanings that wait for this. Each has to be tried, and then passed to `wait` again.
-pub fn Meanings.wake(edit self, need: Digest, edit woken: List<MeaningId>) {
-  if @waiting.swap_remove(need) is some(ids) { woken.append(ids.into_list()) }
+// Until an edit meets this need, there's no use in trying the meaning.
+pub fn Meanings.need(self, id: MeaningId, lacks: Lacks) -> Need {
+  lacks.get(id) else :restating(@statement_digest(id))
 }
 
 fn find_twins(file: File) -> Map<Digest, Size> {
@@ -185,8 +180,11 @@ fn Meanings.find_lacks(self, take ended: List<(BlockId, MeaningId)>, file: File)
   var lacks = Lacks()
   for (_, id) in ended {
     statement = @statement_digest(id)
-    lack = if statements.has(statement) { @get(id).ground.lack(lacks) } else { statement }
-    if lack is some(digest) { lacks[id] = digest }
+    if not statements.has(statement) {
+      lacks[id] = :statement(statement)
+    } else if @get(id).ground.lack(lacks) is some(need) {
+      lacks[id] = need
+    }
   }
 
   lacks

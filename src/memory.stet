@@ -7,6 +7,7 @@ import ./meanings { Lacks, MeaningId, Meanings, keeps_statements, names_statemen
 import ./reports { BlockId, CheckId, Fingerprint }
 import ./saving { Saved }
 import ./shelf { Number, Shelf }
+import ./waiting { Waitlist }
 
 // How many answers are kept, besides those on display.
 const shelf_limit = 50_000
@@ -16,6 +17,9 @@ pub type Memory {
   // The answer behind each block that's shown as verified.
   pub readonly displayed: Map<BlockId, Memo> = Map(),
   pub readonly shelf: Shelf = Shelf.new(),
+  // The meanings that theorems had before. Like an answer on the shelf, one is tried when an edit
+  // may have made it true again.
+  dormant: Waitlist<MeaningId> = Waitlist.new(),
   // Meanings that nothing refers to are dropped once there are this many in all.
   sweep_size: Int = 0,
 }
@@ -91,8 +95,9 @@ pub fn Memory.load(take saved: Saved) -> Memory {
     shelf.add(Memo { ..memo, check: none, own }, memo.need(Map()))
   }
 
-  meanings.wait(owns, Map())
-  Memory { meanings, shelf }
+  var memory = Memory { meanings, shelf }
+  memory.set_aside(owns, Map())
+  memory
 }
 
 pub fn Memory.save(self, checker: Fingerprint) -> Saved {
@@ -122,8 +127,9 @@ pub fn Memory.follow_edit(edit self, ledger: Ledger) -> Recalls {
     @displayed.has(id) == (result.has(id) or ((old @displayed).has(id) and ledger.has_verdict(id)))
   }
 
-  lacks = @meanings.follow(ledger)
-  @shelve_dropped(lacks, ledger)
+  ended = @meanings.follow(ledger)
+  @set_aside(ended.ids, ended.lacks)
+  @shelve_dropped(ended.lacks, ledger)
   woken = @wake(ledger)
   recalls = if woken.is_empty() { Recalls() } else { @recall(woken, ledger) }
   @display_all(recalls, ledger)
@@ -138,7 +144,8 @@ pub fn Memory.follow_recheck(edit self, ledger: Ledger) {
   proved require @meanings.can_follow(ledger)
   claim @meanings.describes(ledger.entries) and @is_after_recheck(old self, ledger)
 
-  @meanings.follow(ledger)
+  ended = @meanings.follow(ledger)
+  @set_aside(ended.ids, ended.lacks)
   @displayed.retain((id, _) => ledger.has_verdict(id))
   @shelf = Shelf.new()
   @sweep()
@@ -155,7 +162,13 @@ fn Memory.sweep(edit self) {
   for _, memo in @displayed { needed.append(memo.meanings()) }
   for _, item in @shelf.items { needed.append(item.memo.meanings()) }
   @meanings.keep_only(needed)
+  @dormant.retain(id => @meanings.table.has(id))
   @sweep_size = 2 * @meanings.table.size + @displayed.size + @shelf.items.size
+}
+
+// Has these meanings wait, if they're dormant.
+fn Memory.set_aside(edit self, ids: [MeaningId], lacks: Lacks) {
+  for id in @meanings.dormant_among(ids) { @dormant.add(id, @meanings.need(id, lacks)) }
 }
 
 fn Memory.shelve_dropped(edit self, lacks: Lacks, ledger: Ledger) {
@@ -231,7 +244,7 @@ fn Memory.display(edit self, id: BlockId, used: [BlockId], check: CheckId?, file
 }
 
 // The answers that an edit may have made fit, with the latest to be displayed first, and the
-// earlier meanings of theorems that it may have made true.
+// dormant meanings that it may have made true.
 data Woken { answers: List<Number> = [], meanings: List<MeaningId> = [] }
 
 fn Woken.is_empty(self) -> Bool { @answers.is_empty() and @meanings.is_empty() }
@@ -243,24 +256,10 @@ fn Memory.wake(edit self, ledger: Ledger) -> Woken {
   claim @meanings.describes(ledger.entries)
 
   var woken = Woken {}
-  for position in 0..ledger.entries.size {
-    entry = ledger.entries.value_at(position)
-    if not ledger.has_touched(entry) { continue }
-
-    statement = digests.of_statement_in(entry.block)
-    for need in [statement, @meanings.outlines[position]] {
-      @shelf.wake(need, edit woken.answers)
-      @meanings.wake(need, edit woken.meanings)
-    }
-
-    if entry.verdict is none {
-      @shelf.wake(digests.of_text(statement, entry.block.proof_text()), edit woken.answers)
-    }
-
-    if not ledger.has_kept_statement(entry.block.id) {
-      @meanings.wake(digests.of_restating(statement), edit woken.meanings)
-    }
-  }
+  waiting.for_each_met(ledger, @meanings.outlines, need => {
+    if need.wakes_answers() { @shelf.wake(need, edit woken.answers) }
+    if need.wakes_meanings() { @dormant.wake(need, edit woken.meanings) }
+  })
 
   woken.answers.sort()
   woken.answers.reverse()
@@ -302,6 +301,6 @@ fn Memory.recall(edit self, woken: Woken, ledger: Ledger) -> Recalls {
     @meanings.adopt(each, ledger.entries)
   }
 
-  @meanings.wait(woken.meanings, fitting.lacks)
+  @set_aside(woken.meanings, fitting.lacks)
   recalls
 }

@@ -1,17 +1,16 @@
-// Keeps the remembered answers that aren't on display. Each waits for one thing that it needs, so
-// an edit only has to try the few that it may have made fit.
+// Keeps the remembered answers that aren't on display, each waiting for one thing that it needs.
 
-import ./digests { Digest }
 import ./fitting { Memo }
+import ./waiting { Need, Waitlist }
 
 // Answers are numbered in the order that they left the display.
 pub type Number = Int
 
-pub data Shelved { memo: Memo, need: Digest }
+pub data Shelved { memo: Memo, need: Need }
 
 pub type Shelf {
   pub readonly items: Map<Number, Shelved> = Map(),
-  waiting: Map<Digest, Set<Number>> = Map(),
+  waitlist: Waitlist<Number> = Waitlist.new(),
   oldest: Number = 0,
   next: Number = 0,
 }
@@ -37,28 +36,25 @@ pub fn Shelf.oldest_first(self) -> List<Memo> {
   @items.keys().sorted().map(number => copy @get(number))
 }
 
-pub fn Shelf.add(edit self, take memo: Memo, need: Digest) {
+pub fn Shelf.add(edit self, take memo: Memo, need: Need) {
   @items[@next] = Shelved { memo, need }
-  @waiting.get_or_insert(need, Set()).add(@next)
+  @waitlist.add(@next, need)
   @next += 1
 }
 
 // Collects the answers that wait for this. Each has to be removed, or told to wait again.
-pub fn Shelf.wake(edit self, need: Digest, edit woken: List<Number>) {
-  if @waiting.swap_remove(need) is some(numbers) { woken.append(numbers.into_list()) }
+pub fn Shelf.wake(edit self, need: Need, edit woken: List<Number>) {
+  @waitlist.wake(need, edit woken)
 }
 
-pub fn Shelf.wait(edit self, number: Number, need: Digest) {
+pub fn Shelf.wait(edit self, number: Number, need: Need) {
   edit item = @items.get(number) else panic("an answer that was woken is on the shelf")
   item.need = need
-  @waiting.get_or_insert(need, Set()).add(number)
+  @waitlist.add(number, need)
 }
 
 pub fn Shelf.remove(edit self, number: Number) {
-  item = @items.swap_remove(number) else return
-  edit numbers = @waiting.get(item.need) else return
-  numbers.swap_remove(number)
-  if numbers.is_empty() { @waiting.swap_remove(item.need) }
+  if @items.swap_remove(number) is some(item) { @waitlist.remove(number, item.need) }
 }
 
 // Forgets those that left the display longest ago, until no more than `limit` are left.
