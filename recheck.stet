@@ -30,7 +30,7 @@ pub type Scheduler {
   shown: Map<BlockId, Status>,
 }
   claim @view.fits(@ledger.entries.size)
-  claim @memory.meanings.describes(@ledger.entries)
+  claim @memory.glossary.describes(@ledger.entries)
   // The memory has an answer on display for each verified block, and for no other.
   claim every id: BlockId { @memory.displayed.has(id) == @ledger.is_verified(id) }
   claim is_up_to_date(@shown, @ledger, @workers)
@@ -320,7 +320,7 @@ spec fn Scheduler.has_edited(
     and edited.has_no_new_verdict(before.ledger)
     and keeps_uses(before.ledger.entries, edited.entries)
     and @ledger.has_brought_back(edited, recalls)
-    and before.memory.can_give(recalls, @memory.meanings.outlines, edited.entries)
+    and before.memory.can_give(recalls, @memory.glossary.outlines, edited.entries)
     and @memory.has_nothing_new(before.memory, recalls, edited.entries)
 }
 

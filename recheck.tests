@@ -197,6 +197,6 @@ test "meanings don't pile up once nothing refers to them" {
     check = scheduler.report_edit(change, looking_at(0)).check[0].id
     _ = scheduler.report_answer(check, verified())
     _ = scheduler.report_answer(scheduler.report_recheck(0).check[0].id, verified())
-    expect scheduler.memory.meanings.table.size < 10
+    expect scheduler.memory.glossary.meanings.table.size < 10
   }
 }

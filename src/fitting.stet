@@ -2,8 +2,9 @@
 
 import ./digests { Digest }
 import ./directory { Directory, Spot, has_names_to_itself }
+import ./glossary { Glossary, Sighting, names_statement }
 import ./ledger { File }
-import ./meanings { Lacks, MeaningId, Meanings, Sighting, Table, first_lack, names_statement }
+import ./meanings { Lacks, MeaningId, Table, first_lack }
 import ./reports { Block, BlockId, CheckId, Fingerprint, Statement }
 import ./waiting { Need }
 
@@ -102,27 +103,27 @@ pub spec fn Fitting.is_right(self, table: Table, outlines: [Digest], file: File)
 }
 
 // Judges each meaning behind those listed once, however many answers share it.
-pub fn Fitting.new(listed: [MeaningId], meanings: Meanings, file: File) -> Fitting {
-  proved require meanings.outlines.size == file.size
-  claim result.is_right(meanings.table, meanings.outlines, file)
+pub fn Fitting.new(listed: [MeaningId], glossary: Glossary, file: File) -> Fitting {
+  proved require glossary.outlines.size == file.size
+  claim result.is_right(glossary.meanings.table, glossary.outlines, file)
 
   var fitting = Fitting { directory: Directory.new(file) }
   var found = List<(MeaningId, Spot)>()
-  for id in meanings.behind(listed) {
-    invariant every each in found { is_stated_at(each.1, each.0, meanings.table, file) }
+  for id in glossary.meanings.behind(listed) {
+    invariant every each in found { is_stated_at(each.1, each.0, glossary.meanings.table, file) }
 
-    match fitting.directory.find(meanings.get(id).statement, file) {
+    match fitting.directory.find(glossary.meanings.get(id).statement, file) {
       some(spot) => found.push((id, spot))
-      none => fitting.lacks[id] = :statement(meanings.statement_digest(id))
+      none => fitting.lacks[id] = :statement(glossary.meanings.statement_digest(id))
     }
   }
 
   // A meaning's parts have to be above it, so they're judged first.
   found.sort_by_int(((_, spot)) => spot.position)
   for (id, spot) in found {
-    invariant fitting.is_right(meanings.table, meanings.outlines, file)
+    invariant fitting.is_right(glossary.meanings.table, glossary.outlines, file)
 
-    fitting.judge(id, spot, meanings, file)
+    fitting.judge(id, spot, glossary, file)
   }
 
   fitting
@@ -134,15 +135,15 @@ spec fn is_stated_at(spot: Spot, id: MeaningId, table: Table, file: File) -> Boo
     and meaning.statement == file.value_at(spot.position).block.statement()
 }
 
-fn Fitting.judge(edit self, id: MeaningId, spot: Spot, meanings: Meanings, file: File) {
-  proved require meanings.outlines.size == file.size
-    and is_stated_at(spot, id, meanings.table, file)
-  proved require @is_right(meanings.table, meanings.outlines, file)
-  claim @is_right(meanings.table, meanings.outlines, file)
+fn Fitting.judge(edit self, id: MeaningId, spot: Spot, glossary: Glossary, file: File) {
+  proved require glossary.outlines.size == file.size
+    and is_stated_at(spot, id, glossary.meanings.table, file)
+  proved require @is_right(glossary.meanings.table, glossary.outlines, file)
+  claim @is_right(glossary.meanings.table, glossary.outlines, file)
 
-  ground = meanings.get(id).ground
+  ground = glossary.meanings.get(id).ground
   is_held = match ground {
-    :outline(digest) => digest == meanings.outlines[spot.position]
+    :outline(digest) => digest == glossary.outlines[spot.position]
     :parts(parts) => @are_seen_from(spot.position, parts)
   }
 
@@ -166,25 +167,31 @@ fn Fitting.blocks_of(self, ids: [MeaningId], file: File) -> List<BlockId> {
 }
 
 // Returns each earlier meaning that's true of a block again, in the order of the file.
-pub fn Fitting.sightings(self, meanings: Meanings, file: File) -> List<Sighting> {
-  proved require @is_right(meanings.table, meanings.outlines, file)
-  claim every each in result { each.is_in(meanings.table, file) }
+pub fn Fitting.sightings(self, glossary: Glossary, file: File) -> List<Sighting> {
+  proved require @is_right(glossary.meanings.table, glossary.outlines, file)
+  claim every each in result { each.is_in(glossary.meanings.table, file) }
 
   var sightings = List<Sighting>()
   for meaning, spot in @held {
     block = file.key_at(spot.position)
-    if meanings.is_current(meaning, block) { continue }
-    parts = if meanings.get(meaning).ground is :parts(ids) { @blocks_of(ids, file) } else { none }
+    if glossary.is_current(meaning, block) { continue }
+    parts = if glossary.meanings.get(meaning).ground is :parts(ids) {
+      @blocks_of(ids, file)
+    } else {
+      none
+    }
+
     sightings.push(Sighting { meaning, block, parts })
   }
 
   sightings
 }
 
-pub fn Fitting.fit(self, memo: Memo, meanings: Meanings, file: File) -> Fit? {
-  proved require @is_right(meanings.table, meanings.outlines, file)
+pub fn Fitting.fit(self, memo: Memo, glossary: Glossary, file: File) -> Fit? {
+  proved require @is_right(glossary.meanings.table, glossary.outlines, file)
   claim if result is some(fit) {
-    memo.fits(fit, meanings.table, meanings.outlines, file) and fit.used.all_distinct(id => id)
+    memo.fits(fit, glossary.meanings.table, glossary.outlines, file)
+      and fit.used.all_distinct(id => id)
   }
 
   position = (try @directory.find(memo.statement, file)).position

@@ -5,21 +5,21 @@ import ./samples { definition, insertion, theorem }
 // Takes the answer of the last block in one file, and tries it on another. Each block has passed
 // with the uses beside it, if there are any.
 fn fit_of(then: [(Block, List<Int>?)], now: [Block]) -> Fit? {
-  var ledger = Ledger.new(), meanings = Meanings.new()
+  var ledger = Ledger.new(), glossary = Glossary.new()
   ledger.apply(insertion(0, then.map(((block, _)) => block)))
-  meanings.follow(ledger)
+  glossary.follow(ledger)
   var used = List<BlockId>()
   for (block, answer) in then {
     used = (answer else continue).map(id => BlockId(id))
-    meanings.learn(block.id, used, ledger.entries)
+    glossary.learn(block.id, used, ledger.entries)
   }
 
   last = then[then.size - 1].0
-  listed = used.map(id => meanings.as_used(id, last.id, ledger.entries))
+  listed = used.map(id => glossary.as_used(id, last.id, ledger.entries))
   memo = Memo { statement: last.copy_statement(), proof: last.proof_text(), listed, check: none }
   ledger.apply(reports.Edit { start: 0, end: then.size, blocks: now })
-  meanings.follow(ledger)
-  Fitting.new(listed, meanings, ledger.entries).fit(memo, meanings, ledger.entries)
+  glossary.follow(ledger)
+  Fitting.new(listed, glossary, ledger.entries).fit(memo, glossary, ledger.entries)
 }
 
 // Each block uses only the one before it.

@@ -2,8 +2,9 @@
 
 import ./digests { Digest }
 import ./fitting { Fit, Fitting, Memo }
+import ./glossary { Glossary, names_statement }
 import ./ledger { File, Job, Ledger, Recall, Recalls }
-import ./meanings { Lacks, MeaningId, Meanings, keeps_statements, names_statement }
+import ./meanings { Lacks, MeaningId, Meaning, Meanings, keeps_statements }
 import ./reports { BlockId, CheckId, Fingerprint }
 import ./saving { Saved }
 import ./shelf { Number, Shelf }
@@ -13,7 +14,7 @@ import ./waiting { Waitlist }
 const shelf_limit = 50_000
 
 pub type Memory {
-  pub readonly meanings: Meanings = Meanings.new(),
+  pub readonly glossary: Glossary = Glossary.new(),
   // The answer behind each block that's shown as verified.
   pub readonly displayed: Map<BlockId, Memo> = Map(),
   pub readonly shelf: Shelf = Shelf.new(),
@@ -34,7 +35,7 @@ pub spec fn Memory.can_give(self, recalls: Recalls, outlines: [Digest], file: Fi
     any memo: Memo {
       @has(memo)
         and memo.check == recall.check
-        and memo.fits(Fit { block, used: recall.used }, @meanings.table, outlines, file)
+        and memo.fits(Fit { block, used: recall.used }, @glossary.meanings.table, outlines, file)
     }
   }
 }
@@ -53,14 +54,14 @@ pub spec fn Memory.has_nothing_new(self, before: Memory, recalls: Recalls, file:
 // The job's answer is remembered if it's shown as verified, and nothing else is added or lost.
 pub spec fn Memory.is_after_answer(self, before: Memory, job: Job, file: File) -> Bool {
   identical(@shelf, before.shelf)
-    and keeps_statements(before.meanings.table, @meanings.table)
+    and keeps_statements(before.glossary.meanings.table, @glossary.meanings.table)
     and (every id: BlockId {
       id == job.block or @displayed.get(id) == before.displayed.get(id)
     })
     and if file.get(job.block) is some(entry) and entry.verdict == job.verdict(true) {
       @displayed.get(job.block) is some(memo)
         and memo.check == job.check
-        and memo.records(job.block, entry.used, @meanings.table, file)
+        and memo.records(job.block, entry.used, @glossary.meanings.table, file)
     } else {
       identical(self, before)
     }
@@ -78,7 +79,7 @@ pub fn Memory.new() -> Memory { Memory {} }
 // Every answer starts on the shelf, which isn't trimmed until an edit has brought back those that
 // fit.
 pub fn Memory.load(take saved: Saved) -> Memory {
-  claim result.displayed.is_empty() and result.meanings.describes(Map())
+  claim result.displayed.is_empty() and result.glossary.describes(Map())
   claim result.shelf.items.size == (old saved).memos.size
   claim every _, item in result.shelf.items { item.memo.check is none }
 
@@ -88,28 +89,29 @@ pub fn Memory.load(take saved: Saved) -> Memory {
     // Earlier versions didn't save what a theorem's own statement meant.
     var own = memo.own
     if own is none and not memo.statement.is_definition {
-      own = meanings.infer(memo.statement, memo.listed)
+      parts = memo.listed.filter(id => meanings.get(id).statement.is_definition)
+      own = meanings.add(Meaning { statement: memo.statement, ground: :parts(parts) })
     }
 
     if own is some(id) { owns.push(id) }
     shelf.add(Memo { ..memo, check: none, own }, memo.need(Map()))
   }
 
-  var memory = Memory { meanings, shelf }
+  var memory = Memory { glossary: Glossary.new(meanings), shelf }
   memory.set_aside(owns, Map())
   memory
 }
 
 pub fn Memory.save(self, checker: Fingerprint) -> Saved {
   memos = @shelf.oldest_first() + @displayed.values()
-  needed = @meanings.behind(memos.flat_map(memo => memo.meanings()))
-  Saved { checker, memos, meanings: @meanings.table.filter((id, _) => needed.has(id)) }
+  needed = @glossary.meanings.behind(memos.flat_map(memo => memo.meanings()))
+  Saved { checker, memos, meanings: @glossary.meanings.table.filter((id, _) => needed.has(id)) }
 }
 
 // Remembers a job's answer, if the ledger has just taken it as verified.
 pub fn Memory.follow_answer(edit self, job: Job, ledger: Ledger) {
-  proved require @meanings.describes(ledger.entries)
-  claim @meanings.describes(ledger.entries) and @is_after_answer(old self, job, ledger.entries)
+  proved require @glossary.describes(ledger.entries)
+  claim @glossary.describes(ledger.entries) and @is_after_answer(old self, job, ledger.entries)
 
   if ledger.entries.get(job.block) is some(entry) and entry.verdict == job.verdict(true) {
     @display(job.block, entry.used, job.check, ledger.entries)
@@ -119,15 +121,15 @@ pub fn Memory.follow_answer(edit self, job: Job, ledger: Ledger) {
 // Shelves the answers that an edit has dropped, and returns those that it has made fit. They count
 // as displayed from now on.
 pub fn Memory.follow_edit(edit self, ledger: Ledger) -> Recalls {
-  proved require @meanings.can_follow(ledger)
-  claim ledger.can_take(result) and @meanings.describes(ledger.entries)
-  claim (old self).can_give(result, @meanings.outlines, ledger.entries)
+  proved require @glossary.can_follow(ledger)
+  claim ledger.can_take(result) and @glossary.describes(ledger.entries)
+  claim (old self).can_give(result, @glossary.outlines, ledger.entries)
   claim @has_nothing_new(old self, result, ledger.entries) and @shelf.items.size <= 50_000
   claim every id: BlockId {
     @displayed.has(id) == (result.has(id) or ((old @displayed).has(id) and ledger.has_verdict(id)))
   }
 
-  ended = @meanings.follow(ledger)
+  ended = @glossary.follow(ledger)
   @set_aside(ended.ids, ended.lacks)
   @shelve_dropped(ended.lacks, ledger)
   woken = @wake(ledger)
@@ -135,16 +137,16 @@ pub fn Memory.follow_edit(edit self, ledger: Ledger) -> Recalls {
   @display_all(recalls, ledger)
 
   @shelf.trim(shelf_limit)
-  if @meanings.table.size >= @sweep_size { @sweep() }
+  if @glossary.meanings.table.size >= @sweep_size { @sweep() }
   recalls
 }
 
 // Forgets every answer but those that a recheck has left on display.
 pub fn Memory.follow_recheck(edit self, ledger: Ledger) {
-  proved require @meanings.can_follow(ledger)
-  claim @meanings.describes(ledger.entries) and @is_after_recheck(old self, ledger)
+  proved require @glossary.can_follow(ledger)
+  claim @glossary.describes(ledger.entries) and @is_after_recheck(old self, ledger)
 
-  ended = @meanings.follow(ledger)
+  ended = @glossary.follow(ledger)
   @set_aside(ended.ids, ended.lacks)
   @displayed.retain((id, _) => ledger.has_verdict(id))
   @shelf = Shelf.new()
@@ -155,20 +157,20 @@ pub fn Memory.follow_recheck(edit self, ledger: Ledger) {
 // added.
 fn Memory.sweep(edit self) {
   claim every file: File {
-    if (old @meanings).describes(file) { @meanings.describes(file) }
+    if (old @glossary).describes(file) { @glossary.describes(file) }
   }
 
   var needed = List<MeaningId>()
   for _, memo in @displayed { needed.append(memo.meanings()) }
   for _, item in @shelf.items { needed.append(item.memo.meanings()) }
-  @meanings.keep_only(needed)
-  @dormant.retain(id => @meanings.table.has(id))
-  @sweep_size = 2 * @meanings.table.size + @displayed.size + @shelf.items.size
+  @glossary.keep_only(needed)
+  @dormant.retain(id => @glossary.meanings.table.has(id))
+  @sweep_size = 2 * @glossary.meanings.table.size + @displayed.size + @shelf.items.size
 }
 
 // Has these meanings wait, if they're dormant.
 fn Memory.set_aside(edit self, ids: [MeaningId], lacks: Lacks) {
-  for id in @meanings.dormant_among(ids) { @dormant.add(id, @meanings.need(id, lacks)) }
+  for id in @glossary.dormant_among(ids) { @dormant.add(id, @glossary.meanings.need(id, lacks)) }
 }
 
 fn Memory.shelve_dropped(edit self, lacks: Lacks, ledger: Ledger) {
@@ -185,16 +187,16 @@ fn Memory.shelve_dropped(edit self, lacks: Lacks, ledger: Ledger) {
 }
 
 fn Memory.display_all(edit self, recalls: Recalls, ledger: Ledger) {
-  proved require @meanings.describes(ledger.entries) and ledger.can_take(recalls)
-  claim @meanings.describes(ledger.entries)
-    and identical(@meanings.outlines, old @meanings.outlines)
+  proved require @glossary.describes(ledger.entries) and ledger.can_take(recalls)
+  claim @glossary.describes(ledger.entries)
+    and identical(@glossary.outlines, old @glossary.outlines)
   claim identical(@shelf, old @shelf) and @has_nothing_new(old self, recalls, ledger.entries)
   claim every id: BlockId {
     @displayed.has(id) == (recalls.has(id) or (old @displayed).has(id))
   }
 
   for block, recall in recalls {
-    invariant @meanings.describes(ledger.entries)
+    invariant @glossary.describes(ledger.entries)
     invariant every id: BlockId {
       @displayed.has(id) == ((recalls.has(id) and not _rest.has(id)) or (old @displayed).has(id))
     }
@@ -212,25 +214,26 @@ fn Memory.display_all(edit self, recalls: Recalls, ledger: Ledger) {
 }
 
 fn Memory.display(edit self, id: BlockId, used: [BlockId], check: CheckId?, file: File) {
-  proved require @meanings.describes(file) and file.has(id)
+  proved require @glossary.describes(file) and file.has(id)
   proved require every other in used { file.has(other) }
-  claim @meanings.describes(file) and identical(@meanings.outlines, old @meanings.outlines)
-  claim keeps_statements(old @meanings.table, @meanings.table)
+  claim @glossary.describes(file) and identical(@glossary.outlines, old @glossary.outlines)
+  claim keeps_statements(old @glossary.meanings.table, @glossary.meanings.table)
   claim every other: BlockId {
     other == id or @displayed.get(other) == (old @displayed).get(other)
   }
 
   claim @displayed.get(id) is some(memo)
     and memo.check == check
-    and memo.records(id, used, @meanings.table, file)
+    and memo.records(id, used, @glossary.meanings.table, file)
 
-  own = @meanings.learn(id, used, file)
+  own = @glossary.learn(id, used, file)
   var listed = List<MeaningId>()
   for done, other in used {
-    invariant listed.size == done
-      and every at, each in listed { names_statement(@meanings.table, each, file, used[at]) }
+    invariant listed.size == done and every at, each in listed {
+      names_statement(@glossary.meanings.table, each, file, used[at])
+    }
 
-    listed.push(@meanings.as_used(other, id, file))
+    listed.push(@glossary.as_used(other, id, file))
   }
 
   block = file[id].block
@@ -250,13 +253,13 @@ data Woken { answers: List<Number> = [], meanings: List<MeaningId> = [] }
 fn Woken.is_empty(self) -> Bool { @answers.is_empty() and @meanings.is_empty() }
 
 fn Memory.wake(edit self, ledger: Ledger) -> Woken {
-  proved require @meanings.describes(ledger.entries)
+  proved require @glossary.describes(ledger.entries)
   claim identical(@shelf.items, old @shelf.items)
-    and identical(@meanings.table, old @meanings.table)
-  claim @meanings.describes(ledger.entries)
+    and identical(@glossary.meanings.table, old @glossary.meanings.table)
+  claim @glossary.describes(ledger.entries)
 
   var woken = Woken {}
-  waiting.for_each_met(ledger, @meanings.outlines, need => {
+  waiting.for_each_met(ledger, @glossary.outlines, need => {
     if need.wakes_answers() { @shelf.wake(need, edit woken.answers) }
     if need.wakes_meanings() { @dormant.wake(need, edit woken.meanings) }
   })
@@ -268,21 +271,21 @@ fn Memory.wake(edit self, ledger: Ledger) -> Woken {
 
 // Takes from the shelf the answers that fit, and has the others wait again.
 fn Memory.recall(edit self, woken: Woken, ledger: Ledger) -> Recalls {
-  proved require @meanings.describes(ledger.entries)
-  claim ledger.can_take(result) and (old self).can_give(result, @meanings.outlines, ledger.entries)
-  claim @meanings.describes(ledger.entries)
-    and identical(@meanings.outlines, old @meanings.outlines)
+  proved require @glossary.describes(ledger.entries)
+  claim ledger.can_take(result) and (old self).can_give(result, @glossary.outlines, ledger.entries)
+  claim @glossary.describes(ledger.entries)
+    and identical(@glossary.outlines, old @glossary.outlines)
   claim @shelf.is_part_of(old @shelf)
 
   listed = woken.answers.flat_map(number => copy @shelf.get(number).listed)
-  fitting = Fitting.new(listed + woken.meanings, @meanings, ledger.entries)
+  fitting = Fitting.new(listed + woken.meanings, @glossary, ledger.entries)
   var recalls = Recalls()
   for number in woken.answers {
     invariant ledger.can_take(recalls) and @shelf.is_part_of(old @shelf)
-    invariant (old self).can_give(recalls, @meanings.outlines, ledger.entries)
+    invariant (old self).can_give(recalls, @glossary.outlines, ledger.entries)
 
     memo = @shelf.get(number)
-    if fitting.fit(memo, @meanings, ledger.entries) is some(fit)
+    if fitting.fit(memo, @glossary, ledger.entries) is some(fit)
         and ledger.can_bring_back(fit.block)
         and not recalls.has(fit.block) {
       recalls[fit.block] = Recall { check: memo.check, used: fit.used }
@@ -294,11 +297,11 @@ fn Memory.recall(edit self, woken: Woken, ledger: Ledger) -> Recalls {
 
   // A lemma gets back what was known of its meaning, or its users' answers would be tied from now
   // on to all that its next proof uses, and until then to all that's above it.
-  for each in fitting.sightings(@meanings, ledger.entries) {
-    invariant @meanings.describes(ledger.entries)
-      and keeps_statements(old @meanings.table, @meanings.table)
+  for each in fitting.sightings(@glossary, ledger.entries) {
+    invariant @glossary.describes(ledger.entries)
+      and keeps_statements(old @glossary.meanings.table, @glossary.meanings.table)
 
-    @meanings.adopt(each, ledger.entries)
+    @glossary.adopt(each, ledger.entries)
   }
 
   @set_aside(woken.meanings, fitting.lacks)

@@ -1,37 +1,40 @@
+import ./meanings { Ground }
 import ./reports { Block }
 import ./samples { definition, insertion, replacement, theorem }
 
-type Sample { ledger: Ledger, meanings: Meanings }
+type Sample { ledger: Ledger, glossary: Glossary }
 
 fn Sample.new(blocks: [Block]) -> Sample {
-  var sample = Sample { ledger: Ledger.new(), meanings: Meanings.new() }
+  var sample = Sample { ledger: Ledger.new(), glossary: Glossary.new() }
   sample.apply(insertion(0, blocks))
   sample
 }
 
 fn Sample.apply(edit self, change: reports.Edit) {
   @ledger.apply(change)
-  @meanings.follow(@ledger)
+  @glossary.follow(@ledger)
 }
 
-fn Sample.of(edit self, block: Int) -> MeaningId { @meanings.of(BlockId(block), @ledger.entries) }
+fn Sample.meaning(edit self, block: Int) -> MeaningId {
+  @glossary.ensure_current(BlockId(block), @ledger.entries)
+}
 
 fn Sample.ground(edit self, block: Int) -> Ground {
-  id = @of(block)
-  copy @meanings.get(id).ground
+  id = @meaning(block)
+  copy @glossary.meanings.get(id).ground
 }
 
 fn Sample.learn(edit self, block: Int, used: [Int]) {
-  @meanings.learn(BlockId(block), used.map(id => BlockId(id)), @ledger.entries)
+  @glossary.learn(BlockId(block), used.map(id => BlockId(id)), @ledger.entries)
 }
 
 test "a block keeps its meaning until it's restated" {
   var sample = Sample.new([theorem(0)])
-  first = sample.of(0)
+  first = sample.meaning(0)
   sample.apply(replacement(0, theorem(0, proof: 1)))
-  expect sample.of(0) == first
+  expect sample.meaning(0) == first
   sample.apply(replacement(0, theorem(0, statement: 1)))
-  expect sample.of(0) != first and sample.meanings.get(first).statement.text == 0
+  expect sample.meaning(0) != first and sample.glossary.meanings.get(first).statement.text == 0
 }
 
 test "a statement that has never passed rests on the statements above it, but not on ids or proofs" {
@@ -55,7 +58,7 @@ test "a theorem rests on the definitions that it used, and a definition on all t
   var sample = Sample.new([definition(0), theorem(1), theorem(2), definition(3)])
   sample.learn(2, [0, 1])
   sample.learn(3, [0, 1])
-  parts = [sample.of(0), sample.of(1)]
+  parts = [sample.meaning(0), sample.meaning(1)]
   expect sample.ground(2) == :parts([parts[0]]) and sample.ground(3) == :parts(parts)
 }
 
@@ -63,6 +66,6 @@ test "a theorem rests only on the definitions that every passing check has used"
   var sample = Sample.new([definition(0), definition(1), definition(2), theorem(3)])
   sample.learn(3, [0, 1])
   sample.learn(3, [2, 1])
-  shared_part = sample.of(1)
+  shared_part = sample.meaning(1)
   expect sample.ground(3) == :parts([shared_part])
 }
