@@ -4,7 +4,7 @@ import ./digests { Digest }
 import ./fitting { Fit, Fitting, Memo }
 import ./glossary { Glossary, names_statement }
 import ./ledger { File, Job, Ledger, Recall, Recalls }
-import ./meanings { Lacks, MeaningId, Meaning, Meanings, keeps_statements }
+import ./meanings { Lacks, MeaningId, Meanings, keeps_statements }
 import ./reports { BlockId, CheckId, Fingerprint }
 import ./saving { Saved }
 import ./shelf { Number, Shelf }
@@ -83,22 +83,16 @@ pub fn Memory.load(take saved: Saved) -> Memory {
   claim result.shelf.items.size == (old saved).memos.size
   claim every _, item in result.shelf.items { item.memo.check is none }
 
-  Saved { memos, meanings: table, .. } = take saved
-  var meanings = Meanings.new(table), shelf = Shelf.new(), owns = List<MeaningId>()
-  for memo in take memos {
-    // Earlier versions didn't save what a theorem's own statement meant.
-    var own = memo.own
-    if own is none and not memo.statement.is_definition {
-      parts = memo.listed.filter(id => meanings.get(id).statement.is_definition)
-      own = meanings.add(Meaning { statement: memo.statement, ground: :parts(parts) })
-    }
+  var memos = take saved.memos, meanings = Meanings.new(take saved.meanings)
+  saving.upgrade(edit memos, edit meanings)
 
-    if own is some(id) { owns.push(id) }
-    shelf.add(Memo { ..memo, check: none, own }, memo.need(Map()))
+  var memory = Memory { glossary: Glossary.new(meanings) }
+  memory.set_aside(memos.filter_map(memo => memo.own), Lacks())
+  for memo in take memos {
+    need = memo.need(Lacks())
+    memory.shelf.add(Memo { ..memo, check: none }, need)
   }
 
-  var memory = Memory { glossary: Glossary.new(meanings), shelf }
-  memory.set_aside(owns, Map())
   memory
 }
 
@@ -133,7 +127,7 @@ pub fn Memory.follow_edit(edit self, ledger: Ledger) -> Recalls {
   @set_aside(ended.ids, ended.lacks)
   @shelve_dropped(ended.lacks, ledger)
   woken = @wake(ledger)
-  recalls = if woken.is_empty() { Recalls() } else { @recall(woken, ledger) }
+  recalls = if woken.is_empty() { Recalls() } else { @try_woken(woken, ledger) }
   @display_all(recalls, ledger)
 
   @shelf.trim(shelf_limit)
@@ -269,8 +263,8 @@ fn Memory.wake(edit self, ledger: Ledger) -> Woken {
   woken
 }
 
-// Takes from the shelf the answers that fit, and has the others wait again.
-fn Memory.recall(edit self, woken: Woken, ledger: Ledger) -> Recalls {
+// Tries all that an edit has woken against the file. Returns the answers that fit.
+fn Memory.try_woken(edit self, woken: Woken, ledger: Ledger) -> Recalls {
   proved require @glossary.describes(ledger.entries)
   claim ledger.can_take(result) and (old self).can_give(result, @glossary.outlines, ledger.entries)
   claim @glossary.describes(ledger.entries)
@@ -279,8 +273,24 @@ fn Memory.recall(edit self, woken: Woken, ledger: Ledger) -> Recalls {
 
   listed = woken.answers.flat_map(number => copy @shelf.get(number).listed)
   fitting = Fitting.new(listed + woken.meanings, @glossary, ledger.entries)
+  recalls = @recall_answers(woken.answers, fitting, ledger)
+  @restore_meanings(woken.meanings, fitting, ledger.entries)
+  recalls
+}
+
+// Takes from the shelf those of these answers that fit, and has the others wait again.
+fn Memory.recall_answers(
+  edit self,
+  numbers: [Number],
+  fitting: Fitting,
+  ledger: Ledger,
+) -> Recalls {
+  proved require fitting.is_right(@glossary.meanings.table, @glossary.outlines, ledger.entries)
+  claim ledger.can_take(result) and (old self).can_give(result, @glossary.outlines, ledger.entries)
+  claim identical(@glossary, old @glossary) and @shelf.is_part_of(old @shelf)
+
   var recalls = Recalls()
-  for number in woken.answers {
+  for number in numbers {
     invariant ledger.can_take(recalls) and @shelf.is_part_of(old @shelf)
     invariant (old self).can_give(recalls, @glossary.outlines, ledger.entries)
 
@@ -295,15 +305,23 @@ fn Memory.recall(edit self, woken: Woken, ledger: Ledger) -> Recalls {
     }
   }
 
-  // A lemma gets back what was known of its meaning, or its users' answers would be tied from now
-  // on to all that its next proof uses, and until then to all that's above it.
-  for each in fitting.sightings(@glossary, ledger.entries) {
-    invariant @glossary.describes(ledger.entries)
+  recalls
+}
+
+// Gives each block back what was known of its meaning, and has the woken meanings that no block
+// takes wait again. Otherwise the answers of a lemma's users would be tied from now on to all that
+// its next proof uses, and until then to all that's above it.
+fn Memory.restore_meanings(edit self, woken: [MeaningId], fitting: Fitting, file: File) {
+  proved require @glossary.describes(file)
+  proved require fitting.is_right(@glossary.meanings.table, @glossary.outlines, file)
+  claim @glossary.describes(file) and identical(@glossary.outlines, old @glossary.outlines)
+
+  for each in fitting.sightings(@glossary, file) {
+    invariant @glossary.describes(file)
       and keeps_statements(old @glossary.meanings.table, @glossary.meanings.table)
 
-    @glossary.adopt(each, ledger.entries)
+    @glossary.adopt(each, file)
   }
 
-  @set_aside(woken.meanings, fitting.lacks)
-  recalls
+  @set_aside(woken, fitting.lacks)
 }

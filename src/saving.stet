@@ -6,7 +6,7 @@
 import bytes { Bytes }
 import crc
 import ./fitting { Memo }
-import ./meanings { Table }
+import ./meanings { Meaning, Meanings, Table }
 import ./reports { Fingerprint, LoadProblem }
 
 pub data Saved is Bytes {
@@ -42,6 +42,16 @@ pub fn decode(value: [u8], checker: Fingerprint) -> Saved fails LoadProblem {
   if not saved.is_complete() { fail :damaged }
   if saved.checker != checker { fail :other_checker }
   saved
+}
+
+// Earlier versions didn't save what a theorem's own statement meant. This gives each such answer a
+// meaning that goes only by what the answer listed.
+pub fn upgrade(edit memos: [Memo], edit meanings: Meanings) {
+  for edit memo in memos {
+    if memo.own is not none or memo.statement.is_definition { continue }
+    parts = memo.listed.filter(id => meanings.get(id).statement.is_definition)
+    memo.own = meanings.add(Meaning { statement: memo.statement, ground: :parts(parts) })
+  }
 }
 
 fn put_checked(piece: [u8], edit value: List<u8>) {

@@ -40,6 +40,19 @@ test "a value with any one byte changed in any way, or one added, is refused" {
   expect decode(List.filled(value.size, u8(0)), 7) fails :damaged
 }
 
+test "an older answer for a theorem gets a meaning that rests on the definitions that it listed" {
+  var meanings = Meanings.new(sample().meanings)
+  newer = copy sample().memos[0]
+  older = Memo { ..newer, listed: [MeaningId(0), MeaningId(1)], own: none }
+  of_definition = Memo { ..older, statement: definition(3).copy_statement(), proof: none }
+  var memos = [newer, older, of_definition]
+  upgrade(edit memos, edit meanings)
+
+  expect memos == [newer, Memo { ..older, own: MeaningId(3) }, of_definition]
+  expect meanings.get(MeaningId(3))
+    == Meaning { statement: older.statement, ground: :parts([MeaningId(0)]) }
+}
+
 test "a value that lacks a meaning that it refers to is refused" {
   var saved = sample()
   saved.meanings.swap_remove(MeaningId(each(0..3)))
