@@ -15,6 +15,10 @@ fn resolve(file: [Source], position: Int, name: Int) -> Int? {
   file[..position].find_last_where(source => source.statement.name == name)
 }
 
+pub fn has_shared_name(file: [Source]) -> Bool {
+  Set.of(file.map(source => source.statement.name)).size < file.size
+}
+
 // Like a checker with a cache, this reports only what the block itself names. It stops at the first
 // error.
 pub fn check(file: [Source], position: Int) -> Answer {
