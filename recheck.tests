@@ -1,17 +1,10 @@
 import ./src/ledger { Entry }
-import ./src/samples { failed, insertion, removal, replacement, theorem, verified }
-
-fn looking_at(position: Size) -> View {
-  View { start: position, end: position + 1, cursor: position }
+import ./src/samples {
+  failed, insertion, looking_at, no_instructions, removal, replacement, shown, started, theorem,
+  verified,
 }
 
 fn theorems(count: Size) -> Edit { insertion(0, List.filled_by(count, id => theorem(id))) }
-
-fn Instructions.started(self) -> List<Int> { @check.map(check => Int(check.block)) }
-
-fn Instructions.shown(self) -> List<(Int, Status)> {
-  @display.map(display => (Int(display.block), display.status))
-}
 
 // A Scheduler has no `==`, since some of its fields are only for proofs.
 fn Scheduler.state(self) -> (Int, List<Entry>, List<workers.Run>, View, Map<BlockId, Status>) {
@@ -21,29 +14,29 @@ fn Scheduler.state(self) -> (Int, List<Entry>, List<workers.Run>, View, Map<Bloc
 test "opening a file starts a check on each worker, from the cursor" {
   var scheduler = Scheduler.new(2)
   opened = scheduler.report_edit(theorems(3), looking_at(2))
-  expect opened.started() == [2, 1] and opened.cancel == []
-  expect opened.shown() == [(0, :waiting), (1, :checking), (2, :checking)]
+  expect started(opened) == [2, 1] and opened.cancel == []
+  expect shown(opened) == [(0, :waiting), (1, :checking), (2, :checking)]
 
   first = opened.check[0].id
   next = scheduler.report_answer(first, verified())
-  expect next.started() == [0]
-  expect next.shown() == [(0, :checking), (2, :verified(first))]
+  expect started(next) == [0]
+  expect shown(next) == [(0, :checking), (2, :verified(first))]
 
   second = opened.check[1].id
   last = scheduler.report_answer(second, failed())
-  expect last.started() == [] and last.shown() == [(1, :failed(second))]
+  expect started(last) == [] and shown(last) == [(1, :failed(second))]
 }
 
 test "an outdated check is canceled once, and keeps its worker until it ends" {
   var scheduler = Scheduler.new(1)
   check = scheduler.report_edit(theorems(1), looking_at(0)).check[0].id
   typed = scheduler.report_edit(replacement(0, theorem(0, proof: 1)), looking_at(0))
-  expect typed.cancel == [check] and typed.started() == [] and typed.shown() == [(0, :waiting)]
+  expect typed.cancel == [check] and started(typed) == [] and shown(typed) == [(0, :waiting)]
   again = scheduler.report_edit(replacement(0, theorem(0, proof: 2)), looking_at(0))
-  expect again == Instructions { display: [], cancel: [], check: [] }
+  expect again == no_instructions
 
   late = scheduler.report_answer(check, each(verified(), failed(), :stopped))
-  expect late.started() == [0] and late.shown() == [(0, :checking)]
+  expect started(late) == [0] and shown(late) == [(0, :checking)]
 }
 
 test "a user is rechecked for its lemma's statement, and not for its proof" {
@@ -53,9 +46,9 @@ test "a user is rechecked for its lemma's statement, and not for its proof" {
   _ = scheduler.report_answer(opened.check[1].id, verified([0]))
 
   proof_edit = scheduler.report_edit(replacement(0, theorem(0, proof: 1)), looking_at(0))
-  expect proof_edit.started() == [0] and proof_edit.shown() == [(0, :checking)]
+  expect started(proof_edit) == [0] and shown(proof_edit) == [(0, :checking)]
   restated = scheduler.report_edit(replacement(0, theorem(0, statement: 1)), looking_at(0))
-  expect restated.started() == [0, 1] and restated.shown() == [(1, :checking)]
+  expect started(restated) == [0, 1] and shown(restated) == [(1, :checking)]
 
   // The user's check is known to read that statement, so another edit to it cancels both.
   again = scheduler.report_edit(replacement(0, theorem(0, statement: 2)), looking_at(0))
@@ -67,13 +60,13 @@ test "a removed block's check is canceled, and it's displayed afresh if it comes
   check = scheduler.report_edit(theorems(1), looking_at(0)).check[0].id
   expect scheduler.report_edit(removal(0), View { start: 0, end: 0, cursor: 0 }).cancel == [check]
   expect scheduler.status(BlockId(0)) is none
-  expect scheduler.report_edit(theorems(1), looking_at(0)).shown() == [(0, :waiting)]
+  expect shown(scheduler.report_edit(theorems(1), looking_at(0))) == [(0, :waiting)]
 }
 
 test "a check that stops unasked is started again" {
   var scheduler = Scheduler.new(1)
   check = scheduler.report_edit(theorems(1), looking_at(0)).check[0].id
-  expect scheduler.report_answer(check, :stopped).started() == [0]
+  expect started(scheduler.report_answer(check, :stopped)) == [0]
   expect scheduler.report_answer(check, verified()) fails :not_running(check)
 }
 
@@ -97,17 +90,17 @@ test "scrolling cancels the newest hidden check, and only as many as it needs" {
   opened = scheduler.report_edit(theorems(6), looking_at(0))
   newest = opened.check[2].id
   scrolled = scheduler.report_view(looking_at(5))
-  expect scrolled.cancel == [newest] and scrolled.started() == []
-  expect scrolled.shown() == [(2, :waiting)]
+  expect scrolled.cancel == [newest] and started(scrolled) == []
+  expect shown(scrolled) == [(2, :waiting)]
   expect scheduler.report_view(looking_at(4)).cancel == []
-  expect scheduler.report_answer(newest, :stopped).started() == [4]
+  expect started(scheduler.report_answer(newest, :stopped)) == [4]
 }
 
 test "a check that gave way still counts if it finishes" {
   var scheduler = Scheduler.new(1)
   check = scheduler.report_edit(theorems(2), looking_at(0)).check[0].id
   expect scheduler.report_view(looking_at(1)).cancel == [check]
-  expect scheduler.report_answer(check, verified()).shown()
+  expect shown(scheduler.report_answer(check, verified()))
     == [(0, :verified(check)), (1, :checking)]
 }
 
@@ -121,10 +114,10 @@ test "a prerequisite displaces other hidden work, and gives way to a visible blo
   var scheduler = Scheduler.new(2)
   opened = scheduler.report_edit(theorems(5), looking_at(4))
   found = scheduler.report_answer(opened.check[0].id, verified([0, 1]))
-  expect found.started() == [1] and found.cancel == [opened.check[1].id]
+  expect started(found) == [1] and found.cancel == [opened.check[1].id]
 
   second = scheduler.report_answer(opened.check[1].id, :stopped)
-  expect second.started() == [0]
+  expect started(second) == [0]
   typed = scheduler.report_edit(replacement(4, theorem(4, proof: 1)), looking_at(4))
   expect typed.cancel == [second.check[0].id]
 }
@@ -133,13 +126,13 @@ test "the block being typed in keeps the prerequisites of a check that failed" {
   var scheduler = Scheduler.new(1)
   opened = scheduler.report_edit(theorems(4), looking_at(3))
   found = scheduler.report_answer(opened.check[0].id, failed([0]))
-  expect found.started() == [0]
+  expect started(found) == [0]
 
   edited = each(theorem(3, proof: 1), theorem(3, statement: 1))
   expect scheduler.report_edit(replacement(3, edited), looking_at(3)).cancel == [found.check[0].id]
   again = scheduler.report_answer(found.check[0].id, :stopped)
-  expect again.started() == [3]
-  expect scheduler.report_answer(again.check[0].id, failed()).started() == [0]
+  expect started(again) == [3]
+  expect started(scheduler.report_answer(again.check[0].id, failed())) == [0]
 }
 
 test "typing in a lemma's proof leaves its user's check running, and its answer counts" {
@@ -148,11 +141,11 @@ test "typing in a lemma's proof leaves its user's check running, and its answer 
   user = opened.check[1].id
   _ = scheduler.report_answer(opened.check[0].id, verified())
   typed = scheduler.report_edit(replacement(0, theorem(0, proof: 1)), looking_at(0))
-  expect typed.cancel == [] and typed.started() == [0]
+  expect typed.cancel == [] and started(typed) == [0]
 
   (answer, status) =
     each((verified([0]), Status.verified(user)), (failed([0]), Status.failed(user)))
-  expect scheduler.report_answer(user, answer).shown() == [(1, status)]
+  expect shown(scheduler.report_answer(user, answer)) == [(1, status)]
 }
 
 test "a second check of a block is canceled when one that gave way answers after all" {
@@ -162,7 +155,7 @@ test "a second check of a block is canceled when one that gave way answers after
   expect scheduler.report_view(looking_at(2)).cancel == [first]
   _ = scheduler.report_view(looking_at(1))
   second = scheduler.report_answer(opened.check[0].id, verified())
-  expect second.started() == [1]
+  expect started(second) == [1]
 
   late = scheduler.report_answer(first, verified())
   expect late.cancel == [second.check[0].id]
@@ -177,17 +170,17 @@ test "a recheck discards the checks and verdicts from its position down, and no 
   _ = scheduler.report_answer(checks[2], each(verified([0]), failed([0])))
 
   again = scheduler.report_recheck(2)
-  expect again.cancel == [checks[3]] and again.started() == [2, 3]
-  expect again.shown() == [(2, :checking)]
+  expect again.cancel == [checks[3]] and started(again) == [2, 3]
+  expect shown(again) == [(2, :checking)]
   expect scheduler.ledger.entries[BlockId(2)].used == []
-  expect scheduler.report_answer(checks[3], verified()).shown() == []
-  expect scheduler.report_answer(checks[1], verified([0])).shown() == [(1, :verified(checks[1]))]
+  expect shown(scheduler.report_answer(checks[3], verified())) == []
+  expect shown(scheduler.report_answer(checks[1], verified([0]))) == [(1, :verified(checks[1]))]
 }
 
 test "a recheck from the end of the file checks nothing" {
   var scheduler = Scheduler.new(1)
   _ = scheduler.report_edit(theorems(1), looking_at(0))
-  expect scheduler.report_recheck(1) == Instructions { display: [], cancel: [], check: [] }
+  expect scheduler.report_recheck(1) == no_instructions
 }
 
 test "meanings don't pile up once nothing refers to them" {

@@ -1,6 +1,6 @@
 import ./ledger { Ledger }
 import ./reports { Block }
-import ./samples { definition, insertion, theorem }
+import ./samples { definition, insertion, named, theorem, with_id }
 
 // Takes the answer of the last block in one file, and tries it on another. Each block has passed
 // with the uses beside it, if there are any.
@@ -29,11 +29,9 @@ fn fit_of_chain(now: [Block]) -> Fit? {
 
 fn chain() -> List<Block> { [definition(0), definition(1), theorem(2), theorem(3)] }
 
-fn named(block: Block, names: [Text]) -> Block { Block { ..block, names } }
-
 test "an answer fits whatever the ids, the positions and the other proofs" {
   now = [definition(0), theorem(7), definition(1), theorem(2, proof: 1), definition(8), theorem(3)]
-  expect fit_of_chain(now.map(block => Block { ..block, id: BlockId(Int(block.id) + 10) }))
+  expect fit_of_chain(now.map(block => with_id(block, Int(block.id) + 10)))
     == Fit { block: BlockId(13), used: [BlockId(12)] }
 }
 

@@ -1,6 +1,6 @@
 import ./meanings { Ground }
 import ./reports { Block }
-import ./samples { definition, insertion, replacement, theorem }
+import ./samples { definition, insertion, replacement, theorem, with_id }
 
 type Sample { ledger: Ledger, glossary: Glossary }
 
@@ -39,8 +39,7 @@ test "a block keeps its meaning until it's restated" {
 
 test "a statement that has never passed rests on the statements above it, but not on ids or proofs" {
   var sample = Sample.new([definition(0), theorem(1), theorem(2)])
-  var same =
-    Sample.new([Block { ..definition(0), id: BlockId(9) }, theorem(1, proof: 1), theorem(2)])
+  var same = Sample.new([with_id(definition(0), 9), theorem(1, proof: 1), theorem(2)])
   expect same.ground(2) == sample.ground(2)
 
   var other = Sample.new(

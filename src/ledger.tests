@@ -1,4 +1,4 @@
-import ./samples { definition, failed, insertion, removal, replacement, theorem, verified }
+import ./samples { definition, failed, insertion, named, removal, replacement, theorem, verified }
 
 fn opened(blocks: [Block]) -> Ledger {
   var ledger = Ledger.new()
@@ -46,7 +46,7 @@ test "a changed proof isn't a changed statement" {
 
 test "a new statement, name or kind changes the scope of the blocks below" {
   var ledger = checked([(theorem(0), []), (theorem(1), []), (theorem(2), [])])
-  renamed = Block { ..theorem(1), names: ["other"] }
+  renamed = named(theorem(1), ["other"])
   ledger.apply(replacement(1, each(theorem(1, statement: 1), definition(1), renamed)))
   expect ledger.ids_where(entry => entry.stated_since == 2) == [1]
   expect ledger.ids_where(entry => entry.scope_since == 2) == [2]
@@ -193,7 +193,7 @@ test "an answer is discarded if a definition behind a statement that it used has
   expect ledger.due().has(5)
 }
 
-fn namesake(id: Int, of: Int) -> Block { Block { ..theorem(id), names: ["b{of}"] } }
+fn namesake(id: Int, of: Int) -> Block { named(theorem(id), ["b{of}"]) }
 
 test "hiding a name rechecks its users below, and not those above" {
   var ledger = checked([(theorem(0), []), (theorem(1), [0]), (theorem(2), [0]), (theorem(3), [])])

@@ -1,6 +1,8 @@
-// Short ways to write blocks in tests. Each block is named after its id.
+// Short ways to write reports and read instructions in tests. A block starts out named after its
+// id.
 
-import ./reports { Answer, Block, BlockId, Edit, Fingerprint }
+import ./instructions { Instructions, Status }
+import ./reports { Answer, Block, BlockId, Edit, Fingerprint, View }
 
 pub fn definition(id: Int, text: Fingerprint = 0) -> Block {
   Block { id: BlockId(id), names: ["b{id}"], content: :definition(text) }
@@ -10,6 +12,10 @@ pub fn theorem(id: Int, statement: Fingerprint = 0, proof: Fingerprint = 0) -> B
   Block { id: BlockId(id), names: ["b{id}"], content: :theorem(statement, proof) }
 }
 
+pub fn named(block: Block, names: [Text]) -> Block { Block { ..block, names } }
+
+pub fn with_id(block: Block, id: Int) -> Block { Block { ..block, id: BlockId(id) } }
+
 pub fn insertion(at: Size, blocks: [Block]) -> Edit { Edit { start: at, end: at, blocks } }
 
 pub fn replacement(at: Size, block: Block) -> Edit {
@@ -18,6 +24,20 @@ pub fn replacement(at: Size, block: Block) -> Edit {
 
 pub fn removal(at: Size) -> Edit { Edit { start: at, end: at + 1, blocks: [] } }
 
+pub fn looking_at(position: Size) -> View {
+  View { start: position, end: position + 1, cursor: position }
+}
+
 pub fn verified(used: [Int] = []) -> Answer { :verified(used.map(id => BlockId(id))) }
 
 pub fn failed(used: [Int] = []) -> Answer { :failed(used.map(id => BlockId(id))) }
+
+pub const no_instructions = Instructions { display: [], cancel: [], check: [] }
+
+// Returns the id of each block whose check is to start.
+pub fn started(told: Instructions) -> List<Int> { told.check.map(check => Int(check.block)) }
+
+// Returns each status that's to be displayed, with its block's id.
+pub fn shown(told: Instructions) -> List<(Int, Status)> {
+  told.display.map(display => (Int(display.block), display.status))
+}
