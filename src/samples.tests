@@ -16,6 +16,24 @@ pub fn named(block: Block, names: [Text]) -> Block { Block { ..block, names } }
 
 pub fn with_id(block: Block, id: Int) -> Block { Block { ..block, id: BlockId(id) } }
 
+// Returns these blocks as they'd be reported after a paste or a reopening.
+pub fn with_new_ids(blocks: [Block]) -> List<Block> {
+  blocks.map(block => with_id(block, Int(block.id) + 100))
+}
+
+// Gives a definition another text, or a theorem another statement.
+pub fn restated(block: Block, text: Fingerprint) -> Block {
+  match block.content {
+    :definition(_) => Block { ..block, content: :definition(text) }
+    :theorem(_, proof) => Block { ..block, content: :theorem(text, proof) }
+  }
+}
+
+pub fn with_proof(block: Block, proof: Fingerprint) -> Block {
+  :theorem(statement, _) = block.content else panic("only a theorem has a proof")
+  Block { ..block, content: :theorem(statement, proof) }
+}
+
 pub fn insertion(at: Size, blocks: [Block]) -> Edit { Edit { start: at, end: at, blocks } }
 
 pub fn replacement(at: Size, block: Block) -> Edit {
