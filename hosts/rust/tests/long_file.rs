@@ -29,21 +29,29 @@ fn uses(position: usize) -> Vec<BlockId> {
         .collect()
 }
 
-/// Reports an edit, answers checks until none is left, and returns how many there were.
-fn checks_after(title: &str, scheduler: &mut Scheduler, edit: Edit) -> Result<u32> {
-    let began = Instant::now();
-    let mut running = VecDeque::from(scheduler.report_edit(&edit, &VIEW)?.check);
-    let edit_time = began.elapsed();
-
-    let mut count = 0;
+/// Lets every check pass, listing what `uses` gives for its position. Returns how many there were.
+fn pass_all(
+    scheduler: &mut Scheduler,
+    told: Instructions,
+    mut uses: impl FnMut(usize) -> Vec<BlockId>,
+) -> Result<u32> {
+    let (mut running, mut count) = (VecDeque::from(told.check), 0);
     while let Some(check) = running.pop_front() {
-        running.extend(
-            scheduler.report_answer(check.id, &Answer::Verified(uses(check.position)))?.check,
-        );
+        let answer = Answer::Verified(uses(check.position));
+        running.extend(scheduler.report_answer(check.id, &answer)?.check);
         assert!(running.len() <= 8);
         count += 1;
     }
+    Ok(count)
+}
 
+/// Times an edit and the answers that follow it, and returns how many there were.
+fn checks_after(title: &str, scheduler: &mut Scheduler, edit: Edit) -> Result<u32> {
+    let began = Instant::now();
+    let told = scheduler.report_edit(&edit, &VIEW)?;
+    let edit_time = began.elapsed();
+
+    let count = pass_all(scheduler, told, uses)?;
     let answer_time = (began.elapsed() - edit_time) / count;
     println!(
         "{title}: {edit_time:.1?} for the edit, and {answer_time:.1?} for each of {count} answers"
@@ -131,19 +139,10 @@ fn file_with_imports(size: usize, name_count: usize, proof: u64) -> Vec<Block> {
     blocks
 }
 
-/// Lets every check pass. Each block lists the imports, and whichever others `uses` gives for it.
-fn pass_all(
-    scheduler: &mut Scheduler,
-    told: Instructions,
-    mut uses: impl FnMut(i64) -> Vec<i64>,
-) -> Result<()> {
-    let mut running = VecDeque::from(told.check);
-    while let Some(check) = running.pop_front() {
-        let at = check.position as i64;
-        let used = [0].into_iter().chain(uses(at)).filter(|&used| used < at).map(BlockId).collect();
-        running.extend(scheduler.report_answer(check.id, &Answer::Verified(used))?.check);
-    }
-    Ok(())
+/// Returns the imports, and those of these positions that are above the user's.
+fn imports_and(others: impl IntoIterator<Item = usize>, user: usize) -> Vec<BlockId> {
+    let above = [0].into_iter().chain(others).filter(|&used| used < user);
+    above.map(|used| BlockId(used as i64)).collect()
 }
 
 #[test]
@@ -154,9 +153,9 @@ fn second_proofs_do_not_slow_an_undo_or_a_reopening_under_many_imported_names() 
         let edit = Edit { start: 0, end, blocks: file_with_imports(SIZE, 200_000, proof) };
         let told = scheduler.report_edit(&edit, &view)?;
         pass_all(&mut scheduler, told, |at| match at {
-            ..=2 => vec![],
-            3 => definitions.to_vec(),
-            _ => [definitions, &[at - 1]].concat(),
+            ..=2 => imports_and([], at),
+            3 => imports_and(definitions.to_vec(), at),
+            _ => imports_and([definitions, &[at - 1]].concat(), at),
         })?;
     }
 
@@ -191,7 +190,8 @@ fn step_times(seed: u64, name_count: usize) -> Result<Vec<Duration>> {
         let began = Instant::now();
         let told = scheduler.report_edit(&Edit { start: 0, end, blocks: blocks.clone() }, &view)?;
         pass_all(&mut scheduler, told, |at| {
-            [1, 2, 3, at - 1].into_iter().filter(|&used| used > 0 && below(2) == 0).collect()
+            let others = [1, 2, 3, at.saturating_sub(1)].into_iter();
+            imports_and(others.filter(|&used| used > 0 && below(2) == 0), at)
         })?;
 
         // With only a few texts, many of these edits are undos.

@@ -1,7 +1,9 @@
 //! Moves and changes notations, which no answer lists, while a file is open and while it's closed.
 
 mod dice;
+mod screen;
 
+use screen::statuses;
 use std::collections::HashSet;
 use std::time::Duration;
 use stet_recheck::{Answer, Edit, Scheduler, Status, View};
@@ -15,10 +17,6 @@ const T: &str = "theorem t 1 + 1 = 10 by compute";
 
 fn all_of(line_count: usize) -> View {
     View { start: 0, end: line_count, cursor: 0 }
-}
-
-fn statuses(server: &Server) -> Vec<Status> {
-    server.file().iter().map(|line| server.status(line).clone()).collect()
 }
 
 fn with_both_verified() -> Result<Server> {

@@ -1,7 +1,9 @@
 //! Drives the built library through the toy server and its threads.
 
 mod dice;
+mod screen;
 
+use screen::statuses;
 use std::collections::HashSet;
 use std::time::Duration;
 use stet_recheck::{stet, Answer, CheckId, Edit, LoadProblem, Problem, Scheduler, Status, View};
@@ -123,10 +125,6 @@ fn a_reopened_file_is_checked_only_where_it_has_changed() -> Result<()> {
     let refused = Scheduler::load(&saved, 2, checker::VERSION + 1);
     assert!(matches!(refused, Err(stet::Error::Failed(LoadProblem::OtherChecker))));
     Ok(())
-}
-
-fn statuses(server: &Server) -> Vec<Status> {
-    server.file().iter().map(|line| server.status(line).clone()).collect()
 }
 
 #[test]
