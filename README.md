@@ -98,7 +98,7 @@ some of a lemma's proofs used costs about as much as an undo.
 
 These are whatever acts on later blocks without being listed in their answers, such as a notation, a
 hint, an instance, an option, or a line that opens or closes a scope. Of a hint that's also a
-theorem, hash the statement and leave out the proof. hosts/rust/src/server.rs follows the rule.
+theorem, hash the statement and leave out the proof. hosts/rust/src/blocks.rs follows the rule.
 
 The cost is that adding, removing or changing one rechecks every block below it, even those that it
 doesn't affect. So may moving one. A block that's moved past one is rechecked, along with its users.

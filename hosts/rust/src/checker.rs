@@ -12,7 +12,7 @@
 //! Any run of spaces and tabs reads as one space, and those at either end of a line as none.
 
 use std::collections::{HashMap, HashSet};
-use stet_recheck::{Answer, Block, BlockId, Content};
+use stet_recheck::{Answer, BlockId};
 
 /// Saved answers are only loaded by the same version. A real checker might hash its own binary.
 pub const VERSION: u64 = 3;
@@ -32,7 +32,7 @@ impl Line {
         self.word(1)
     }
 
-    fn is_theorem(&self) -> bool {
+    pub fn is_theorem(&self) -> bool {
         self.word(0) == "theorem"
     }
 
@@ -48,7 +48,7 @@ impl Line {
     }
 
     /// Splits the line at the word `by`. The proof may be empty, as it is before it's typed.
-    fn statement_and_proof(&self) -> (&str, &str) {
+    pub fn statement_and_proof(&self) -> (&str, &str) {
         self.text
             .match_indices("by")
             .map(|(at, keyword)| (&self.text[..at], &self.text[at + keyword.len()..]))
@@ -72,18 +72,6 @@ impl Line {
     fn lemma(&self) -> Option<&str> {
         Some(self.statement_and_proof().1.trim()).filter(|proof| *proof != "compute")
     }
-
-    /// Describes this line's own text. The server mixes in the notations above it.
-    pub fn block(&self) -> Block {
-        let (statement, proof) = self.statement_and_proof();
-        let content = if self.is_theorem() {
-            Content::Theorem { statement: fingerprint(statement), proof: fingerprint(proof) }
-        } else {
-            Content::Definition(fingerprint(&self.text))
-        };
-        let names = if self.is_notation() { vec![] } else { vec![self.name().into()] };
-        Block { id: self.id, names, content }
-    }
 }
 
 fn after_word(text: &str) -> Option<&str> {
@@ -96,13 +84,6 @@ fn terms(sum: &str) -> impl Iterator<Item = &str> {
 
 fn is_number(term: &str) -> bool {
     term.parse::<i64>().is_ok()
-}
-
-/// This is FNV-1a. Fingerprints are saved, and std's hashers may change from one build to the next.
-pub fn fingerprint(text: &str) -> u64 {
-    text.bytes().fold(0xcbf2_9ce4_8422_2325, |hash, byte| {
-        (hash ^ u64::from(byte)).wrapping_mul(0x100_0000_01b3)
-    })
 }
 
 /// Checks one line against the statements above it.

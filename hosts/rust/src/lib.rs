@@ -1,4 +1,5 @@
 //! A small editor server that leaves its scheduling to stet_recheck.
 
+pub mod blocks;
 pub mod checker;
 pub mod server;

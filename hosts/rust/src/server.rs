@@ -1,6 +1,7 @@
 //! Keeps the text and the worker threads, and does what the scheduler says.
 
-use crate::checker::{self, fingerprint, Line};
+use crate::blocks;
+use crate::checker::{self, Line};
 use std::collections::HashMap;
 use std::error::Error;
 use std::ops::Range;
@@ -9,9 +10,7 @@ use std::sync::mpsc::{channel, Receiver, RecvTimeoutError, Sender};
 use std::sync::Arc;
 use std::thread::{self, JoinHandle};
 use std::time::Duration;
-use stet_recheck::{
-    Answer, Block, BlockId, CheckId, Content, Edit, Instructions, Scheduler, Status, View,
-};
+use stet_recheck::{Answer, BlockId, CheckId, Instructions, Scheduler, Status, View};
 
 pub type Result<T> = std::result::Result<T, Box<dyn Error>>;
 
@@ -62,33 +61,36 @@ impl Server {
         Ok(self.scheduler.save(checker::VERSION)?)
     }
 
-    /// Puts `texts` in place of a range of lines. A line that's overwritten keeps its id.
+    /// Puts `texts` in place of a range of lines.
     pub fn edit(&mut self, range: Range<usize>, texts: &[&str], view: View) -> Result<()> {
-        let mut old_ids =
-            self.file.get(range.clone()).ok_or("no such lines")?.iter().map(|line| line.id);
+        let lines = self.lines_for(range.clone(), texts)?;
+        let edit = blocks::edit(&self.file, range.clone(), &lines);
+        let instructions = self.scheduler.report_edit(&edit, &view)?;
+
+        // The text has to change before the new checks read it.
+        self.splice(range, lines);
+        self.obey(instructions);
+        Ok(())
+    }
+
+    /// Gives each text an id. One that overwrites a line of the range has that line's.
+    fn lines_for(&mut self, range: Range<usize>, texts: &[&str]) -> Result<Vec<Line>> {
+        let mut old_ids = self.file.get(range).ok_or("no such lines")?.iter().map(|line| line.id);
         let mut lines = Vec::new();
         for text in texts {
             self.next_id += 1;
             let id = old_ids.next().unwrap_or(BlockId(self.next_id));
             lines.push(Line { id, text: text.to_string() });
         }
+        Ok(lines)
+    }
 
-        // Other notations change every fingerprint below them, so the edit has to reach the end.
-        let above = notations_after(0, &self.file[..range.start]);
-        let is_same =
-            notations_after(above, &self.file[range.clone()]) == notations_after(above, &lines);
-        let end = if is_same { range.end } else { self.file.len() };
-        let blocks = describe(above, lines.iter().chain(&self.file[range.end..end]));
-        let edit = Edit { start: range.start, end, blocks };
-        let instructions = self.scheduler.report_edit(&edit, &view)?;
-        for removed in old_ids {
-            self.screen.remove(&removed);
+    fn splice(&mut self, range: Range<usize>, lines: Vec<Line>) {
+        let overwritten_count = lines.len();
+        let old_lines = Arc::make_mut(&mut self.file).splice(range, lines);
+        for removed in old_lines.skip(overwritten_count) {
+            self.screen.remove(&removed.id);
         }
-
-        // The text has to change before the new checks read it.
-        Arc::make_mut(&mut self.file).splice(range, lines);
-        self.obey(instructions);
-        Ok(())
     }
 
     pub fn scroll(&mut self, view: View) -> Result<()> {
@@ -175,25 +177,4 @@ impl Server {
         });
         self.workers.insert(check, Worker { thread, keep_going: Some(keep_going) });
     }
-}
-
-/// Carries the hash of the notations so far past some lines. It's 0 at the top of the file.
-fn notations_after<'a>(hash: u64, lines: impl IntoIterator<Item = &'a Line>) -> u64 {
-    let notations = lines.into_iter().filter(|line| line.is_notation());
-    notations.fold(hash, |hash, line| fingerprint(&format!("{hash} {}", line.text)))
-}
-
-/// No answer lists a notation, so each statement's fingerprint takes in all those above it.
-/// `notations` is the hash of those above the first line.
-pub fn describe<'a>(mut notations: u64, lines: impl IntoIterator<Item = &'a Line>) -> Vec<Block> {
-    let mut blocks = Vec::new();
-    for line in lines {
-        let mut block = line.block();
-        let (Content::Definition(statement) | Content::Theorem { statement, .. }) =
-            &mut block.content;
-        *statement = fingerprint(&format!("{notations} {statement}"));
-        blocks.push(block);
-        notations = notations_after(notations, [line]);
-    }
-    blocks
 }

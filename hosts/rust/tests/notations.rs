@@ -6,9 +6,9 @@ mod screen;
 use screen::statuses;
 use std::collections::HashSet;
 use std::time::Duration;
-use stet_recheck::{Answer, Edit, Scheduler, Status, View};
-use toy_editor::checker;
-use toy_editor::server::{describe, Result, Server};
+use stet_recheck::{Answer, Scheduler, Status, View};
+use toy_editor::server::{Result, Server};
+use toy_editor::{blocks, checker};
 
 const N: &str = "notation base 2";
 
@@ -52,12 +52,12 @@ fn a_theorem_that_is_moved_above_a_notation_is_checked() -> Result<()> {
 fn a_theorem_that_takes_its_id_above_a_notation_is_checked() -> Result<()> {
     let file = with_both_verified()?.file().to_vec();
     let mut scheduler = Scheduler::new(8)?;
-    let opening = Edit { start: 0, end: 0, blocks: describe(0, &file) };
+    let opening = blocks::edit(&[], 0..0, &file);
     for check in scheduler.report_edit(&opening, &all_of(2))?.check {
         scheduler.report_answer(check.id, &Answer::Verified(vec![]))?;
     }
 
-    let swap = Edit { start: 0, end: 2, blocks: describe(0, file.iter().rev()) };
+    let swap = blocks::edit(&file, 0..2, &[file[1].clone(), file[0].clone()]);
     let checks = scheduler.report_edit(&swap, &all_of(2))?.check;
     assert!(checks.len() == 1 && checks[0].block == file[1].id);
     assert_eq!(scheduler.status(file[1].id)?, Some(Status::Checking));
@@ -81,6 +81,21 @@ fn a_reopened_theorem_is_checked_just_when_the_notations_above_it_have_changed()
     for texts in [&[T][..], &["notation base 3", T], &[N, "notation base 3", T]] {
         assert_is_checked_and_fails(reopened(&first, texts)?, texts.len() - 1)?;
     }
+    Ok(())
+}
+
+#[test]
+fn fingerprints_are_those_that_an_earlier_build_saved() -> Result<()> {
+    // It saved this for `with_both_verified`.
+    let saved = b"\x69\x00\x00\x00\x00\x00\x00\x00\x70\x6f\x21\xb9\x72\x82\xc8\x37\x83\x0d\x58\x4f\
+        \x62\xf3\xb7\x03\xa2\x05\xaa\x0a\x55\x85\x9b\x96\x36\xaf\x23\xc1\xe0\xe0\x83\xc4\x04\x6a\
+        \x97\xd8\xf3\x01\x60\x1f\xce\x49\x2d\xb2\x7a\x6e\x2a\xda\x00\x40\x01\x1f\xd8\x79\x2d\x72\
+        \x7a\xa9\xc7\x1f\x83\xc4\x04\x6a\x97\xd8\xf3\x00\x61\x41\x74\x1f\x0d\xa0\x26\xa9\x65\xe1\
+        \xd2\x34\x01\x40\x62\x01\x82\xdf\x5b\x9b\x96\xc1\x18\xfc\x40\x83\xc4\x04\x6a\x97\xd8\xf3\
+        \x00\x61\x41\x74\x1f\x0d\xa0\x26\xa9\x65\xe1\xd2\x34\x48\x46\x2c\xfb\x64\xd9\x58\x84";
+    let mut server = Server::load(saved, 8, Duration::ZERO)?;
+    server.edit(0..0, &[N, T], all_of(2))?;
+    assert_eq!(statuses(&server), [Status::Loaded, Status::Loaded]);
     Ok(())
 }
 

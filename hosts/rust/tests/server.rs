@@ -6,9 +6,9 @@ mod screen;
 use screen::statuses;
 use std::collections::HashSet;
 use std::time::Duration;
-use stet_recheck::{stet, Answer, CheckId, Edit, LoadProblem, Problem, Scheduler, Status, View};
-use toy_editor::checker;
+use stet_recheck::{stet, Answer, CheckId, LoadProblem, Problem, Scheduler, Status, View};
 use toy_editor::server::{Result, Server};
+use toy_editor::{blocks, checker};
 
 const FILE: [&str; 4] = [
     "def two = 1 + 1",
@@ -170,9 +170,9 @@ fn added_workers_start_at_once_and_extra_ones_go_as_their_checks_end() -> Result
 #[test]
 fn fewer_than_one_worker_is_refused_and_changes_nothing() -> Result<()> {
     let mut scheduler = Scheduler::new(2)?;
-    let blocks = six_theorems(1)?.file().iter().map(checker::Line::block).collect();
+    let opening = blocks::edit(&[], 0..0, six_theorems(1)?.file());
     let all_six = View { start: 0, end: 6, cursor: 0 };
-    let opened = scheduler.report_edit(&Edit { start: 0, end: 0, blocks }, &all_six)?;
+    let opened = scheduler.report_edit(&opening, &all_six)?;
     for count in [0, -1, i64::MIN] {
         for refused in [Scheduler::new(count).err(), scheduler.report_workers(count).err()] {
             assert!(refused.is_some_and(|error| error.kind == stet::ErrorKind::InvalidArgument));
