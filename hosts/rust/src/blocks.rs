@@ -3,7 +3,7 @@
 //! No answer lists a notation, so each statement's fingerprint takes in all those above it. That's
 //! why there's no way to describe a line by itself.
 
-use crate::checker::Line;
+use crate::line::{Kind, Line};
 use std::ops::Range;
 use stet_recheck::{Block, Content, Edit};
 
@@ -25,14 +25,13 @@ pub fn edit(file: &[Line], range: Range<usize>, lines: &[Line]) -> Edit {
 }
 
 fn block(line: &Line, above: Notations) -> Block {
-    let content = if line.is_theorem() {
+    let content = if line.kind() == Kind::Theorem {
         let (statement, proof) = line.statement_and_proof();
         Content::Theorem { statement: above.fingerprint_of(statement), proof: fingerprint(proof) }
     } else {
         Content::Definition(above.fingerprint_of(&line.text))
     };
-    let names = if line.is_notation() { vec![] } else { vec![line.name().into()] };
-    Block { id: line.id, names, content }
+    Block { id: line.id, names: line.name().into_iter().map(String::from).collect(), content }
 }
 
 /// A hash of the notations above some place in the file, in order.

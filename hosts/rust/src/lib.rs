@@ -2,4 +2,5 @@
 
 pub mod blocks;
 pub mod checker;
+pub mod line;
 pub mod server;

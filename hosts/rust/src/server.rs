@@ -1,7 +1,7 @@
 //! Keeps the text and the worker threads, and does what the scheduler says.
 
-use crate::blocks;
-use crate::checker::{self, Line};
+use crate::line::Line;
+use crate::{blocks, checker};
 use std::collections::HashMap;
 use std::error::Error;
 use std::ops::Range;
@@ -30,7 +30,7 @@ pub struct Server {
     answers: (Sender<(CheckId, Answer)>, Receiver<(CheckId, Answer)>),
     /// How long each check pretends to think.
     check_time: Duration,
-    /// The name of each block whose check was started, in order.
+    /// The name of each block whose check was started, in order, or "notation" for one with none.
     pub started: Vec<String>,
 }
 
@@ -80,7 +80,7 @@ impl Server {
         for text in texts {
             self.next_id += 1;
             let id = old_ids.next().unwrap_or(BlockId(self.next_id));
-            lines.push(Line { id, text: text.to_string() });
+            lines.push(Line::new(id, text));
         }
         Ok(lines)
     }
@@ -158,7 +158,7 @@ impl Server {
     }
 
     fn start(&mut self, check: CheckId, position: usize) {
-        self.started.push(self.file[position].name().into());
+        self.started.push(self.file[position].name().unwrap_or("notation").into());
         let (file, answers, check_time) =
             (self.file.clone(), self.answers.0.clone(), self.check_time);
         let (keep_going, interruption) = channel();

@@ -6,7 +6,8 @@ use std::sync::mpsc::channel;
 use std::thread;
 use std::time::{Duration, Instant};
 use stet_recheck::{stet, Answer, BlockId, LoadProblem, Status, View};
-use toy_editor::checker::{self, Line};
+use toy_editor::checker;
+use toy_editor::line::Line;
 use toy_editor::server::{Result, Server};
 
 /// Opens a file with only its last line visible, and says which lines end up verified.
@@ -116,7 +117,7 @@ fn a_check_takes_little_stack_and_time_and_lists_little_whatever_is_behind_it() 
         let error = below(2) as i64;
         texts.push(format!("theorem t d9998 = {} by compute", values[9998] + error));
         let file: Vec<_> =
-            (0..).zip(texts).map(|(id, text)| Line { id: BlockId(id), text }).collect();
+            (0..).zip(texts).map(|(id, text)| Line::new(BlockId(id), &text)).collect();
         let (sender, answers) = channel();
         thread::Builder::new()
             .stack_size(64 * 1024)

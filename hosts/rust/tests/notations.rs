@@ -7,6 +7,7 @@ use screen::statuses;
 use std::collections::HashSet;
 use std::time::Duration;
 use stet_recheck::{Answer, Scheduler, Status, View};
+use toy_editor::line::Line;
 use toy_editor::server::{Result, Server};
 use toy_editor::{blocks, checker};
 
@@ -108,7 +109,7 @@ fn a_new_notation_rechecks_only_the_lines_below_it_and_an_undo_none() -> Result<
     server.edit(2..2, &["notation base 3"], all_of(4))?;
     server.settle()?;
     server.edit(2..3, &[], all_of(3))?;
-    assert_eq!(server.started, ["base", "t", "one", "base", "t"]);
+    assert_eq!(server.started, ["notation", "t", "one", "notation", "t"]);
     assert_eq!(statuses(&server), before);
     Ok(())
 }
@@ -157,7 +158,7 @@ fn assert_no_stale_verdict(server: &Server, checked: &mut HashSet<Reading>) {
 
 /// Reports just the lines that differ.
 fn change_to(server: &mut Server, texts: &[&str]) -> Result<()> {
-    let is_same = |(line, text): &(&checker::Line, &&str)| line.text == **text;
+    let is_same = |(line, text): &(&Line, &&str)| line.text == **text;
     let file = server.file();
     let start = file.iter().zip(texts).take_while(is_same).count();
     let tails = file[start..].iter().rev().zip(texts[start..].iter().rev());
