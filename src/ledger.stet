@@ -1,11 +1,13 @@
 // Keeps the blocks of a file, and what's known about each one as the file is edited.
 
-part ledger_meanings, ledger_names, ledger_pass, ledger_proofs, ledger_terms
+part ledger_pass, ledger_terms
+part ledger_proofs_bases, ledger_proofs_dates, ledger_proofs_names, ledger_proofs_recalls
 
 import ./clashes { Clashes, share_any_of }
 import ./reports { Answer, Block, BlockId, CheckId, Edit, Problem }
 
-// The number of edits so far.
+// Numbers the versions of the file. An edit adds one. A recheck adds two, since it removes blocks
+// and then puts them back.
 pub type Revision = Size
 
 // A check of one block, which reads the file as it was at `revision`.

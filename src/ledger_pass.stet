@@ -23,7 +23,7 @@ fn Ledger.pass_down(self, change: Edit) -> Pass fails Problem {
       and @are_declared_by(change, result.clashes.watched)
   }
 
-  now = Revision.of(@revision + 1) else panic("no file gets 2^56 edits")
+  now = Revision.of(@revision + 1) else panic("no file gets 2^56 revisions")
   var pass = Pass { now, clashes: Clashes.watching(@names_declared_by(change)) }
   for position in 0..@size_after(change) {
     invariant pass.now == now and pass.above.size == position and pass.follows_from(@entries)

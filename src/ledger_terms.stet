@@ -83,7 +83,9 @@ pub spec fn Ledger.had_names(self, revision: Revision, block: BlockId) -> Bool {
 }
 
 // The blocks that a statement may take its meaning from, going by the file at `revision`, when it
-// first passed a check.
+// first passed a check. It's only for proofs. A Ground, in meanings.stet, is the same idea at run
+// time, with meanings in place of blocks so that it outlasts them. `bases_after` and
+// `Glossary.learn` follow one rule, but no claim ties them together.
 pub data Basis { revision: Revision, blocks: List<BlockId> }
 
 pub type Bases = SpecMap<BlockId, Basis>

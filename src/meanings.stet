@@ -7,7 +7,8 @@ import ./waiting { Need }
 
 pub type MeaningId = distinct Int
 
-// What a statement takes its meaning from.
+// What a statement takes its meaning from, as a remembered answer records it. The ledger's proofs
+// have a Basis instead, which names blocks of the open file and doesn't exist at run time.
 pub type Ground =
   // No check of it has passed, so it may rest on anything in the outline that ends with it.
   | outline(Digest)

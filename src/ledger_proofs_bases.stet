@@ -1,4 +1,5 @@
-// Why no verdict survives a change to a definition behind a statement that it used.
+// Why no verdict survives a change to a definition behind a statement that it used. These proofs go
+// by each block's Basis, and say nothing of the Meanings that remembered answers refer to.
 
 part of ledger
 
