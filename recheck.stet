@@ -27,17 +27,17 @@ pub type Scheduler {
   workers: Workers,
   view: View,
   // What the server was last told to display for each block.
-  shown: Map<BlockId, Status>,
+  screen: Map<BlockId, Status>,
 }
   claim @view.fits(@ledger.entries.size)
   claim @memory.glossary.describes(@ledger.entries)
   // The memory has an answer on display for each verified block, and for no other.
-  claim every id: BlockId { @memory.displayed.has(id) == @ledger.is_verified(id) }
-  claim is_up_to_date(@shown, @ledger, @workers)
+  claim every id: BlockId { @memory.verified.has(id) == @ledger.is_verified(id) }
+  claim is_up_to_date(@screen, @ledger, @workers)
   claim has_no_outdated_run(@workers, @ledger)
   // The workers never all fall idle while a block has no answer.
   claim if @workers.runs.is_empty() {
-    every _, status in @shown { status is :verified(_) | :loaded | :failed(_) }
+    every _, status in @screen { status is :verified(_) | :loaded | :failed(_) }
   }
   claim every job in @workers.started { job.revision <= @ledger.revision }
   claim every _, entry in @ledger.entries {
@@ -52,14 +52,14 @@ pub type Scheduler {
 export fn Scheduler.new(worker_count: WorkerCount) -> Scheduler {
   claim result.workers.count == worker_count and result.workers.runs.is_empty()
   claim result.ledger.entries.is_empty()
-  claim result.memory.displayed.is_empty() and result.memory.shelf.items.is_empty()
+  claim result.memory.verified.is_empty() and result.memory.shelf.items.is_empty()
 
   Scheduler {
     ledger: Ledger.new(),
     memory: Memory.new(),
     workers: Workers.new(worker_count),
     view: View { start: 0, end: 0, cursor: 0 },
-    shown: Map(),
+    screen: Map(),
   }
 }
 
@@ -110,7 +110,7 @@ export fn Scheduler.report_edit(edit self, change: Edit, view: View) -> Instruct
     succeeds and every id, entry in @ledger.entries {
       (old @ledger.entries).get(id) is some(was)
         and if was.block == entry.block and was.verdict is not none {
-          @shown.get(id) == (old @shown).get(id)
+          @screen.get(id) == (old @screen).get(id)
             and every check in result.check { check.block != id }
         }
     }
@@ -140,8 +140,8 @@ export fn Scheduler.report_edit(edit self, change: Edit, view: View) -> Instruct
   proof verified_is_kept_or_recalled(old @ledger, edited, @ledger, recalls)
 
   @view = view
-  @shown.retain((id, _) => @ledger.entries.has(id))
-  instruct(@ledger, @view, edit @workers, edit @shown)
+  @screen.retain((id, _) => @ledger.entries.has(id))
+  instruct(@ledger, @view, edit @workers, edit @screen)
 }
 
 // Reports that the user has scrolled, or moved the cursor.
@@ -156,7 +156,7 @@ export fn Scheduler.report_view(edit self, view: View) -> Instructions fails Pro
   if not view.fits(@ledger.entries.size) { fail :view_outside_file }
 
   @view = view
-  instruct(@ledger, @view, edit @workers, edit @shown)
+  instruct(@ledger, @view, edit @workers, edit @screen)
 }
 
 // Reports that each block from a position down has to be checked afresh, though no fingerprint has
@@ -175,7 +175,7 @@ export fn Scheduler.report_recheck(edit self, position: Size) -> Instructions fa
 
   @ledger.renew_from(position)
   @memory.follow_recheck(@ledger)
-  instruct(@ledger, @view, edit @workers, edit @shown)
+  instruct(@ledger, @view, edit @workers, edit @screen)
 }
 
 // Reports how many workers to use from now on. If more checks than that are running, they carry on,
@@ -190,14 +190,14 @@ export fn Scheduler.report_workers(edit self, worker_count: WorkerCount) -> Inst
 
   // It costs no verdict, prerequisite or remembered answer.
   claim identical(@ledger, old @ledger) and identical(@memory, old @memory)
-  claim every id, status in old @shown {
-    status is :waiting | :checking or @shown.get(id) == status
+  claim every id, status in old @screen {
+    status is :waiting | :checking or @screen.get(id) == status
   }
 
   if worker_count == @workers.target { return Instructions { display: [], cancel: [], check: [] } }
 
   @workers.resize(worker_count)
-  instruct(@ledger, @view, edit @workers, edit @shown)
+  instruct(@ledger, @view, edit @workers, edit @screen)
 }
 
 // Reports that a check has ended, and that its worker is free. An answer about outdated text is
@@ -239,7 +239,7 @@ export fn Scheduler.report_answer(edit self, check: CheckId, answer: Answer) -> 
   claim if succeeds and answer is not :stopped {
     every run in old @workers.runs {
       if run.job.check == check and (old @ledger).is_undisturbed(run.job) {
-        @shown.get(run.job.block) is some(:verified(_) | :loaded | :failed(_))
+        @screen.get(run.job.block) is some(:verified(_) | :loaded | :failed(_))
       }
     }
   }
@@ -250,7 +250,7 @@ export fn Scheduler.report_answer(edit self, check: CheckId, answer: Answer) -> 
   @ledger.record(job, answer)
   @memory.follow_answer(job, @ledger)
   @workers.release(index)
-  instruct(@ledger, @view, edit @workers, edit @shown)
+  instruct(@ledger, @view, edit @workers, edit @screen)
 }
 
 // Returns what's shown for a block, or none if it isn't in the file.
@@ -285,7 +285,7 @@ export fn Scheduler.status(self, block: BlockId) -> Status? {
   }
 
   proof if @ledger.is_verified(block) { verified_uses_had_meaning(@ledger, block) }
-  @shown.get(block)
+  @screen.get(block)
 }
 
 // The status names the check that gave this verdict, which began at the verdict's revision unless
@@ -341,5 +341,5 @@ spec fn Scheduler.has_instructed(
     and gives_way_as_needed(told.check, @ledger, Agenda.new(@ledger, @view), running, @workers)
     and spares_visible(told.cancel, @ledger, @view, running, @workers)
     and are_canceled(told.cancel, running, @workers.runs)
-    and are_displayed(told.display, before.shown, @shown)
+    and are_displayed(told.display, before.screen, @screen)
 }

@@ -8,7 +8,7 @@ fn theorems(count: Size) -> Edit { insertion(0, List.filled_by(count, id => theo
 
 // A Scheduler has no `==`, since some of its fields are only for proofs.
 fn Scheduler.state(self) -> (Int, List<Entry>, List<workers.Run>, View, Map<BlockId, Status>) {
-  (@ledger.revision, @ledger.entries.values(), @workers.runs, @view, @shown)
+  (@ledger.revision, @ledger.entries.values(), @workers.runs, @view, @screen)
 }
 
 test "opening a file starts a check on each worker, from the cursor" {

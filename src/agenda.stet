@@ -46,7 +46,8 @@ pub spec fn Agenda.is_more_urgent(self, one: Int, other: Int) -> Bool {
   }
 }
 
-pub spec fn Agenda.is_above(self, tier: Tier, position: Int) -> Bool {
+// The block is in a more urgent tier than this one, whose checks have to give way to it.
+pub spec fn Agenda.preempts(self, position: Int, tier: Tier) -> Bool {
   @tiers.get(position) is some(its) and Int(its) < Int(tier)
 }
 
@@ -106,9 +107,9 @@ pub fn Agenda.take_first(self, edit waiting: List<Size>) -> Size? {
   }
 
   claim every tier: Tier {
-    (old waiting).count(position => @is_above(tier, position))
-      == waiting.count(position => @is_above(tier, position))
-        + Int(result is some(first) and @is_above(tier, first))
+    (old waiting).count(position => @preempts(position, tier))
+      == waiting.count(position => @preempts(position, tier))
+        + Int(result is some(first) and @preempts(first, tier))
   }
 
   claim if result is some(first) {
@@ -120,9 +121,9 @@ pub fn Agenda.take_first(self, edit waiting: List<Size>) -> Size? {
 }
 
 // Counts the positions whose tier is more urgent than this one.
-pub fn Agenda.count_above(self, tier: Tier, positions: [Size]) -> Size {
+pub fn Agenda.count_preempting(self, positions: [Size], tier: Tier) -> Size {
   proved require every position in positions { position < @tiers.size }
-  claim result == positions.count(position => @is_above(tier, position))
+  claim result == positions.count(position => @preempts(position, tier))
 
   positions.count(position => Int(@tiers[position]) < Int(tier))
 }

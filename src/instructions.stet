@@ -121,7 +121,7 @@ pub spec fn gives_way_as_needed(
         and after.runs.get(index) is some(now)
         and {
           more_urgent =
-            needing_checks(ledger, running).count(position => agenda.is_above(tier, position))
+            needing_checks(ledger, running).count(position => agenda.preempts(position, tier))
           if now.is_canceled {
             after.runs.size == after.count and checks.size < more_urgent and served <= more_urgent
           } else {
@@ -165,19 +165,19 @@ pub spec fn are_displayed(
     }
 }
 
-pub spec fn is_up_to_date(shown: Map<BlockId, Status>, ledger: Ledger, workers: Workers) -> Bool {
-  (every block, entry in ledger.entries { shown.get(block) == status_of(entry, workers) })
-    and every block, _ in shown { ledger.entries.has(block) }
+pub spec fn is_up_to_date(screen: Map<BlockId, Status>, ledger: Ledger, workers: Workers) -> Bool {
+  (every block, entry in ledger.entries { screen.get(block) == status_of(entry, workers) })
+    and every block, _ in screen { ledger.entries.has(block) }
 }
 
 pub fn instruct(
   ledger: Ledger,
   view: View,
   edit workers: Workers,
-  edit shown: Map<BlockId, Status>,
+  edit screen: Map<BlockId, Status>,
 ) -> Instructions {
   require view.fits(ledger.entries.size)
-  proved require every block, _ in shown { ledger.entries.has(block) }
+  proved require every block, _ in screen { ledger.entries.has(block) }
   claim are_started(result.check, ledger, old workers, workers)
   claim workers.has_same_size(old workers)
   claim workers.runs.size == old workers.runs.size + result.check.size
@@ -197,7 +197,7 @@ pub fn instruct(
     old workers.runs,
     workers,
   )
-  claim are_displayed(result.display, old shown, shown) and is_up_to_date(shown, ledger, workers)
+  claim are_displayed(result.display, old screen, screen) and is_up_to_date(screen, ledger, workers)
 
   var cancel = workers.cancel_unwanted(ledger)
   agenda = Agenda.new(ledger, view)
@@ -217,14 +217,14 @@ pub fn instruct(
   // A check that has just started never has to give way.
   prove every index in old workers.runs.size..workers.runs.size {
     agenda.tier_of(workers.runs[index].job.block, ledger) is some(tier)
-      and waiting.count(position => agenda.is_above(tier, position)) == 0
+      and waiting.count(position => agenda.preempts(position, tier)) == 0
   }
 
   cancel.append(workers.make_way(waiting, ledger, agenda))
 
   // No tier is more urgent than the visible one.
-  prove waiting.count(position => agenda.is_above(:visible, position)) == 0
-  Instructions { display: update_display(edit shown, ledger, workers), cancel, check }
+  prove waiting.count(position => agenda.preempts(position, :visible)) == 0
+  Instructions { display: update_display(edit screen, ledger, workers), cancel, check }
 }
 
 fn status_of(entry: Entry, workers: Workers) -> Status {
@@ -269,8 +269,8 @@ fn start_checks(
 
   claim waiting.is_empty() or not workers.has_room()
   claim every tier: Tier {
-    left = waiting.count(position => agenda.is_above(tier, position))
-    at_first = (old waiting).count(position => agenda.is_above(tier, position))
+    left = waiting.count(position => agenda.preempts(position, tier))
+    at_first = (old waiting).count(position => agenda.preempts(position, tier))
     if left == 0 { at_first <= result.size } else { at_first == left + result.size }
   }
 
@@ -317,25 +317,25 @@ fn start_checks(
 }
 
 fn update_display(
-  edit shown: Map<BlockId, Status>,
+  edit screen: Map<BlockId, Status>,
   ledger: Ledger,
   workers: Workers,
 ) -> List<Display> {
-  proved require every block, _ in shown { ledger.entries.has(block) }
-  claim are_displayed(result, old shown, shown) and is_up_to_date(shown, ledger, workers)
+  proved require every block, _ in screen { ledger.entries.has(block) }
+  claim are_displayed(result, old screen, screen) and is_up_to_date(screen, ledger, workers)
 
   var changes = List<Display>()
   for block, entry in ledger.entries {
-    invariant are_displayed(changes, old shown, shown)
-    invariant every id, _ in shown { ledger.entries.has(id) }
+    invariant are_displayed(changes, old screen, screen)
+    invariant every id, _ in screen { ledger.entries.has(id) }
     invariant every change in changes { not _rest.has(change.block) }
     invariant every id, done in ledger.entries {
-      _rest.has(id) or shown.get(id) == status_of(done, workers)
+      _rest.has(id) or screen.get(id) == status_of(done, workers)
     }
 
     status = status_of(entry, workers)
-    if shown.get(block) == status { continue }
-    shown[block] = status
+    if screen.get(block) == status { continue }
+    screen[block] = status
     changes.push(Display { block, status })
   }
 

@@ -15,8 +15,8 @@ const shelf_limit = 50_000
 
 pub type Memory {
   pub readonly glossary: Glossary = Glossary.new(),
-  // The answer behind each block that's shown as verified.
-  pub readonly displayed: Map<BlockId, Memo> = Map(),
+  // The answer behind each verified block. These are the ones on display, and the rest are shelved.
+  pub readonly verified: Map<BlockId, Memo> = Map(),
   pub readonly shelf: Shelf = Shelf.new(),
   // The meanings that theorems had before. Like an answer on the shelf, one is tried when an edit
   // may have made it true again.
@@ -26,7 +26,7 @@ pub type Memory {
 }
 
 pub spec fn Memory.has(self, memo: Memo) -> Bool {
-  @shelf.has(memo) or any _, shown in @displayed { shown == memo }
+  @shelf.has(memo) or any _, each in @verified { each == memo }
 }
 
 // Each answer that comes back is one that was remembered, and it fits its block.
@@ -42,11 +42,11 @@ pub spec fn Memory.can_give(self, recalls: Recalls, outlines: [Digest], file: Fi
 
 // No answer is remembered that wasn't before. One that has come back is kept in its block's terms.
 pub spec fn Memory.has_nothing_new(self, before: Memory, recalls: Recalls, file: File) -> Bool {
-  (every _, item in @shelf.items { before.has(item.memo) }) and every block, memo in @displayed {
+  (every _, item in @shelf.items { before.has(item.memo) }) and every block, memo in @verified {
     match recalls.get(block) {
       some(recall) =>
         memo.check == recall.check and file.get(block) is some(entry) and memo.is_about(entry.block)
-      none => before.displayed.get(block) == memo
+      none => before.verified.get(block) == memo
     }
   }
 }
@@ -56,10 +56,10 @@ pub spec fn Memory.is_after_answer(self, before: Memory, job: Job, file: File) -
   identical(@shelf, before.shelf)
     and keeps_statements(before.glossary.meanings.table, @glossary.meanings.table)
     and (every id: BlockId {
-      id == job.block or @displayed.get(id) == before.displayed.get(id)
+      id == job.block or @verified.get(id) == before.verified.get(id)
     })
     and if file.get(job.block) is some(entry) and entry.verdict == job.verdict(true) {
-      @displayed.get(job.block) is some(memo)
+      @verified.get(job.block) is some(memo)
         and memo.check == job.check
         and memo.records(job.block, entry.used, @glossary.meanings.table, file)
     } else {
@@ -70,7 +70,7 @@ pub spec fn Memory.is_after_answer(self, before: Memory, job: Job, file: File) -
 // All that's left is the answers that are still on display.
 pub spec fn Memory.is_after_recheck(self, before: Memory, ledger: Ledger) -> Bool {
   @shelf.items.is_empty() and every id: BlockId {
-    @displayed.get(id) == if ledger.has_verdict(id) { before.displayed.get(id) } else { none }
+    @verified.get(id) == if ledger.has_verdict(id) { before.verified.get(id) } else { none }
   }
 }
 
@@ -79,7 +79,7 @@ pub fn Memory.new() -> Memory { Memory {} }
 // Every answer starts on the shelf, which isn't trimmed until an edit has brought back those that
 // fit.
 pub fn Memory.load(take saved: Saved) -> Memory {
-  claim result.displayed.is_empty() and result.glossary.describes(Map())
+  claim result.verified.is_empty() and result.glossary.describes(Map())
   claim result.shelf.items.size == (old saved).memos.size
   claim every _, item in result.shelf.items { item.memo.check is none }
 
@@ -97,7 +97,7 @@ pub fn Memory.load(take saved: Saved) -> Memory {
 }
 
 pub fn Memory.save(self, checker: Fingerprint) -> Saved {
-  memos = @shelf.oldest_first() + @displayed.values()
+  memos = @shelf.oldest_first() + @verified.values()
   needed = @glossary.meanings.behind(memos.flat_map(memo => memo.meanings()))
   Saved { checker, memos, meanings: @glossary.meanings.table.filter((id, _) => needed.has(id)) }
 }
@@ -108,7 +108,7 @@ pub fn Memory.follow_answer(edit self, job: Job, ledger: Ledger) {
   claim @glossary.describes(ledger.entries) and @is_after_answer(old self, job, ledger.entries)
 
   if ledger.entries.get(job.block) is some(entry) and entry.verdict == job.verdict(true) {
-    @display(job.block, entry.used, job.check, ledger.entries)
+    @remember(job.block, entry.used, job.check, ledger.entries)
   }
 }
 
@@ -120,7 +120,7 @@ pub fn Memory.follow_edit(edit self, ledger: Ledger) -> Recalls {
   claim (old self).can_give(result, @glossary.outlines, ledger.entries)
   claim @has_nothing_new(old self, result, ledger.entries) and @shelf.items.size <= 50_000
   claim every id: BlockId {
-    @displayed.has(id) == (result.has(id) or ((old @displayed).has(id) and ledger.has_verdict(id)))
+    @verified.has(id) == (result.has(id) or ((old @verified).has(id) and ledger.has_verdict(id)))
   }
 
   ended = @glossary.follow(ledger)
@@ -128,7 +128,7 @@ pub fn Memory.follow_edit(edit self, ledger: Ledger) -> Recalls {
   @shelve_dropped(ended.lacks, ledger)
   woken = @wake(ledger)
   recalls = if woken.is_empty() { Recalls() } else { @try_woken(woken, ledger) }
-  @display_all(recalls, ledger)
+  @remember_all(recalls, ledger)
 
   @shelf.trim(shelf_limit)
   if @glossary.meanings.table.size >= @sweep_size { @sweep() }
@@ -142,7 +142,7 @@ pub fn Memory.follow_recheck(edit self, ledger: Ledger) {
 
   ended = @glossary.follow(ledger)
   @set_aside(ended.ids, ended.lacks)
-  @displayed.retain((id, _) => ledger.has_verdict(id))
+  @verified.retain((id, _) => ledger.has_verdict(id))
   @shelf = Shelf.new()
   @sweep()
 }
@@ -155,11 +155,11 @@ fn Memory.sweep(edit self) {
   }
 
   var needed = List<MeaningId>()
-  for _, memo in @displayed { needed.append(memo.meanings()) }
+  for _, memo in @verified { needed.append(memo.meanings()) }
   for _, item in @shelf.items { needed.append(item.memo.meanings()) }
   @glossary.keep_only(needed)
   @dormant.retain(id => @glossary.meanings.table.has(id))
-  @sweep_size = 2 * @glossary.meanings.table.size + @displayed.size + @shelf.items.size
+  @sweep_size = 2 * @glossary.meanings.table.size + @verified.size + @shelf.items.size
 }
 
 // Has these meanings wait, if they're dormant.
@@ -170,53 +170,53 @@ fn Memory.set_aside(edit self, ids: [MeaningId], lacks: Lacks) {
 fn Memory.shelve_dropped(edit self, lacks: Lacks, ledger: Ledger) {
   claim @has_nothing_new(old self, Recalls(), ledger.entries)
   claim every id: BlockId {
-    @displayed.has(id) == ((old @displayed).has(id) and ledger.has_verdict(id))
+    @verified.has(id) == ((old @verified).has(id) and ledger.has_verdict(id))
   }
 
-  dropped = @displayed.filter((id, _) => not ledger.has_verdict(id))
+  dropped = @verified.filter((id, _) => not ledger.has_verdict(id))
   if dropped.is_empty() { return }
 
-  @displayed.retain((id, _) => not dropped.has(id))
+  @verified.retain((id, _) => not dropped.has(id))
   for _, memo in dropped { @shelf.add(memo, memo.need(lacks)) }
 }
 
-fn Memory.display_all(edit self, recalls: Recalls, ledger: Ledger) {
+fn Memory.remember_all(edit self, recalls: Recalls, ledger: Ledger) {
   proved require @glossary.describes(ledger.entries) and ledger.can_take(recalls)
   claim @glossary.describes(ledger.entries)
     and identical(@glossary.outlines, old @glossary.outlines)
   claim identical(@shelf, old @shelf) and @has_nothing_new(old self, recalls, ledger.entries)
   claim every id: BlockId {
-    @displayed.has(id) == (recalls.has(id) or (old @displayed).has(id))
+    @verified.has(id) == (recalls.has(id) or (old @verified).has(id))
   }
 
   for block, recall in recalls {
     invariant @glossary.describes(ledger.entries)
     invariant every id: BlockId {
-      @displayed.has(id) == ((recalls.has(id) and not _rest.has(id)) or (old @displayed).has(id))
+      @verified.has(id) == ((recalls.has(id) and not _rest.has(id)) or (old @verified).has(id))
     }
 
-    invariant every id, memo in @displayed {
+    invariant every id, memo in @verified {
       if recalls.get(id) is some(done) and not _rest.has(id) {
         memo.check == done.check and memo.is_about(ledger.entries[id].block)
       } else {
-        (old @displayed).get(id) == memo
+        (old @verified).get(id) == memo
       }
     }
 
-    @display(block, recall.used, recall.check, ledger.entries)
+    @remember(block, recall.used, recall.check, ledger.entries)
   }
 }
 
-fn Memory.display(edit self, id: BlockId, used: [BlockId], check: CheckId?, file: File) {
+fn Memory.remember(edit self, id: BlockId, used: [BlockId], check: CheckId?, file: File) {
   proved require @glossary.describes(file) and file.has(id)
   proved require every other in used { file.has(other) }
   claim @glossary.describes(file) and identical(@glossary.outlines, old @glossary.outlines)
   claim keeps_statements(old @glossary.meanings.table, @glossary.meanings.table)
   claim every other: BlockId {
-    other == id or @displayed.get(other) == (old @displayed).get(other)
+    other == id or @verified.get(other) == (old @verified).get(other)
   }
 
-  claim @displayed.get(id) is some(memo)
+  claim @verified.get(id) is some(memo)
     and memo.check == check
     and memo.records(id, used, @glossary.meanings.table, file)
 
@@ -231,7 +231,7 @@ fn Memory.display(edit self, id: BlockId, used: [BlockId], check: CheckId?, file
   }
 
   block = file[id].block
-  @displayed[id] = Memo {
+  @verified[id] = Memo {
     statement: block.copy_statement(),
     proof: block.proof_text(),
     listed,

@@ -143,7 +143,7 @@ pub fn Workers.make_way(
 
   claim every index, run in @runs {
     if not (old @runs)[index].is_canceled and agenda.tier_of(run.job.block, ledger) is some(tier) {
-      more_urgent = waiting.count(position => agenda.is_above(tier, position))
+      more_urgent = waiting.count(position => agenda.preempts(position, tier))
       if run.is_canceled {
         0 < more_urgent and @coming_free() <= more_urgent
       } else {
@@ -152,9 +152,10 @@ pub fn Workers.make_way(
     }
   }
 
-  background = @cancel_newest(:background, agenda.count_above(:background, waiting), ledger, agenda)
+  background =
+    @cancel_newest(:background, agenda.count_preempting(waiting, :background), ledger, agenda)
   background
-    + @cancel_newest(:prerequisite, agenda.count_above(:prerequisite, waiting), ledger, agenda)
+    + @cancel_newest(:prerequisite, agenda.count_preempting(waiting, :prerequisite), ledger, agenda)
 }
 
 // Cancels runs of one tier until `needed` workers are on their way. The newest lose the least work.
