@@ -46,11 +46,11 @@ pub type Scheduler {
     }
   }
   // The number of workers to use is the last one that the server gave.
-  claim every pub method except [report_workers] { @workers.target == old @workers.target }
+  claim every pub method except [report_workers] { @workers.requested == old @workers.requested }
 
 // Starts with an empty file. To open one, report an edit that inserts all of its blocks.
 export fn Scheduler.new(worker_count: WorkerCount) -> Scheduler {
-  claim result.workers.count == worker_count and result.workers.runs.is_empty()
+  claim result.workers.requested == worker_count and result.workers.runs.is_empty()
   claim result.ledger.entries.is_empty()
   claim result.memory.verified.is_empty() and result.memory.shelf.items.is_empty()
 
@@ -68,7 +68,7 @@ export fn Scheduler.new(worker_count: WorkerCount) -> Scheduler {
 export fn Scheduler.load(saved: [u8], worker_count: WorkerCount, checker: Fingerprint) -> Scheduler
     fails LoadProblem {
   claim if succeeds {
-    result.workers.count == worker_count
+    result.workers.requested == worker_count
       and result.workers.runs.is_empty()
       and result.ledger.entries.is_empty()
   }
@@ -181,8 +181,8 @@ export fn Scheduler.report_recheck(edit self, position: Size) -> Instructions fa
 // Reports how many workers to use from now on. If more checks than that are running, they carry on,
 // and none starts until fewer are.
 export fn Scheduler.report_workers(edit self, worker_count: WorkerCount) -> Instructions {
-  claim @workers.target == worker_count and @view == old @view
-  claim if worker_count == old @workers.target {
+  claim @workers.requested == worker_count and @view == old @view
+  claim if worker_count == old @workers.requested {
     identical(self, old self) and result == Instructions { display: [], cancel: [], check: [] }
   } else {
     @has_instructed(old self, result, old @workers.runs)
@@ -194,7 +194,9 @@ export fn Scheduler.report_workers(edit self, worker_count: WorkerCount) -> Inst
     status is :waiting | :checking or @screen.get(id) == status
   }
 
-  if worker_count == @workers.target { return Instructions { display: [], cancel: [], check: [] } }
+  if worker_count == @workers.requested {
+    return Instructions { display: [], cancel: [], check: [] }
+  }
 
   @workers.resize(worker_count)
   instruct(@ledger, @view, edit @workers, edit @screen)
@@ -334,7 +336,7 @@ spec fn Scheduler.has_instructed(
 ) -> Bool {
   @workers.runs.size == running.size + told.check.size
     // Only checks that were already running can be over the number that the server asked for.
-    and (told.check.is_empty() or @workers.runs.size <= @workers.target)
+    and (told.check.is_empty() or @workers.runs.size <= @workers.requested)
     and are_started(told.check, @ledger, before.workers, @workers)
     and are_needed(told.check, @ledger, running)
     and are_most_urgent(told.check, @ledger, Agenda.new(@ledger, @view), running, @workers)

@@ -100,7 +100,7 @@ pub spec fn are_most_urgent(
 // starts.
 spec fn has_its_turn(position: Int, checks: [Check], agenda: Agenda, workers: Workers) -> Bool {
   (any check in checks { check.position == position })
-    or (workers.runs.size == workers.count
+    or (workers.are_all_busy()
       and every check in checks { not agenda.is_more_urgent(position, check.position) })
 }
 
@@ -123,7 +123,7 @@ pub spec fn gives_way_as_needed(
           more_urgent =
             needing_checks(ledger, running).count(position => agenda.preempts(position, tier))
           if now.is_canceled {
-            after.runs.size == after.count and checks.size < more_urgent and served <= more_urgent
+            after.are_all_busy() and checks.size < more_urgent and served <= more_urgent
           } else {
             more_urgent <= served
           }
@@ -142,7 +142,7 @@ pub spec fn spares_visible(
 ) -> Bool {
   every run in running {
     if cancel.has(run.job.check) and ledger.wants(run.job) {
-      after.runs.size == after.count
+      after.are_all_busy()
         and ledger.entries.position(run.job.block) is some(position)
         and not is_visible(view, position)
     }

@@ -10,20 +10,18 @@ pub type WorkerCount = Int where it >= 1
 pub data Run { job: Job, is_canceled: Bool = false }
 
 pub type Workers {
-  // The number of workers that the server last asked for.
-  pub readonly target: WorkerCount,
-  // The number that there are. It's higher while busy ones are waiting to retire.
-  pub readonly count: WorkerCount,
+  // The number of workers that the server last asked for. After it's lowered, more checks than that
+  // may be running, and each of those takes its worker with it when it ends.
+  pub readonly requested: WorkerCount,
   // The oldest comes first.
   pub readonly runs: List<Run> = [],
   next_check: Int = 0,
   // Each job that has been started, at the number of its check.
   pub readonly started: ProofOnly<List<Job>> = proof_only([]),
 }
-  // Running checks never outnumber the workers.
-  claim @runs.size <= @count
-  // No idle worker is kept beyond the target.
-  claim @count == max(@target, @runs.size)
+  // Running checks never outnumber the workers, so only those left from before can be over the
+  // number.
+  claim every pub method { @runs.size <= max(@requested, old @runs.size) }
   // No id is given out twice, so an answer frees just the worker that it came from.
   claim @started.size == @next_check and every number, job in @started { Int(job.check) == number }
   claim every run in @runs { @has_started(run.job) }
@@ -33,9 +31,13 @@ pub type Workers {
 
 pub spec fn Workers.has_started(self, job: Job) -> Bool { @started.get(Int(job.check)) == job }
 
+// The request is the same, and so is the number of busy workers that are left beyond it.
 pub spec fn Workers.has_same_size(self, before: Workers) -> Bool {
-  @target == before.target and @count == before.count
+  @requested == before.requested
+    and max(@runs.size, @requested) == max(before.runs.size, before.requested)
 }
+
+pub spec fn Workers.are_all_busy(self) -> Bool { @runs.size >= @requested }
 
 pub spec fn Workers.has_same_jobs(self, before: Workers) -> Bool {
   @has_same_size(before)
@@ -66,24 +68,22 @@ pub spec fn Workers.canceled_count(self) -> Int { @runs.count(run => run.is_canc
 
 // How many checks could start if each canceled one stopped now.
 pub spec fn Workers.coming_free(self) -> Int {
-  min(@canceled_count(), max(@target - (@runs.size - @canceled_count()), 0))
+  min(@canceled_count(), max(@requested - (@runs.size - @canceled_count()), 0))
 }
 
-pub fn Workers.new(count: WorkerCount) -> Workers { Workers { target: count, count } }
+pub fn Workers.new(requested: WorkerCount) -> Workers { Workers { requested } }
 
 // Adds workers, or retires idle ones. A busy one can't retire until its check has ended.
-pub fn Workers.resize(edit self, target: WorkerCount) {
-  @target = target
-  @count = max(target, @runs.size)
-}
+pub fn Workers.resize(edit self, requested: WorkerCount) { @requested = requested }
 
-pub fn Workers.has_room(self) -> Bool { @runs.size < @count }
+pub fn Workers.has_room(self) -> Bool { @runs.size < @requested }
 
 // Counts the workers that will be free once the canceled checks have stopped, and won't retire.
 fn Workers.on_their_way(self) -> Int {
   claim result == @coming_free()
 
-  max(@runs.count(run => run.is_canceled) - (@count - @target), 0)
+  retiring = max(@runs.size - @requested, 0)
+  max(@runs.count(run => run.is_canceled) - retiring, 0)
 }
 
 pub fn Workers.is_checking(self, block: BlockId) -> Bool {
@@ -109,7 +109,6 @@ pub fn Workers.release(edit self, index: Size) {
   require index < @runs.size
 
   _ = @runs.remove(index)
-  if @count > @target { @count -= 1 }
 }
 
 // Cancels the runs whose answers would be discarded, and returns their checks.
