@@ -12,8 +12,8 @@ None.
 3. Visible blocks and their prerequisites go first, starting near the cursor.
 4. Running checks never outnumber the workers. A canceled check counts until it has stopped.
    When the number is lowered, a busy worker stays until its check has ended.
-5. Once I stop typing, every block gets an answer about the file as it now is, however often I change
-   the number of workers.
+5. Once I stop typing, every block gets an answer about the file as it now is, however often I
+   change the number of workers.
 6. A valid report is accepted, and one that's refused changes nothing.
 7. Only a running check is canceled, and only once: when it's outdated, or when a more urgent block
    needs its worker.
@@ -26,23 +26,11 @@ None.
 
 ## Other rules that a user would notice
 
-### The checker and the file
-- The whole file is right only when every block is verified.
-- A block is affected by one that it didn't use only through a clash of names, or through the
-  notations and hints above it.
-- A theorem's statement takes its meaning only from definitions. If it takes it from a theorem, as
-  in "the x that T says exists", each check that reads that statement has to list T.
-- The checker can't say that a statement is well formed though its proof fails.
-- No file is much longer than 10,000 blocks, and blocks don't use hundreds of others.
-
 ### What an edit rechecks
 Wherever a block would be rechecked, a remembered answer that fits it is shown instead.
-- All of a definition's text counts as its statement. A block's names and kind are part of its
-  statement too.
+- A block's names and kind are part of its statement.
 - Changing a theorem's statement rechecks its users, and goes no further through a theorem that has
   passed. Changing a definition also rechecks the users of each block that used it, even in a proof.
-- Until a block's statement has passed a check, any change to the statements above it rechecks its
-  users, since nothing says yet what it rests on.
 - A failed block is rechecked when any statement above it is added, removed, moved or changed.
 - Declaring a name that another block has discards the answer of any check under way that used
   either, even one further up.
@@ -62,7 +50,7 @@ Wherever a block would be rechecked, a remembered answer that fits it is shown i
 - What a lemma's proofs have shown of its statement is kept, and saved, with their answers. It
   counts wherever the statement and the definitions still behind it are the same, with no clash of
   names. If one of those has changed, the next passing proof starts afresh, with all that it lists.
-- Once an answer has come back, the answer of the check that this canceled changes no verdict.
+- Once an answer has come back, a late answer from its block's canceled check changes no verdict.
 - An answer that used one of two nameless blocks with the same statement needs the same statements
   above that block, in the same order. So it comes back for the other twin if that takes its place,
   as when they're adjacent and the upper is removed, but not if a block stood between them. If the

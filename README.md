@@ -1,22 +1,36 @@
 # recheck
 
-Decides which definitions and proofs an editor should recheck after each edit. It starts near the
-cursor, discards answers about outdated text, and brings earlier ones back after an undo, a paste or
-a reopening. It's a Stet library that a Rust editor server calls. The server keeps the text, the
-checker and the worker threads.
+A proof checker can take minutes on a long file, which makes typing painful. This library decides
+which definitions and proofs an editor should recheck after each edit. It starts near the cursor,
+discards answers about outdated text, and brings earlier answers back after an undo, a paste or a
+reopening. Editing only the body of a proof never rechecks the proofs that use it.
+
+It's written in Stet, for an editor's server in Rust to call. The server keeps the text, the checker
+and the worker threads. It reports what has happened, and the library tells it what to do next.
+
+- A *block* is one definition or theorem. The server describes it by an id, the names that it
+  declares, and *fingerprints*, which are hashes of its text. A theorem has one for its statement
+  and one for its proof, and all of a definition's text counts as its statement.
+- A *check* is one run of the checker on one block. Its *answer* says whether the block is right,
+  and lists the earlier blocks that it used. Those are the block's *prerequisites*.
 
 ## Try it
 
-    stet release recheck.stet --lib rust -o dist/rust
-    cargo run --manifest-path hosts/rust/Cargo.toml
+Run these in the project's folder:
 
-That builds the crate, and plays a short session in a toy editor with real threads, including an
-undo, a reopening, and the number of workers going up and down. Start your own server from
-hosts/rust/src/server.rs. `test/hosts.sh` runs the Rust tests.
+```sh
+stet release recheck.stet --lib rust -o dist/rust
+cargo run --manifest-path hosts/rust/Cargo.toml
+```
+
+The first proves and builds the crate, which takes about two minutes. The second plays a short
+session in a toy editor with real threads, including an undo, a reopening, and the number of workers
+going up and down. To run all of the tests, in Stet and in Rust, use `stet test --scripts`.
 
 ## Call it
 
-Add `stet_recheck = { path = "dist/rust" }` to your dependencies. Make one `Scheduler` for each file.
+Add `stet_recheck = { path = "dist/rust" }` to your dependencies, with the path from your own crate.
+Make one `Scheduler` for each file. This is a whole program, and the tests run it as it's shown.
 
 ```rust
 use stet_recheck::{Answer, Block, BlockId, Content, Edit, Scheduler, Status, View};
@@ -52,18 +66,57 @@ fn main() -> Result<(), Box<dyn std::error::Error>> {
 }
 ```
 
-| Call | When |
+The server has five things to report. Each report returns `Instructions`, which list the statuses to
+`display`, the checks to `cancel` and the blocks to `check`.
+
+| Call | When to make it |
 |-|-|
 | `report_edit(edit, view)` | A range of blocks was replaced. The view is of the file after the edit. |
 | `report_view(view)` | The user scrolled, or moved the cursor. |
-| `report_answer(check, answer)` | A check ended: `Verified(used)`, `Failed(used)` or `Stopped`. |
+| `report_answer(check, answer)` | A check ended, as `Verified(used)`, `Failed(used)` or `Stopped`. |
 | `report_recheck(position)` | Each block from there down needs a new check, though no fingerprint has changed. |
 | `report_workers(count)` | The user wants another number of workers. It may come at any time, even before a file is opened. |
 
-Each returns `Instructions`, which list the statuses to `display`, the checks to `cancel` and the
-blocks to `check`. The server has to:
-- Carry out each report's instructions before it makes the next report.
+A number of workers below one is refused with `InvalidArgument`, as `Scheduler::new` refuses it, and
+the scheduler carries on as it was.
+
+Each answer that was shown as verified is remembered. An edit that makes one fit again shows it at
+once, whatever the ids and positions, and NOTES.md says exactly when one fits. So reporting blocks
+as new doesn't force a check of one that has passed, and only a recheck does. `save(checker)`
+returns all that's remembered, including what's on display, as bytes to store.
+`Scheduler::load(bytes, workers, checker)` starts from those, and the file is then opened as usual.
+
+Start your own server from hosts/rust/src. There, server.rs carries out the instructions, and
+blocks.rs makes the fingerprints.
+
+## What the server has to do
+
+The library never sees the text or the checker, so its verdicts are only right if the server does
+all of this.
+
+**Describing the file**
+- Give different texts different fingerprints, and keep a block's id while it's edited or moved.
+  Fingerprints must stay the same between runs, or saved answers will be matched to the wrong text.
+  So hash the text with a fixed function, and not with a counter or Rust's `DefaultHasher`.
+- Report the file's imports, if it has any, as a definition at the top that every answer lists, with
+  a fingerprint of all that they bring in. An answer can't list a block of another file.
+- List among the names of the imports' block every name that the imports bring in.
+- With namespaces, list every name by which a block can be meant, short ones too, as in `N.foo` and
+  `foo`.
+- Make the notations and hints above a block part of its statement: hash their texts, in order, into
+  the fingerprint of each definition and of each theorem's statement. These are whatever acts on
+  later blocks without being listed in their answers, such as a notation, a hint, an instance, an
+  option, or a line that opens or closes a scope. When in doubt, count it. Of a hint that's also a
+  theorem, hash the statement and leave out the proof.
+- When an edit changes the notations or hints, include every block whose fingerprint it changes.
+  There's no need to report a recheck.
+
+**Carrying out instructions**
+- Carry out each report's instructions before making the next report.
 - Give each check the text as it was when the check was asked for.
+- Show `Loaded` as verified. It has no check to name, so it has no messages from this run.
+
+**Answering**
 - Answer each check once, even a canceled one, whose worker is busy until then. If an answer is
   refused, send a corrected one.
 - Report a check that was cut short by a `cancel` as `Stopped`, even if the checker was killed or
@@ -73,60 +126,11 @@ blocks to `check`. The server has to:
   if a lemma that it uses does too, or its statement was cached. That includes a block that it uses
   through a notation or a hint. A definition that the check reached only through a listed block may
   be left out. Repeats are ignored.
-- Report the file's imports, if it has any, as a definition at the top that every answer lists, with
-  a fingerprint of all that they bring in. An answer can't list a block of another file.
-- List among the names of the imports' block every name that the imports bring in.
-- With namespaces, list every name by which a block can be meant, short ones too, as in `N.foo` and
-  `foo`. "Shared names" says what it costs when two blocks then have one name.
-- Give different texts different fingerprints, and keep a block's id while it's edited or moved.
-  Fingerprints must stay the same between runs, or saved answers will be matched to the wrong text.
-  So hash the text with a fixed function, and not with a counter or Rust's `DefaultHasher`.
-- Make the notations and hints above a block part of its statement: hash their texts, in order, into
-  the fingerprint of each definition and of each theorem's statement. An edit that changes them has
-  to include every block whose fingerprint it changes. The next section has the cost and the limits.
-- Show `Loaded` as verified. It has no check to name, so it has no messages from this run.
+- If a theorem's statement takes its meaning from a theorem T, as in "the x that T says exists",
+  list T in the answer of each check that reads that statement. The library assumes that a theorem's
+  statement takes its meaning only from definitions.
 
-Each report goes through all of the file's blocks and their uses, and hundreds of workers slow it
-further. With 8 workers, and 10,000 blocks that each use 10 others, a keystroke takes 2 to 6 ms and
-an answer about 1 ms, even with the memory full. Taking in an answer for every block then adds up to
-about 10 s, and for 100,000 blocks to several minutes. Saving, loading, and an edit that drops or
-brings back all 10,000 each take up to about 50 ms. With 200,000 imported names, a keystroke takes
-about 15 ms, an undo about 60 ms and a reopening about 0.15 s. A keystroke in a definition that only
-some of a lemma's proofs used costs about as much as an undo.
-
-## Notations and hints
-
-These are whatever acts on later blocks without being listed in their answers, such as a notation, a
-hint, an instance, an option, or a line that opens or closes a scope. Of a hint that's also a
-theorem, hash the statement and leave out the proof. hosts/rust/src/blocks.rs follows the rule.
-
-The cost is that adding, removing or changing one rechecks every block below it, even those that it
-doesn't affect. So may moving one. A block that's moved past one is rechecked, along with its users.
-An undo still brings the answers back, reopening an unchanged file needs no check, and there's no
-need to report a recheck.
-
-There are three limits:
-- The scheduler can't tell if the server overlooks one. When in doubt, count it.
-- The hash only has their text. If a block that one of them names is changed, that reaches just the
-  blocks whose answers list it.
-- Answers that were saved before the server followed this rule don't say which notations they were
-  checked under. So change `checker` once when you adopt it, which costs one check of each block.
-
-## Shared names
-
-Two blocks share a name if both list it, as `M.foo` and `N.foo` do `foo`. The scheduler can't tell
-which one a user meant, so it checks:
-- Declaring the name again rechecks the lower block, and the users of either from there down.
-- While it's shared, no answer comes back to the lower block, to a user of either below it, or to a
-  block that has one of those behind a statement that it used. They're checked at each reopening,
-  even of an unchanged file, and after an undo. They may also be rechecked for a definition that
-  only a lemma's proof used.
-- Every answer lists the imports. So if a block shares a name with them, all of that goes for every
-  block from there down.
-
-## Changing the number of workers
-
-After `report_workers(count)`, the server has to:
+**Changing the number of workers**
 - Have any added workers ready for that report's instructions, since waiting blocks start at once.
 - Let busy workers carry on when the number goes down, and report their answers as usual. Retire
   idle ones first, and then each whose check ends, until `count` are left. No check starts until
@@ -135,33 +139,88 @@ After `report_workers(count)`, the server has to:
   a prerequisite that's waiting needs the extra checks gone too, so several may give way to it.
 - Keep the number itself, and pass it to the next `new` or `load`. It isn't in the saved value.
 
-A number below one is refused with `InvalidArgument`, as `Scheduler::new` refuses it, and the
-scheduler carries on as it was. The number that's already in use gives empty instructions. With
-10,000 blocks, going from two workers to eight takes about 1 ms, and from two to 10,000 about 0.1 s.
+**Saving and loading**
+- Pass a fingerprint of the checker's version as `checker`. If the server saved answers before it
+  hashed notations and hints, change `checker` once, since those answers don't say which ones they
+  were checked under. That costs one check of each block.
+- After loading, open the file in one edit. All that was loaded is kept until then, and the answers
+  beyond 50,000 that don't fit are forgotten after the first edit.
+- If loading fails, with `OtherChecker`, `CutShort` or `Damaged`, start from `Scheduler::new`.
 
-## Remembered answers
+## Limits
 
-Each answer that was shown as verified is remembered: those on display, and the last 50,000 to leave
-it. An edit that makes one fit again shows it at once, whatever the ids and positions. NOTES.md says
-when one fits. So reporting blocks as new doesn't force a check, and only a recheck does.
+**What "verified" can't tell you**
+- A theorem is verified even while a lemma that it uses has a broken proof. The whole file is right
+  only when every block is verified.
+- A block is taken to be affected by one that it didn't use only through a clash of names, or
+  through the notations and hints above it. The scheduler can't tell if the server overlooks one of
+  those.
+- The hash of the notations and hints only has their text. If a block that one of them names is
+  changed, that reaches just the blocks whose answers list it.
+- Mutually recursive definitions have to be one block, since an answer can only list earlier blocks.
+  If an answer just leaves out the lower one, its block stays verified when that one changes.
 
-`save(checker)` returns them all as bytes to store, where `checker` is a fingerprint of the
-checker's version. `Scheduler::load(bytes, workers, checker)` starts from those, and the file is
-then opened as usual. Open it in one edit, since the answers beyond 50,000 that don't fit are
-forgotten after the first. If loading fails, with `OtherChecker`, `CutShort` or `Damaged`, start
-from `Scheduler::new`. The checksum finds accidents, and not forgery. A value from an earlier
-version of the library loads, but an earlier version may refuse a later one's as `Damaged`.
+**Saved values**
+- A value that was saved before a recheck brings its answers back, unless the server replaces it.
+- The checksum finds accidents, and not forgery.
+- A value from an earlier version of the library loads, but an earlier version may refuse a later
+  one's as `Damaged`.
 
-There are two limits:
+**Checks that you might not expect**
+- Only the answers on display, and the last 50,000 to leave it, are remembered.
+- Adding, removing or changing a notation or a hint rechecks every block below it, even those that
+  it doesn't affect. So may moving one. A block that's moved past one is rechecked, along with its
+  users. An undo still brings the answers back, and reopening an unchanged file needs no check.
+- A statement that has never passed, such as an unfinished lemma, rests on all that's above it,
+  since an answer can't say that a statement is well formed though its proof fails. Any change to
+  the statements above it rechecks its users, whose answers come back only if the same statements
+  are above it, in the same order.
 - Where two blocks share a name or a whole statement, when an answer was given or now, they and
-  whatever rests on them may be checked instead.
-- A statement that has never passed, such as an unfinished lemma, rests on all that's above it. Its
-  users' answers come back only if the same statements are above it, in the same order.
+  whatever rests on them may be checked in place of getting that answer back.
+- A nameless block that's pasted higher up, and then cut from its old place, is checked again.
+
+**Shared names**
+
+Two blocks share a name if both list it, as `M.foo` and `N.foo` do `foo`. The scheduler can't tell
+which one a user meant, so it checks them.
+- Declaring the name again rechecks the lower block, and the users of either from there down.
+- While it's shared, no answer comes back to the lower block, to a user of either below it, or to a
+  block that has one of those behind a statement that it used. They're checked at each reopening,
+  even of an unchanged file, and after an undo. They may also be rechecked for a definition that
+  only a lemma's proof used.
+- Every answer lists the imports. So if a block shares a name with them, all of that goes for every
+  block from there down.
+
+**Other limits**
+- No report retries just one block that timed out, but giving it a new id does.
+- An answer that used one of two adjacent nameless blocks with the same statement can come back for
+  the other, when the upper one is removed.
+- The library is meant for files of up to about 10,000 blocks, which don't use hundreds of others.
+
+## Times
+
+Each report goes through all of the file's blocks and their uses, and hundreds of workers slow it
+further. These times are for 8 workers, and 10,000 blocks that each use 10 others, even with the
+memory full.
+
+| What happens | About how long it takes |
+|-|-|
+| A keystroke | 2 to 6 ms |
+| A keystroke in a definition that only some of a lemma's proofs used | As long as an undo |
+| An answer | 1 ms |
+| An answer for every block | 10 s in all, or several minutes for 100,000 blocks |
+| An edit that drops or brings back all 10,000, such as an undo | Up to 50 ms |
+| Saving or loading | Up to 50 ms |
+| Going from two workers to eight | 1 ms |
+| Going from two workers to 10,000 | 0.1 s |
+| A keystroke, with 200,000 imported names | 15 ms |
+| An undo, with 200,000 imported names | 60 ms |
+| A reopening, with 200,000 imported names | 0.15 s |
 
 ## What's proved
 
-These hold for any series of reports, taking fingerprints for text and the checker at its word.
-"Verified" means right given the statements used. A lemma that was used may itself have failed.
+The compiler proves that these rules hold for any series of reports. The proofs take fingerprints
+for text, and the checker at its word. "Verified" means right given the statements used.
 
 The proofs only know the names that the server reports and the blocks that answers list. They don't
 cover a block that hides an imported or a short name, unless both blocks list that name. They know
@@ -213,10 +272,11 @@ and that it stays right through later edits, through coming back, and through sa
   unless it brings back an answer. Each is kept once, however often it was listed.
 
 **Workers**
-- Running checks, counting canceled ones that haven't ended, never outnumber the workers. No worker
-  is idle while a block is waiting for a check, and once none is running, every block has a verdict.
-- There are as many workers as the server last asked for, apart from busy ones left from a higher
-  number. No check starts that would leave more running than it asked for.
+- No check starts that would leave more running than the number of workers that the server last
+  asked for. A canceled check counts until it has ended. So running checks never outnumber the
+  workers, counting busy ones that are left from a higher number.
+- No worker is idle while a block is waiting for a check, and once none is running, every block has
+  a verdict.
 - Changing the number leaves the view, the verdicts, the prerequisites and the remembered answers as
   they were. Giving the number that's in use changes nothing, and its instructions are empty.
 - `cancel` names only running checks, and each only once. It has every check whose block an edit has
@@ -237,13 +297,13 @@ and that it stays right through later edits, through coming back, and through sa
 
 ## What's only tested
 
-Random sessions against a toy checker, and examples, test that:
+These rules aren't proved. They're tested by examples, and by random sessions against a toy checker.
 - What's shown agrees with a checker that works everything out from the text. The proofs only know
   what the answers listed, so they can't tell if a checker leaves out a block that it has to list.
 - Changing a statement spares a verified block below it that doesn't use it, even indirectly, as
   long as all that the block does use is verified too. Unless names clash, it doesn't discard the
-  answer of a check above it. The proofs would allow needless rechecks of both, and NOTES.md lists
-  the cases where the library does recheck to be safe.
+  answer of a check above it. The proofs would allow needless rechecks of both, and "Limits" and
+  NOTES.md list the cases where the library does recheck to be safe.
 - An answer that's brought back or loaded is for the block's current text, the current statements
   that its check used, and the definitions that are now behind them. For a statement that has never
   passed, a 64-bit hash stands for all that's above it.
@@ -257,11 +317,13 @@ Random sessions against a toy checker, and examples, test that:
   two answers. The proofs cover each step, but not their number.
 - Raising the number of workers cancels nothing, and no change to it alters what's saved.
 
-Only examples test that the newest check gives way first, that the upper of two blocks as near to
-the cursor goes first, the order in each list of instructions, and which problem a refusal names.
-The same goes for keeping the full 50,000 and forgetting the oldest first, and for refusing a value
-that's cut short, damaged or from another checker, for loading one that an earlier version saved,
-and for refusing fewer than one worker. The random sessions also save and load.
+Only examples test the following:
+- The newest check gives way first, and the upper of two blocks as near to the cursor goes first.
+- Each list of instructions is in its order, and a refusal names the right problem.
+- The full 50,000 answers are kept, and the oldest is forgotten first.
+- A value that's cut short, damaged or from another checker is refused, and one that an earlier
+  version saved still loads. The random sessions also save and load.
+- Fewer than one worker is refused.
 
 The Rust caller is only tested too, and so are the times above. A few lookups of stored ids and a
 few counters are checked at run time. If one failed, the call would return an error and the

@@ -4,3 +4,8 @@ pub mod blocks;
 pub mod checker;
 pub mod line;
 pub mod server;
+
+/// This has `cargo test` run the example in the library's README.md.
+#[cfg(doctest)]
+#[doc = include_str!("../../../README.md")]
+struct Readme;
