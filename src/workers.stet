@@ -19,8 +19,8 @@ pub type Workers {
   // Each job that has been started, at the number of its check.
   pub readonly started: ProofOnly<List<Job>> = proof_only([]),
 }
-  // Running checks never outnumber the workers, so only those left from before can be over the
-  // number.
+  // Running checks never outnumber the workers. Only those that were already running can be over
+  // the number that was requested.
   claim every pub method { @runs.size <= max(@requested, old @runs.size) }
   // No id is given out twice, so an answer frees just the worker that it came from.
   claim @started.size == @next_check and every number, job in @started { Int(job.check) == number }
