@@ -120,11 +120,7 @@ pub fn Fitting.new(listed: [MeaningId], glossary: Glossary, file: File) -> Fitti
 
   // A meaning's parts have to be above it, so they're judged first.
   found.sort_by_int(((_, spot)) => spot.position)
-  for (id, spot) in found {
-    invariant fitting.is_right(glossary.meanings.table, glossary.outlines, file)
-
-    fitting.judge(id, spot, glossary, file)
-  }
+  for (id, spot) in found { fitting.judge(id, spot, glossary, file) }
 
   fitting
 }

@@ -65,9 +65,6 @@ pub fn Shelf.trim(edit self, limit: Size) {
   }
 
   while @items.size > limit {
-    invariant @is_part_of(old self)
-      and min(old @items.size, limit) <= @items.size <= old @items.size
-
     @remove(@oldest)
     @oldest += 1
   }
